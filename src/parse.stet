@@ -1,0 +1,218 @@
+// Reads a board file. Everything that the rest of the program assumes of a Board is checked here.
+import ./board {
+  Board, Firing, Inbox, Peripheral, Shared, SharedId, Start, Step, Task, Trigger, address_space,
+}
+import ./controller { max_level, max_lines }
+import ./statement { Mistake, Statement, statements }
+
+table Keyword | is_step: Bool | form: Str {
+  lines       | false         | "lines N"
+  levels      | false         | "levels N"
+  ram         | false         | "ram BYTES"
+  peripheral  | false         | "peripheral NAME line N"
+  shared      | false         | "shared NAME bytes N"
+  task        | false         | "task NAME priority N [on PERIPHERAL | [limit N] [message BYTES]] [stack BYTES]"
+  boot        | false         | "boot TASK [MESSAGE]"
+  fire        | false         | "fire PERIPHERAL at TICK [every TICKS]"
+  work        | true          | "work TICKS"
+  lock        | true          | "lock SHARED"
+  unlock      | true          | "unlock SHARED"
+  start       | true          | "start TASK [MESSAGE]"
+}
+
+// The names of one kind of thing, numbered in the order that they were declared.
+type Names { kind: Text, ids: Map<Text, Size> = Map() }
+
+fn Names.declare(edit self, edit line: Statement) -> Text {
+  name = line.name()
+  if @ids.has(name) { fail line.mistake("{@kind} '{name}' is declared twice") }
+  @ids[name] = @ids.size
+  name
+}
+
+fn Names.look_up(self, edit line: Statement) -> Size {
+  name = line.name()
+  @ids.get(name) else fail line.mistake("there's no {@kind} named '{name}'")
+}
+
+type Parser {
+  board: Board = Board { lines: 0, levels: 0, ram: address_space },
+  peripherals: Names = Names { kind: "peripheral" },
+  shared: Names = Names { kind: "shared data" },
+  tasks: Names = Names { kind: "task" },
+}
+
+// A statement, with the steps that follow it if it's a task.
+type Block { keyword: Keyword, head: Statement, body: List<(Keyword, Statement)> = [] }
+
+fn blocks(text: Str) -> List<Block> {
+  var found = List<Block>()
+  for line in take statements(text) {
+    keyword = Keyword.from_name(line.keyword())
+      else fail line.mistake("unknown statement '{line.keyword()}'")
+
+    if not keyword.is_step {
+      found.push(Block { keyword, head: line })
+    } else if edit found.last() is some(last) and last.keyword is :task {
+      last.body.push((keyword, line))
+    } else {
+      fail line.mistake("'{keyword.name}' belongs below a task")
+    }
+  }
+
+  found
+}
+
+// Calls `handle` to read each statement of one kind.
+fn read_each(all: [Block], keyword: Keyword, handle: fn(edit Statement) fails Mistake) {
+  for block in all {
+    if block.keyword != keyword { continue }
+    var line = copy block.head
+    handle(edit line)
+    line.finish(keyword.form)
+  }
+}
+
+fn setting(all: [Block], keyword: Keyword, high: Int) -> Int? {
+  var value: Int? = none
+  read_each(all, keyword, (edit line) => {
+    if value is not none { fail line.mistake("'{keyword.name}' is given twice") }
+    value = line.number(0, high)
+  })
+
+  value
+}
+
+fn missing(keyword: Keyword) -> Mistake {
+  Mistake { line_number: none, message: "'{keyword.form}' is missing" }
+}
+
+// Statements may come in any order, so each kind is read after the kinds that it refers to.
+pub fn parse(text: Str) -> Board {
+  all = blocks(text)
+  var parser = Parser {}
+  parser.board.lines = setting(all, :lines, max_lines) else fail missing(:lines)
+  parser.board.levels = setting(all, :levels, max_level) else fail missing(:levels)
+  if setting(all, :ram, address_space) is some(ram) { parser.board.ram = ram }
+  read_each(all, :peripheral, (edit line) => parser.add_peripheral(edit line))
+  read_each(all, :shared, (edit line) => parser.add_shared(edit line))
+  read_each(all, :task, (edit line) => parser.add_task(edit line))
+  for id, block in all.filter(block => block.keyword is :task) {
+    parser.board.tasks[id].steps = parser.steps(block)
+  }
+
+  read_each(all, :boot, (edit line) => parser.board.boot.push(parser.start(edit line)))
+  read_each(all, :fire, (edit line) => parser.add_firing(edit line))
+  parser.board
+}
+
+fn Parser.add_peripheral(edit self, edit line: Statement) {
+  name = @peripherals.declare(edit line)
+  if @board.lines == 0 { fail line.mistake("the board has no lines") }
+  number = line.labeled("line", 0, @board.lines - 1)
+  if @board.peripherals.first_where(other => other.line == number) is some(owner) {
+    fail line.mistake("line {number} already belongs to '{owner.name}'")
+  }
+
+  @board.peripherals.push(Peripheral { name, line: number })
+}
+
+fn Parser.add_shared(edit self, edit line: Statement) {
+  name = @shared.declare(edit line)
+  @board.shared.push(Shared { name, bytes: u16(line.labeled("bytes", 0, u16.max_value())) })
+}
+
+fn Parser.add_task(edit self, edit line: Statement) {
+  name = @tasks.declare(edit line)
+  priority = line.labeled("priority", 0)
+  trigger = @trigger(edit line)
+  stack_bytes = if line.accept("stack") { line.number(0, u16.max_value()) } else { 0 }
+  @board.tasks.push(Task { name, priority, trigger, stack_bytes: u16(stack_bytes), steps: [] })
+}
+
+fn Parser.trigger(self, edit line: Statement) -> Trigger {
+  if line.accept("on") {
+    peripheral = @peripherals.look_up(edit line)
+    if @board.handler_of(peripheral) is some(other) {
+      fail line.mistake("'{@board.tasks[other].name}' already handles that peripheral")
+    }
+
+    return :handler(peripheral)
+  }
+
+  limit = if line.accept("limit") { line.number(1, u16.max_value()) } else { 1 }
+  message_bytes = if line.accept("message") { line.number(0, u8.max_value()) } else { 0 }
+  :started(Inbox { limit: u16(limit), message_bytes: u8(message_bytes) })
+}
+
+fn Parser.add_firing(edit self, edit line: Statement) {
+  var firing = Firing {
+    peripheral: @peripherals.look_up(edit line),
+    first: line.labeled("at", 0),
+    period: none,
+  }
+
+  if line.accept("every") { firing.period = line.number(1) }
+  @board.firings.push(firing)
+}
+
+fn Parser.start(self, edit line: Statement) -> Start {
+  task = @tasks.look_up(edit line)
+  :started(inbox) = @board.tasks[task].trigger
+    else fail line.mistake("only its peripheral can start '{@board.tasks[task].name}'")
+
+  if not line.has_more() { return Start { task, message: 0 } }
+  if inbox.message_bytes == 0 {
+    fail line.mistake("'{@board.tasks[task].name}' takes no message")
+  }
+
+  largest = u64.max_value() >> (64 - 8 * min(Int(inbox.message_bytes), 8))
+  Start { task, message: line.unsigned(0, largest) }
+}
+
+fn Parser.step(self, keyword: Keyword, take line: Statement) -> Step {
+  step: Step = match keyword {
+    :work => :work(line.number(1))
+    :lock => :lock(@shared.look_up(edit line))
+    :unlock => :unlock(@shared.look_up(edit line))
+    :start => :start(@start(edit line))
+    else => panic("a task's body holds only steps")
+  }
+
+  line.finish(keyword.form)
+  step
+}
+
+// Locks have to nest, since each one keeps the old mask on the stack.
+fn Parser.steps(self, task: Block) -> List<Step> {
+  var steps = List<Step>(), held = List<SharedId>()
+  for (keyword, line) in task.body {
+    step = @step(keyword, line)
+    match step {
+      :lock(id) => {
+        if held.has(id) {
+          fail line.mistake("'{@board.shared[id].name}' is already locked")
+        }
+
+        held.push(id)
+      }
+      :unlock(id) => if held.pop() != id {
+        fail line.mistake("'{@board.shared[id].name}' isn't the innermost lock that's held")
+      }
+      :work(_) | :start(_) => {}
+    }
+
+    steps.push(step)
+  }
+
+  if held.last() is some(id) {
+    fail task.head.mistake("this task never unlocks '{@board.shared[id].name}'")
+  }
+
+  // Otherwise tasks could start each other forever, with the clock standing still.
+  if not steps.any(step => step is :work(_)) {
+    fail task.head.mistake("this task needs a 'work' step, since no code runs in no time")
+  }
+
+  steps
+}

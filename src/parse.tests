@@ -1,0 +1,66 @@
+const weather: Str = embed "../examples/weather.board"
+
+fn complaint(text: Str) -> Text {
+  _ = parse(text) catch mistake { return "{mistake.line_number else 0}: {mistake.message}" }
+  "accepted"
+}
+
+// The lines under test come first, separated by "; ".
+fn with_board(lines: Str) -> Text {
+  rest = "lines 4; levels 2; peripheral pin line 1; shared x bytes 1; shared y bytes 1"
+  complaint("{lines}; {rest}".replace("; ", "\n"))
+}
+
+test "the weather station is read" {
+  board = parse(weather)
+  expect (board.lines, board.levels, board.ram) == (8, 4, 160)
+  expect board.peripherals[2] == Peripheral { name: "watchdog", line: 3 }
+  expect board.shared[1] == Shared { name: "history", bytes: 24 }
+  expect board.tasks[1].trigger == :handler(1)
+  expect board.tasks[1].steps == [:work(1), :start(Start { task: 4, message: 7 })]
+  expect board.tasks[2].trigger == :started(Inbox { limit: 1, message_bytes: 0 })
+  expect board.tasks[4] == Task {
+    name: "report",
+    priority: 10,
+    trigger: :started(Inbox { limit: 2, message_bytes: 2 }),
+    stack_bytes: 16,
+    steps: [:lock(1), :work(2), :unlock(1), :work(5)],
+  }
+
+  expect board.boot == [Start { task: 4, message: 1 }]
+  expect board.firings[0] == Firing { peripheral: 0, first: 2, period: 15 }
+  expect board.firings[1] == Firing { peripheral: 1, first: 21, period: none }
+}
+
+test complaint {
+  ""                                         => "0: 'lines N' is missing"
+  "lines 1"                                  => "0: 'levels N' is missing"
+  "\u{feff}lines 1\r\n\tlevels 1 # fine\r\n" => "accepted"
+  "lines 65"                                 => "1: 'lines' needs a number from 0 to 64, not '65'"
+  "lines 1\nlevels"                          => "2: 'levels' needs a number from 0 to 127"
+  "lines 1\nlines 1"                         => "2: 'lines' is given twice"
+  "lines 1 2"                                => "1: unexpected '2'; the form is: lines N"
+  "lines 0\nlevels 0\nperipheral p line 0"   => "3: the board has no lines"
+}
+
+test with_board {
+  "sleep 1"                                     => "1: unknown statement 'sleep'"
+  "ram 9; work 1"                               => "2: 'work' belongs below a task"
+  "peripheral p line 4"                         => "1: 'line' needs a number from 0 to 3, not '4'"
+  "peripheral p line 1"                         => "4: line 1 already belongs to 'p'"
+  "shared x bytes 2"                            => "5: shared data 'x' is declared twice"
+  "task a.b"                                    => "1: 'task' needs a name made of letters, digits, _ and -, not 'a.b'"
+  "task a 1"                                    => "1: 'a' needs 'priority' after it, not '1'"
+  "task a priority 1"                           => "1: this task needs a 'work' step, since no code runs in no time"
+  "task a priority 1 limit 0"                   => "1: 'limit' needs a number from 1 to 65535, not '0'"
+  "task a priority 1 on pan"                    => "1: there's no peripheral named 'pan'"
+  "task a priority 1 on pin; task b priority 2 on pin" => "2: 'a' already handles that peripheral"
+  "task a priority 1 on pin; start a"           => "2: only its peripheral can start 'a'"
+  "task a priority 1; start a 0"                => "2: 'a' takes no message"
+  "task a priority 1 message 1; start a 256"    => "2: 'a' needs a number from 0 to 255, not '256'"
+  "task a priority 1 message 9; start a 18446744073709551615; work 1" => "accepted"
+  "task a priority 1; lock x; lock x"           => "3: 'x' is already locked"
+  "task a priority 1; lock x; lock y; unlock x" => "4: 'x' isn't the innermost lock that's held"
+  "task a priority 1; unlock x"                 => "2: 'x' isn't the innermost lock that's held"
+  "task a priority 1; lock x; work 1"           => "1: this task never unlocks 'x'"
+}
