@@ -1,4 +1,4 @@
-const weather: Str = embed "../examples/weather.board"
+import ./samples { weather_text }
 
 fn complaint(text: Str) -> Text {
   _ = parse(text) catch mistake { return "{mistake.line_number else 0}: {mistake.message}" }
@@ -12,7 +12,7 @@ fn with_board(lines: Str) -> Text {
 }
 
 test "the weather station is read" {
-  board = parse(weather)
+  board = parse(weather_text)
   expect (board.lines, board.levels, board.ram) == (8, 4, 160)
   expect board.peripherals[2] == Peripheral { name: "watchdog", line: 3 }
   expect board.shared[1] == Shared { name: "history", bytes: 24 }

@@ -1,0 +1,130 @@
+// Maps a board's tasks onto the controller's levels and spare lines.
+import ./board { Board, Priority, Task }
+import ./controller { Level, Line }
+
+// The started tasks of one level share a dispatcher, which takes over a spare line.
+pub data Dispatcher { level: Level, line: Line }
+
+pub data Plan {
+  levels: List<Level>,  // by task
+  dispatchers: List<Dispatcher>,
+}
+
+pub data Shortage { of_levels: Bool, of_lines: Bool }
+
+// The tasks' different priorities, lowest first.
+pub fn priorities(tasks: [Task]) -> List<Priority> {
+  claim every i in 0..result.size {
+    every j in 0..i { result[j] < result[i] }
+  }
+
+  claim every task in tasks { result.has(task.priority) }
+  claim every priority in result {
+    any task in tasks { task.priority == priority }
+  }
+
+  var found = Set<Priority>()
+  for task in tasks { found.add(task.priority) }
+  found.keys().sorted()
+}
+
+pub fn started_tasks(board: Board) -> List<Task> {
+  claim result == board.tasks.filter(task => task.trigger is :started(_))
+
+  board.tasks.filter(task => task.is_started())
+}
+
+pub spec fn is_spare(board: Board, line: Int) -> Bool {
+  0 <= line < board.lines and every peripheral in board.peripherals { peripheral.line != line }
+}
+
+pub fn spare_lines(board: Board) -> List<Line> {
+  claim every i in 0..result.size {
+    every j in 0..i { result[j] < result[i] }
+  }
+
+  claim every line in result { is_spare(board, line) }
+  claim every line in 0..board.lines {
+    if is_spare(board, line) { result.has(line) }
+  }
+
+  var spare = List<Line>()
+  for line in 0..board.lines {
+    if board.peripherals.all(peripheral => peripheral.line != line) { spare.push(line) }
+  }
+
+  spare
+}
+
+// A priority's level is its rank, so gaps between priorities cost nothing.
+fn level_of(ranked: [Priority], priority: Priority) -> Level {
+  claim 1 <= result <= ranked.size and ranked[result - 1] == priority
+
+  1 + (ranked.find(priority) else panic("every task's priority is ranked"))
+}
+
+pub fn Plan.of(board: Board) -> Plan {
+  // It's refused exactly when something is short, and says what.
+  spec too_few_levels = priorities(board.tasks).size > board.levels
+  spec too_few_lines = priorities(started_tasks(board)).size > spare_lines(board).size
+  claim if too_few_levels or too_few_lines {
+    fails Shortage { of_levels, of_lines }
+      and of_levels == too_few_levels
+      and of_lines == too_few_lines
+  } else {
+    succeeds
+  }
+
+  // Every task gets one of the board's levels, and priorities are neither merged nor swapped.
+  claim if succeeds {
+    result.levels.size == board.tasks.size
+      and every level in result.levels { 1 <= level <= board.levels }
+  }
+
+  claim if succeeds {
+    every a, first in board.tasks {
+      every b, second in board.tasks {
+        (first.priority < second.priority) == (result.levels[a] < result.levels[b])
+      }
+    }
+  }
+
+  // No peripheral loses its line, and no line or level has two dispatchers.
+  claim if succeeds {
+    every dispatcher in result.dispatchers { is_spare(board, dispatcher.line) }
+  }
+
+  claim if succeeds {
+    every a, first in result.dispatchers {
+      every b, second in result.dispatchers {
+        if a < b { first.line < second.line and first.level < second.level }
+      }
+    }
+  }
+
+  // Every task that can be started has a dispatcher at its level.
+  claim if succeeds {
+    every id, task in board.tasks {
+      if task.trigger is :started(_) {
+        any dispatcher in result.dispatchers { dispatcher.level == result.levels[id] }
+      }
+    }
+  }
+
+  ranked = priorities(board.tasks)
+  dispatched = priorities(started_tasks(board))
+  spare = spare_lines(board)
+  shortage = Shortage {
+    of_levels: ranked.size > board.levels,
+    of_lines: dispatched.size > spare.size,
+  }
+
+  if shortage.of_levels or shortage.of_lines { fail shortage }
+
+  levels = board.tasks.map(task => level_of(ranked, task.priority))
+  dispatchers = List.filled_by(dispatched.size, at => {
+    Dispatcher { level: level_of(ranked, dispatched[at]), line: spare[at] }
+  })
+
+  Plan { levels, dispatchers }
+}

@@ -1,0 +1,30 @@
+import ./samples { board_of, weather }
+
+test "the weather station's dispatchers skip the peripherals' lines" {
+  plan = Plan.of(weather())
+  expect plan.levels == [4, 3, 2, 1, 1]
+  expect plan.dispatchers == [Dispatcher { level: 1, line: 1 }, Dispatcher { level: 2, line: 4 }]
+}
+
+test "a plan needs a level for each priority, and a line for each that has a started task" {
+  (lines, levels) = (each(1..5), each(0..5))
+  board = board_of("""
+    lines {lines}; levels {levels}; peripheral pin line 0
+    task a priority 0; work 1; task b priority 0; work 1
+    task c priority 9223372036854775807; work 1
+    task d priority 5 on pin; work 1
+    """)
+
+  if lines >= 3 and levels >= 3 {
+    expect Plan.of(board).levels == [1, 1, 3, 2]
+  } else {
+    expect Plan.of(board) fails Shortage { of_levels, of_lines }
+      and of_levels == (levels < 3)
+      and of_lines == (lines < 3)
+  }
+}
+
+test "a board with no tasks needs nothing" {
+  plan = Plan.of(board_of("lines 0; levels 0"))
+  expect plan.levels.is_empty() and plan.dispatchers.is_empty()
+}
