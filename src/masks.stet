@@ -1,0 +1,85 @@
+// Masking levels. To lock something, a task raises the controller's mask to the level of the most
+// urgent task that uses it. No other user can then begin, so nobody ever waits for a lock.
+import ./board { Board, Task }
+import ./controller { Level }
+import ./plan { Plan }
+
+spec fn locks(task: Task, shared: Int) -> Bool {
+  any step in task.steps { step is :lock(locked) and locked == shared }
+}
+
+// Says that `mask` is no higher than it has to be.
+spec fn is_needed(board: Board, plan: Plan, shared: Int, mask: Int) -> Bool {
+  mask == 0 or any id, task in board.tasks { locks(task, shared) and plan.levels[id] == mask }
+}
+
+// The mask for each piece of shared data.
+pub fn shared_masks(board: Board, plan: Plan) -> List<Level> {
+  require plan.levels.size == board.tasks.size
+
+  claim result.size == board.shared.size
+  claim every shared, mask in result {
+    every id, task in board.tasks {
+      if locks(task, shared) { plan.levels[id] <= mask }
+    }
+  }
+
+  claim every shared, mask in result { is_needed(board, plan, shared, mask) }
+
+  var masks = List<Level>.filled(board.shared.size, 0)
+  for id, task in board.tasks {
+    invariant masks.size == board.shared.size
+    invariant every shared, mask in masks { is_needed(board, plan, shared, mask) }
+    invariant every shared, mask in masks {
+      every done in 0..id {
+        if locks(board.tasks[done], shared) { plan.levels[done] <= mask }
+      }
+    }
+
+    raise_for(edit masks, task, plan.levels[id])
+  }
+
+  masks
+}
+
+fn raise_for(edit masks: List<Level>, task: Task, level: Level) {
+  claim masks.size == (old masks).size
+  claim every shared, before in old masks {
+    masks[shared] == if locks(task, shared) { max(before, level) } else { before }
+  }
+
+  for at, step in task.steps {
+    invariant masks.size == (old masks).size
+    invariant every shared, before in old masks {
+      masks[shared] == if task.steps[..at].has(:lock(shared)) { max(before, level) } else { before }
+    }
+
+    if step is :lock(locked) { masks[locked] = max(masks[locked], level) }
+  }
+}
+
+// A dispatcher's queues are shared data too: it takes from them, and every task that starts one of
+// its tasks adds to them.
+pub fn queue_mask(board: Board, plan: Plan, level: Level) -> Level {
+  require plan.levels.size == board.tasks.size
+
+  claim result >= level
+  claim every id, task in board.tasks {
+    every step in task.steps {
+      if step is :start(start) and plan.levels.get(start.task) == level {
+        plan.levels[id] <= result
+      }
+    }
+  }
+
+  var mask = level
+  for id, task in board.tasks {
+    for step in task.steps {
+      if step is :start(start) and plan.levels[start.task] == level {
+        mask = max(mask, plan.levels[id])
+      }
+    }
+  }
+
+  mask
+}

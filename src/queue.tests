@@ -1,0 +1,47 @@
+type Call = push([u8; 3]) | pop
+
+// Makes each call on a queue and on a Deque, with a guard byte on each side of the queue.
+fn check_against_deque(slots: Limit, slot_bytes: u8, calls: [Call]) {
+  queue = Queue { address: 1, slots, slot_bytes }
+  var ram = List.filled(queue.bytes() + 2, u8(0)), model = Deque<List<u8>>()
+  (ram[0], ram[queue.bytes() + 1]) = (0xaa, 0xaa)
+  for call in calls {
+    match call {
+      :push(bytes) => {
+        slot = queue.push(edit ram)
+        expect (slot is none) == (model.size == slots)
+        if slot is some(at) {
+          ram[at..at + slot_bytes].copy_from(bytes[..slot_bytes])
+          model.push_back(bytes[..slot_bytes])
+        }
+      }
+      :pop => {
+        slot = queue.pop(edit ram)
+        expect slot.map(at => copy ram[at..at + slot_bytes]) == model.pop_front()
+      }
+    }
+
+    expect queue.count(ram) == model.size and ram.first() == 0xaa and ram.last() == 0xaa
+  }
+}
+
+test "a queue is first in, first out, and stays in its bytes" (shape: u8, calls: List<Call>) {
+  check_against_deque(1 + shape % 4, shape / 4 % 4, calls)
+}
+
+test "a queue fills and wraps around, with narrow and with wide counters" {
+  slots = each(255, 256, 300)
+  var calls = List<Call>()
+  for pops in [slots - 7, slots + 1] {
+    for n in 0..=slots {
+      calls.push(:push([u8(n % 256), u8(n / 256), u8(pops % 256)]))
+    }
+
+    calls.grow_by(pops, :pop)
+  }
+
+  check_against_deque(u16(slots), 3, calls)
+}
+
+expect Queue { address: 0, slots: 255, slot_bytes: 2 }.bytes() == 512
+expect Queue { address: 0, slots: 256, slot_bytes: 0 }.bytes() == 4
