@@ -4,24 +4,26 @@ import ./board { Limit }
 
 pub data Queue { address: Size, slots: Limit, slot_bytes: u8 }
 
-fn Queue.counter_bytes(self) -> Int {
-  if @slots <= 255 { 1 } else { 2 }
+fn counter_bytes(slots: Size) -> Int {
+  if slots <= 255 { 1 } else { 2 }
 }
 
-fn Queue.oldest_address(self) -> Int { @address + @counter_bytes() }
+pub fn queue_bytes(slots: Size, slot_bytes: u8) -> Size {
+  2 * counter_bytes(slots) + slots * slot_bytes
+}
+
+fn Queue.oldest_address(self) -> Int { @address + counter_bytes(@slots) }
 
 fn Queue.slot_address(self, slot: Int) -> Int {
-  @address + 2 * @counter_bytes() + slot * @slot_bytes
+  @address + 2 * counter_bytes(@slots) + slot * @slot_bytes
 }
 
-pub fn Queue.bytes(self) -> Size { 2 * @counter_bytes() + Int(@slots) * @slot_bytes }
-
 fn Queue.load(self, ram: [u8], at: Int) -> u16 {
-  if @counter_bytes() == 1 { ram[at] } else { ram.load_le16(at) }
+  if counter_bytes(@slots) == 1 { ram[at] } else { ram.load_le16(at) }
 }
 
 fn Queue.store(self, edit ram: [u8], at: Int, value: Int) {
-  if @counter_bytes() == 1 { ram[at] = u8(value) } else { ram.store_le16(at, u16(value)) }
+  if counter_bytes(@slots) == 1 { ram[at] = u8(value) } else { ram.store_le16(at, u16(value)) }
 }
 
 fn Queue.wrapped(self, slot: Int) -> Int {

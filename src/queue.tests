@@ -3,8 +3,9 @@ type Call = push([u8; 3]) | pop
 // Makes each call on a queue and on a Deque, with a guard byte on each side of the queue.
 fn check_against_deque(slots: Limit, slot_bytes: u8, calls: [Call]) {
   queue = Queue { address: 1, slots, slot_bytes }
-  var ram = List.filled(queue.bytes() + 2, u8(0)), model = Deque<List<u8>>()
-  (ram[0], ram[queue.bytes() + 1]) = (0xaa, 0xaa)
+  size = queue_bytes(slots, slot_bytes)
+  var ram = List.filled(size + 2, u8(0)), model = Deque<List<u8>>()
+  (ram[0], ram[size + 1]) = (0xaa, 0xaa)
   for call in calls {
     match call {
       :push(bytes) => {
@@ -43,5 +44,5 @@ test "a queue fills and wraps around, with narrow and with wide counters" {
   check_against_deque(u16(slots), 3, calls)
 }
 
-expect Queue { address: 0, slots: 255, slot_bytes: 2 }.bytes() == 512
-expect Queue { address: 0, slots: 256, slot_bytes: 0 }.bytes() == 4
+expect queue_bytes(255, 2) == 512
+expect queue_bytes(256, 0) == 4
