@@ -2,7 +2,7 @@
 // Zeroed RAM is an empty queue.
 import ./board { Limit }
 
-pub data Queue { address: Size, slots: Limit, slot_bytes: u8 }
+pub data Queue { address: u16, slots: Limit, slot_bytes: u8 }
 
 fn counter_bytes(slots: Size) -> Int {
   if slots <= 255 { 1 } else { 2 }

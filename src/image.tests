@@ -1,0 +1,34 @@
+import ./samples { board_of, weather }
+
+fn link(board: Board) -> Image { Image.of(board, Plan.of(board)) }
+
+test "the weather station's tables, worked out by hand" {
+  tables = link(weather()).tables
+  expect tables.lines == [[0, 9, 3, 0], [1, 2, 1, 0], [2, 7, 7, 0], [4, 4, 2, 0]]
+  expect tables.dispatchers == [[1, 3, 44, 0, 4, 0], [4, 4, 50, 0, 1, 0]]
+  expect tables.tasks
+    == [[11, 0, 1, 53, 0, 1, 0, 0], [18, 0, 0, 55, 0, 2, 0, 0], [26, 0, 0, 57, 0, 2, 0, 2]]
+
+  expect tables.masks == [2, 1]
+  expect tables.bytes() == 54
+}
+
+test "an image fits in exactly its RAM, and not in a byte less" {
+  expect link(Board { ..weather(), ram: 91 }) succeeds
+  expect link(Board { ..weather(), ram: 90 }) fails TooLarge.ram(_)
+}
+
+test "a task's number has to fit in a byte" {
+  var text = "lines 1; levels 1"
+  for n in 0..256 { text.add("; task t{n} priority 1; work 1") }
+  expect link(board_of(text)).numbers[255] == 255
+  expect link(board_of(text + "; task last priority 1; work 1")) fails TooLarge.started_tasks(257)
+}
+
+test "the code has to fit in 16-bit addresses" {
+  var board = board_of("lines 1; levels 1; task a priority 1; work 1")
+  board.tasks[0].steps.grow_to(65_532, :work(1))
+  expect link(board).code.size == 65_536
+  board.tasks[0].steps.push(:work(1))
+  expect link(board) fails TooLarge.code(65_537)
+}

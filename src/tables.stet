@@ -1,0 +1,76 @@
+// The kernel's tables, byte for byte as they go in flash. Numbers are little-endian.
+import ./controller { Level, Line }
+import ./queue { Queue }
+
+pub const line_row_bytes = 4
+pub const dispatcher_row_bytes = 6
+pub const task_row_bytes = 8
+
+// What boot writes to the controller. A line that has no row is never touched.
+pub data LineRow { line: Line, priority: u8, vector: u16 }
+
+// `ready` holds the numbers of the tasks that wait. `mask` guards it and those tasks' inboxes.
+pub data DispatcherRow { line: Line, mask: Level, ready: Queue } where ready.slot_bytes == 1
+
+// Only a task that can be started has a row. A handler's vector points straight at its code.
+pub data TaskRow { entry: u16, dispatcher: u8, inbox: Queue }
+
+pub data Tables {
+  lines: List<[u8; line_row_bytes]> = [],
+  dispatchers: List<[u8; dispatcher_row_bytes]> = [],
+  tasks: List<[u8; task_row_bytes]> = [],
+  masks: List<u8> = [],
+}
+
+pub fn Tables.bytes(self) -> Int {
+  @lines.size * line_row_bytes
+    + @dispatchers.size * dispatcher_row_bytes
+    + @tasks.size * task_row_bytes
+    + @masks.size
+}
+
+fn low(word: u16) -> u8 { u8(word % 256) }
+fn high(word: u16) -> u8 { u8(word / 256) }
+
+pub fn LineRow.encode(self) -> [u8; line_row_bytes] {
+  claim LineRow.decode(result) == self
+
+  [u8(@line), @priority, low(@vector), high(@vector)]
+}
+
+pub fn LineRow.decode(row: [u8; line_row_bytes]) -> LineRow {
+  LineRow { line: row[0], priority: row[1], vector: row.load_le16(2) }
+}
+
+pub fn DispatcherRow.encode(self) -> [u8; dispatcher_row_bytes] {
+  claim DispatcherRow.decode(result) == self
+
+  (address, slots) = (@ready.address, @ready.slots)
+  [u8(@line), u8(@mask), low(address), high(address), low(slots), high(slots)]
+}
+
+pub fn DispatcherRow.decode(row: [u8; dispatcher_row_bytes]) -> DispatcherRow {
+  ready = Queue { address: row.load_le16(2), slots: row.load_le16(4), slot_bytes: 1 }
+  DispatcherRow { line: row[0], mask: row[1], ready }
+}
+
+pub fn TaskRow.encode(self) -> [u8; task_row_bytes] {
+  claim TaskRow.decode(result) == self
+
+  Queue { address, slots, slot_bytes } = @inbox
+  [
+    low(@entry),
+    high(@entry),
+    @dispatcher,
+    low(address),
+    high(address),
+    low(slots),
+    high(slots),
+    slot_bytes,
+  ]
+}
+
+pub fn TaskRow.decode(row: [u8; task_row_bytes]) -> TaskRow {
+  inbox = Queue { address: row.load_le16(3), slots: row.load_le16(5), slot_bytes: row[7] }
+  TaskRow { entry: row.load_le16(0), dispatcher: row[2], inbox }
+}
