@@ -1,0 +1,81 @@
+// The clock and the peripherals that drive a scheduler, and the events that it answers with.
+import ./board { Board, PeripheralId, SharedId, Start, TaskId, Tick, Ticks }
+
+pub type Input =
+  | boot(Start)
+  | fire(PeripheralId)
+  | run(Ticks)  // Take one step, of at most this many ticks.
+
+pub type Event =
+  | fired(PeripheralId)
+  | missed(PeripheralId)   // Its handler was already waiting, and will run only once.
+  | ignored(PeripheralId)  // It has no handler.
+  | started(Start)
+  | refused(Start)  // The task's inbox was full.
+  | began(Start)
+  | locked(TaskId, SharedId)
+  | unlocked(TaskId, SharedId)
+  | worked(TaskId, Ticks)
+  | ended(TaskId)
+  | idled(Ticks)
+
+// Switching costs are ignored, so only working and idling take time.
+pub fn Event.ticks(self) -> Tick {
+  if self is :worked(_, ticks) | :idled(ticks) { ticks } else { 0 }
+}
+
+pub type World {
+  board: read Board,
+  end: Tick,
+  pub readonly now: Tick = 0,
+  booted: Size = 0,
+  due: Heap<(Tick, Size)>,  // when each of the board's firings comes next
+}
+
+pub fn World.new(board: Board, end: Tick) -> World {
+  firsts = List.filled_by(board.firings.size, at => (board.firings[at].first, Size(at)))
+  World { board, end, due: Heap.of(firsts, (a, b) => a < b) }
+}
+
+// Everything that's due at a tick fires before any task moves at that tick.
+pub fn World.next(edit self) -> Input? {
+  if @now >= @end { return none }
+  if @board.boot.get(@booted) is some(start) {
+    @booted += 1
+    return :boot(start)
+  }
+
+  (tick, at) = @due.peek() else return :run(@end - @now)
+  if tick > @now { return :run(min(tick, @end) - @now) }
+  firing = @board.firings[at]
+  if firing.period is some(period) and period < @end - tick {
+    @due.replace_first((tick + period, at), (a, b) => a < b)
+  } else {
+    @due.pop((a, b) => a < b)
+  }
+
+  :fire(firing.peripheral)
+}
+
+pub fn World.advance(edit self, event: Event) { @now += event.ticks() }
+
+pub fn Event.describe(self, board: Board) -> Text {
+  match self {
+    :fired(peripheral) => "{board.peripherals[peripheral].name} fires"
+    :missed(peripheral) => "{board.peripherals[peripheral].name} fires: missed"
+    :ignored(peripheral) => "{board.peripherals[peripheral].name} fires: no handler"
+    :started(start) => "start {with_message(board, start)}"
+    :refused(start) => "start {with_message(board, start)}: refused"
+    :began(start) => "{with_message(board, start)} begins"
+    :locked(task, shared) => "{board.tasks[task].name} locks {board.shared[shared].name}"
+    :unlocked(task, shared) => "{board.tasks[task].name} unlocks {board.shared[shared].name}"
+    :worked(task, ticks) => "{board.tasks[task].name} works {ticks}"
+    :ended(task) => "{board.tasks[task].name} ends"
+    :idled(ticks) => "idle {ticks}"
+  }
+}
+
+fn with_message(board: Board, start: Start) -> Text {
+  task = board.tasks[start.task]
+  if task.message_bytes() == 0 { task.name } else { "{task.name}({start.message})" }
+}
