@@ -11,7 +11,7 @@ import ./tables { DispatcherRow, LineRow, Tables, TaskRow }
 pub const max_started_tasks = 256
 
 // The simulated processor's instructions. Each takes one address.
-pub type Instruction = idle | dispatch(u8) | begin(TaskId) | step(Step) | end(TaskId)
+pub type Instruction = idle | dispatch(u8) | begin(TaskId) | step(TaskId, Step) | end(TaskId)
 
 pub data Image {
   tables: Tables = Tables {},
@@ -85,7 +85,7 @@ fn Image.add_tasks(edit self, board: Board, plan: Plan, addresses: Map<Purpose, 
     }
 
     @code.push(:begin(id))
-    for step in task.steps { @code.push(:step(step)) }
+    for step in task.steps { @code.push(:step(id, step)) }
     @code.push(:end(id))
   }
 }

@@ -1,6 +1,4 @@
-import ./samples { board_of, weather }
-
-fn link(board: Board) -> Image { Image.of(board, Plan.of(board)) }
+import ./samples { board_of, link, weather }
 
 test "the weather station's tables, worked out by hand" {
   tables = link(weather()).tables

@@ -42,6 +42,8 @@ pub fn Layout.of(board: Board, plan: Plan) -> Layout {
   layout
 }
 
+pub fn Layout.stack_top(self) -> Size { @regions[0].bytes }
+
 // A dispatcher has a slot for every start that its tasks' inboxes can hold, so it never overflows.
 pub fn ready_slots(board: Board, plan: Plan, level: Level) -> Size {
   var slots = 0

@@ -1,0 +1,35 @@
+import ./samples { board_of, link, weather }
+
+fn run(board: Board, image: Image) {
+  compare(board, image, 200, (_, _) => {})
+}
+
+test "the weather station runs as it does under the reference scheduler" {
+  expect run(weather(), link(weather())) succeeds
+}
+
+test "a mask that's too low in the tables is caught" {
+  var image = link(weather())
+  image.tables.masks[0] = 1
+  expect run(weather(), image) fails Divergence { .. }
+}
+
+test "two priorities that are merged in the tables are caught" {
+  var image = link(weather())
+  image.tables.lines[3][1] = image.tables.lines[1][1]
+  expect run(weather(), image) fails Divergence { .. }
+}
+
+test "the stack is used to its last byte when every level is nested" {
+  board = board_of("""
+    lines 3; levels 3; shared x bytes 1; shared y bytes 1; boot a
+    task a priority 1 stack 5; lock x; lock y; start b 300; unlock y; unlock x; work 1
+    task b priority 2 message 2; start c 18446744073709551615; work 1
+    task c priority 3 message 11 stack 1; work 1
+    """)
+
+  image = link(board)
+  var most = 0
+  compare(board, image, 10, (_, machine) => { most = machine.most_stack_used() })
+  expect most == 10 + 5 + 15 and most == image.layout.stack_top()
+}

@@ -1,0 +1,195 @@
+// The simulated board: a processor, the interrupt controller, and exactly the RAM that was costed.
+// It has no scheduler. The whole kernel is `start`, `dispatch` and `raise_mask`, and all that those
+// know comes from the bytes of the tables.
+import ./board { Board, PeripheralId, Start, Step, TaskId, Tick, Ticks }
+import ./controller { Controller, Interrupt, Level }
+import ./image { Image }
+import ./tables { DispatcherRow, LineRow, TaskRow }
+import ./world { Event, Input }
+
+pub type Machine {
+  board: read Board,
+  image: read Image,
+  pub readonly controller: Controller,
+  ram: List<u8>,
+  program_counter: u16 = 0,
+  stack_pointer: Size,
+  lowest_stack_pointer: Size,
+  worked: List<Tick>,  // How far each task is into a `work` step, which stands for its own code.
+}
+
+pub fn Machine.new(board: Board, image: Image) -> Machine {
+  var controller = Controller()
+  for bytes in image.tables.lines {
+    row = LineRow.decode(bytes)
+    controller.enable(row.line, row.priority, row.vector)
+  }
+
+  Machine {
+    board,
+    image,
+    controller,
+    ram: List.filled(image.layout.bytes, u8(0)),
+    stack_pointer: image.layout.stack_top(),
+    lowest_stack_pointer: image.layout.stack_top(),
+    worked: List<Tick>.filled(board.tasks.size, 0),
+  }
+}
+
+pub fn Machine.stack_used(self) -> Int { @image.layout.stack_top() - @stack_pointer }
+pub fn Machine.most_stack_used(self) -> Int { @image.layout.stack_top() - @lowest_stack_pointer }
+
+pub fn Machine.apply(edit self, input: Input) -> Event {
+  match input {
+    :boot(start) => @start(start)
+    :fire(peripheral) => @fire(peripheral)
+    :run(ticks) => @run(ticks)
+  }
+}
+
+// The kernel
+
+// Returns the old mask.
+fn Machine.raise_mask(edit self, level: Level) -> Level {
+  before = @controller.mask
+  @controller.mask = max(before, level)
+  before
+}
+
+// Queues the message, and sets the dispatcher's pending bit.
+fn Machine.start(edit self, start: Start) -> Event {
+  number = @image.numbers[start.task] else panic("a handler can't be started")
+  task = TaskRow.decode(@image.tables.tasks[number])
+  dispatcher = DispatcherRow.decode(@image.tables.dispatchers[task.dispatcher])
+  old_mask = @raise_mask(dispatcher.mask)
+  slot = task.inbox.push(edit @ram)
+  if slot is some(at) {
+    store_message(edit @ram[at..at + task.inbox.slot_bytes], start.message)
+    turn = dispatcher.ready.push(edit @ram) else panic("a ready queue has room for all its inboxes")
+    @ram[turn] = number
+    @controller.pend(dispatcher.line)
+  }
+
+  @controller.mask = old_mask
+  if slot is none { :refused(start) } else { :started(start) }
+}
+
+// Moves the oldest waiting task's message to the stack, and jumps to that task. If more are waiting
+// it pends itself again. Looping over them here would keep out the handlers of its own level.
+fn Machine.dispatch(edit self, number: u8) {
+  dispatcher = DispatcherRow.decode(@image.tables.dispatchers[number])
+  old_mask = @raise_mask(dispatcher.mask)
+  turn = dispatcher.ready.pop(edit @ram) else panic("a dispatcher is only pended for a task")
+  task = TaskRow.decode(@image.tables.tasks[@ram[turn]])
+  slot = task.inbox.pop(edit @ram) else panic("a ready task has a message")
+  @grow_stack(task.inbox.slot_bytes)
+  @ram.copy_items(slot, @stack_pointer, task.inbox.slot_bytes)
+  if dispatcher.ready.count(@ram) > 0 { @controller.pend(dispatcher.line) }
+  @controller.mask = old_mask
+  @program_counter = task.entry
+}
+
+// A message is a little-endian number, padded with zeros to the size of its slot.
+fn store_message(edit slot: [u8], message: u64) {
+  var rest = message
+  for edit byte in slot {
+    byte = u8.wrap(rest)
+    rest >>= 8
+  }
+}
+
+fn load_message(slot: [u8]) -> u64 {
+  var message: u64 = 0
+  for byte in reverse slot { message = (message << 8) | byte }
+  message
+}
+
+// The hardware
+
+fn Machine.fire(edit self, peripheral: PeripheralId) -> Event {
+  line = @board.peripherals[peripheral].line
+  if not @controller.is_enabled(line) { return :ignored(peripheral) }
+  if @controller.is_pending(line) { return :missed(peripheral) }
+  @controller.pend(line)
+  :fired(peripheral)
+}
+
+fn Machine.grow_stack(edit self, bytes: Size) {
+  @stack_pointer = Size.of(@stack_pointer - bytes) else panic("the stack outgrew its costed size")
+  @lowest_stack_pointer = min(@lowest_stack_pointer, @stack_pointer)
+}
+
+fn Machine.push(edit self, byte: u8) {
+  @grow_stack(1)
+  @ram[@stack_pointer] = byte
+}
+
+fn Machine.pop(edit self) -> u8 {
+  @stack_pointer += 1
+  @ram[@stack_pointer - 1]
+}
+
+fn Machine.enter_interrupt(edit self, interrupt: Interrupt) {
+  for byte in @program_counter.be_bytes() { @push(byte) }
+  @push(u8(@controller.mask))
+  @program_counter = @controller.accept(interrupt)
+}
+
+fn Machine.leave_interrupt(edit self) {
+  @controller.mask = @pop()
+  @program_counter = @pop()
+  @program_counter |= u16(@pop()) << 8
+}
+
+fn Machine.run(edit self, most: Ticks) -> Event {
+  loop {
+    if @controller.winner() is some(interrupt) { @enter_interrupt(interrupt) }
+    match @image.code[@program_counter] {
+      :dispatch(number) => @dispatch(number)
+      :idle => return :idled(most)
+      :begin(task) => return @begin(task)
+      :step(task, step) => return @step(task, step, most)
+      :end(task) => return @end(task)
+    }
+  }
+}
+
+// The tasks' own code
+
+fn Machine.begin(edit self, task: TaskId) -> Event {
+  message = load_message(@ram[@stack_pointer..@stack_pointer + @board.tasks[task].message_bytes()])
+  @grow_stack(@board.tasks[task].stack_bytes)
+  @program_counter += 1
+  :began(Start { task, message })
+}
+
+fn Machine.end(edit self, task: TaskId) -> Event {
+  @stack_pointer += Int(@board.tasks[task].stack_bytes) + @board.tasks[task].message_bytes()
+  @leave_interrupt()
+  :ended(task)
+}
+
+fn Machine.step(edit self, task: TaskId, step: Step, most: Ticks) -> Event {
+  event: Event = match step {
+    :work(total) => {
+      ticks = min(most, total - @worked[task])
+      @worked[task] += ticks
+      if @worked[task] < total { return :worked(task, ticks) }
+      @worked[task] = 0
+      :worked(task, ticks)
+    }
+    :lock(shared) => {
+      old_mask = @raise_mask(@image.tables.masks[shared])
+      @push(u8(old_mask))
+      :locked(task, shared)
+    }
+    :unlock(shared) => {
+      @controller.mask = @pop()
+      :unlocked(task, shared)
+    }
+    :start(start) => @start(start)
+  }
+
+  @program_counter += 1
+  event
+}
