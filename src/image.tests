@@ -1,4 +1,4 @@
-import ./samples { board_of, link, weather }
+import ./samples { board_of, link, random_board, weather }
 
 test "the weather station's tables, worked out by hand" {
   tables = link(weather()).tables
@@ -29,4 +29,17 @@ test "the code has to fit in 16-bit addresses" {
   expect link(board).code.size == 65_536
   board.tasks[0].steps.push(:work(1))
   expect link(board) fails TooLarge.code(65_537)
+}
+
+test "a peripheral's line leads to its own handler, or has no row" (seed: u64) {
+  board = random_board(seed)
+  image = link(board)
+  rows = image.tables.lines.map(row => LineRow.decode(row))
+  for id, peripheral in board.peripherals {
+    targets = rows.filter(row => row.line == peripheral.line).map(row => image.code[row.vector])
+    match board.handler_of(id) {
+      some(task) => expect targets == [:begin(task)]
+      none => expect targets.is_empty()
+    }
+  }
 }

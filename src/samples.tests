@@ -1,4 +1,5 @@
 // Boards for the tests of every module.
+import random
 import ./board { Board }
 import ./image { Image }
 import ./parse { parse }
@@ -12,3 +13,58 @@ pub fn weather() -> Board { parse(weather_text) }
 pub fn board_of(statements: Str) -> Board { parse(statements.replace("; ", "\n")) }
 
 pub fn link(board: Board) -> Image { Image.of(board, Plan.of(board)) }
+
+// A board that always has a plan. Priorities often tie, peripherals sit on any line, and the load
+// runs from idle to hopeless.
+pub fn random_board(seed: u64) -> Board {
+  var rng = random.new(seed)
+  priorities = if rng.chance(0.2) { 40 } else { rng.between(1, 4) }
+  (peripherals, started) = (rng.between(1, 5), rng.between(1, 2 * priorities))
+  var lines = List.filled_by(if rng.chance(0.5) { 64 } else { peripherals + priorities }, n => n)
+  rng.shuffle(edit lines)
+
+  var text = "lines {lines.size}; levels {priorities}"
+  for n in 0..3 { text.add("; shared x{n} bytes {n}") }
+  sizes = List.filled_by(started, _ => [0, 1, 2, 9][rng.below(4)])
+  for n, size in sizes {
+    text.add("; task t{n} priority {7 * rng.below(priorities)} limit {rng.between(1, 3)}")
+    text.add(" message {size} stack {rng.below(3)}{random_steps(edit rng, sizes)}")
+  }
+
+  for n in 0..peripherals {
+    text.add("; peripheral p{n} line {lines[n]}")
+    text.add("; fire p{n} at {rng.below(10)} every {rng.between(1, 60)}")
+    if rng.chance(0.2) { continue }
+    text.add("; task h{n} priority {7 * rng.below(priorities)} on p{n}")
+    text.add(random_steps(edit rng, sizes))
+  }
+
+  for _ in 0..rng.below(4) { text.add("; boot {random_start(edit rng, sizes)}") }
+  board_of(text)
+}
+
+fn random_start(edit rng: random.Rng, sizes: [Int]) -> Text {
+  task = rng.below(sizes.size)
+  if sizes[task] == 0 { return "t{task}" }
+  "t{task} {rng.next() >> (64 - 8 * min(sizes[task], 8))}"
+}
+
+fn random_steps(edit rng: random.Rng, sizes: [Int]) -> Text {
+  var text = "", held = List<Int>()
+  for _ in 0..rng.below(9) {
+    shared = rng.below(3)
+    match rng.below(4) {
+      0 => text.add("; start {random_start(edit rng, sizes)}")
+      1 if not held.has(shared) => {
+        held.push(shared)
+        text.add("; lock x{shared}")
+      }
+      2 => if held.pop() is some(last) { text.add("; unlock x{last}") }
+      else => text.add("; work {rng.between(1, 4)}")
+    }
+  }
+
+  if not text.contains("work") { text.add("; work 1") }
+  for shared in reverse held { text.add("; unlock x{shared}") }
+  text
+}

@@ -1,0 +1,80 @@
+// Checks the machine's events against the rules themselves. That would catch a mistake that the
+// reference scheduler shared.
+import ./board { SharedId }
+import ./compare { compare }
+import ./samples { link, random_board }
+
+type Audit {
+  waiting: List<Start> = [],  // oldest first
+  unfinished: List<TaskId> = [],
+  held: List<SharedId> = [],
+}
+
+fn Audit.count(self, task: TaskId?) -> Int { @waiting.count(start => start.task == task) }
+
+fn Audit.is_full(self, board: Board, task: TaskId) -> Bool {
+  board.tasks[task].trigger is :started(inbox) and @count(task) >= inbox.limit
+}
+
+// A task may wait for a less urgent one only while data is held that it, or a task at least as
+// urgent, uses.
+fn Audit.may_wait(self, board: Board, waiter: TaskId, runner: TaskId) -> Bool {
+  priority = board.tasks[waiter].priority
+  priority <= board.tasks[runner].priority or board.tasks.any(user => {
+    user.priority >= priority and @held.any(shared => user.steps.has(:lock(shared)))
+  })
+}
+
+fn Audit.begin(edit self, board: Board, start: Start) {
+  task = board.tasks[start.task]
+  expect @unfinished.all(other => board.tasks[other].priority < task.priority)
+  expect @waiting.all(other => board.tasks[other.task].priority <= task.priority)
+  oldest = @waiting.find_where(other => {
+    peer = board.tasks[other.task]
+    other.task == start.task
+      or task.is_started() and peer.is_started() and peer.priority == task.priority
+  })
+
+  expect oldest is some(at) and @waiting.remove(at) == start
+  @unfinished.push(start.task)
+}
+
+fn Audit.add(edit self, board: Board, event: Event) {
+  match event {
+    :fired(peripheral) => {
+      task = board.handler_of(peripheral) else panic("a peripheral with no handler interrupted")
+      expect @count(task) == 0
+      @waiting.push(Start { task, message: 0 })
+    }
+    :missed(peripheral) => expect @count(board.handler_of(peripheral)) == 1
+    :ignored(peripheral) => expect board.handler_of(peripheral) is none
+    :started(start) => {
+      expect not @is_full(board, start.task)
+      @waiting.push(start)
+    }
+    :refused(start) => expect @is_full(board, start.task)
+    :began(start) => @begin(board, start)
+    :locked(_, shared) => {
+      expect not @held.has(shared)
+      @held.push(shared)
+    }
+    :unlocked(_, shared) => expect @held.pop() == shared
+    :worked(task, _) => {
+      expect @unfinished.last() == task
+      expect @waiting.all(start => @may_wait(board, start.task, task))
+    }
+    :ended(task) => expect @unfinished.pop() == task
+    :idled(_) => expect @waiting.is_empty() and @unfinished.is_empty()
+  }
+}
+
+test "any board runs in the reference's order, in its costed RAM, and by the rules" (seed: u64) {
+  board = random_board(seed)
+  var audit = Audit {}
+  compare(board, link(board), 300, (pair, machine) => {
+    audit.add(board, pair.controller)
+    if audit.unfinished.is_empty() {
+      expect machine.stack_used() == 0 and machine.controller.mask == 0
+    }
+  })
+}
