@@ -40,7 +40,7 @@ task report priority 10 limit 2 message 2 stack 16
   work 5
 
 boot report 1
-fire timer at 2 every 15
+fire timer at 2 every 12
 fire serial at 21
 fire serial at 23
 fire serial at 24

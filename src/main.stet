@@ -1,23 +1,33 @@
 // irqplan: the command line. Only this file does input and output.
 import cli
 import io
-import ./board { Board }
+import ./board { Board, Tick }
+import ./compare { Divergence }
 import ./image { Image }
 import ./listing { listing }
 import ./parse { parse }
 import ./plan { Plan }
+import ./run { explain_divergence, run }
 import ./shortage { explain_shortage, explain_size }
 
 // Maps a board's tasks onto its spare interrupt lines.
 type Command =
-  | plan(board: cli.File)  // print the tables and their memory cost
+  | plan(board: cli.File)      // print the tables and their memory cost
+  | run(board: cli.File, Run)  // run the tables on the simulated controller, beside the reference
+
+data Run {
+  ticks: Tick = 80,  // how long to run
+  trace: Bool,       // print every event
+}
 
 Command is cli.Cli
+Run is cli.Cli
 
 table Trouble | exit_code: u8 {
   shortage    | 1
   bad_input   | 2
   lost_output | 3
+  divergence  | 4
 }
 
 type Failure { trouble: Trouble, message: Text }
@@ -51,6 +61,15 @@ fn execute(command: Command) {
       board = read_board(file)
       (plan, image) = build(board)
       io.with_stdout(print => print(listing(board, plan, image)))
+    }
+    :run(file, options) => {
+      board = read_board(file)
+      (_, image) = build(board)
+      io.with_stdout(
+        print => run(board, image, options.ticks, options.trace, print)
+      ) catch Divergence(divergence) {
+        fail Failure { trouble: :divergence, message: explain_divergence(board, divergence) }
+      }
     }
   }
 }

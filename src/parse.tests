@@ -28,7 +28,7 @@ test "the weather station is read" {
   }
 
   expect board.boot == [Start { task: 4, message: 1 }]
-  expect board.firings[0] == Firing { peripheral: 0, first: 2, period: 15 }
+  expect board.firings[0] == Firing { peripheral: 0, first: 2, period: 12 }
   expect board.firings[1] == Firing { peripheral: 1, first: 21, period: none }
 }
 

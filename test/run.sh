@@ -34,6 +34,10 @@ END
 expect_exit 0 "$PROGRAM" plan blink
 expect_text out 'RAM:   11 bytes'
 
+expect_exit 0 "$PROGRAM" run blink --ticks 20 --trace
+expect_text out 'blink begins'
+expect_text out 'agree on 18 events in 20 ticks'
+
 sed 's/levels 2/levels 1/' blink > flat
 expect_exit 1 "$PROGRAM" plan flat
 expect_text err 'Too few priority levels'

@@ -1,0 +1,55 @@
+import ./samples { board_of, link, weather }
+
+fn report(board: Board, image: Image, ticks: Tick, traces: Bool) -> Text {
+  var output = List<u8>()
+  run(board, image, ticks, traces, bytes => output.extend(bytes))
+  output.utf8_lossy()
+}
+
+fn overloaded() -> Board {
+  board_of("""
+    lines 2; levels 2; peripheral pin line 0; fire pin at 0 every 1
+    task a priority 2 on pin; start b; work 2
+    task b priority 1; work 1
+    """)
+}
+
+test "refused starts and missed firings are counted" {
+  expect report(overloaded(), link(overloaded()), 5, false).ends_with("""
+    Totals
+      task  finished  ticks  starts refused  firings missed
+      a            2      5               0               2
+      b            0      0               2               0
+
+    Deepest stack: 3 of 6 bytes.
+    Same order: the controller and the reference agree on 18 events in 5 ticks.
+
+    """)
+}
+
+test "a trace shows that a start sets a pending bit" {
+  expect report(overloaded(), link(overloaded()), 1, true).starts_with("""
+    Trace
+      tick  mask  pending   controller                    reference
+         0     0  0         pin fires                     pin fires
+         0     2  -         a begins                      a begins
+         0     2  1         start b                       start b
+         0     2  1         a works 1                     a works 1
+
+
+    """)
+}
+
+test "wrong tables are reported at the first event that differs" {
+  var image = link(weather())
+  image.tables.masks[0] = 1
+  message = report(weather(), image, 80, false) catch Divergence(e) {
+    explain_divergence(weather(), e)
+  }
+
+  expect message == """
+    The order differs at tick 15. That's a bug in irqplan, so don't use these tables.
+      controller: sample begins
+      reference:  record works 2
+    """
+}
