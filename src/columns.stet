@@ -7,7 +7,12 @@ pub fn columns(header: Str, take rows: List<List<Text>>) -> Text {
   titles = header.split('|').list()
   rows.insert(0, titles.map(title => copy title.trim_prefix(">")))
   alignments = titles.map(title => if title.starts_with(">") { unicode.Align.right } else { :left })
-  unicode.format_table(rows, alignments).lines().map(line => "  {line.trim_end()}\n").join("")
+  var text = ""
+  for line in unicode.format_table(rows, alignments).lines() {
+    text.add(if line.is_blank() { "\n" } else { "  {line.trim_end()}\n" })
+  }
+
+  text
 }
 
 expect columns("name|>size", [["a", "1"], ["longer", "22"]])

@@ -3,6 +3,7 @@ import server/scenarios { CommandResult, run_command, start_command, write_file 
 import ./samples { weather_text }
 
 const weather_plan: Str = embed "../test/weather.plan"
+const weather_run: Str = embed "../test/weather.run"
 
 fn with_tool(scene: fn()) {
   scenarios.run(main, autostart: false, files: [("weather", weather_text)], scene)
@@ -11,6 +12,14 @@ fn with_tool(scene: fn()) {
 test "plan prints the tables and their cost" with scenarios {
   with_tool(() => {
     expect run_command("plan weather") == CommandResult { stdout: weather_plan }
+  })
+}
+
+test "run draws both schedules, and gives its verdict" with scenarios {
+  with_tool(() => {
+    expect run_command("run weather") == CommandResult { stdout: weather_run }
+    expect run_command("run weather --ticks 0").stdout.ends_with("0 events in 0 ticks.\n")
+    expect run_command("run weather --ticks -1").exit_code == 2
   })
 }
 

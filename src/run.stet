@@ -4,6 +4,7 @@ import ./columns { columns }
 import ./compare { Divergence, Pair, compare }
 import ./controller { Controller }
 import ./image { Image }
+import ./timeline { Timeline, side_by_side }
 import ./world { Event }
 
 type Totals { finished: Int = 0, ticks: Int = 0, refused: Int = 0, missed: Int = 0 }
@@ -54,12 +55,15 @@ fn trace_pair(board: Board, pair: Pair, controller: Controller) -> Text {
 
 pub fn run<E>(board: Board, image: Image, ticks: Tick, traces: Bool, print: fn([u8]) fails E) {
   var totals = List.filled(board.tasks.size, Totals {}), events = 0, stack = 0
+  var controller = Timeline(board), reference = Timeline(board)
   if traces {
     print("Trace\n" + trace_line("tick", "mask", "pending", "controller", "reference"))
   }
 
   compare(board, image, ticks, (pair, machine) => {
     if traces { print(trace_pair(board, pair, machine.controller)) }
+    controller.add(board, pair.controller)
+    reference.add(board, pair.reference)
     count(edit totals, board, pair.controller)
     events += 1
     stack = machine.most_stack_used()
@@ -67,6 +71,7 @@ pub fn run<E>(board: Board, image: Image, ticks: Tick, traces: Bool, print: fn([
 
   if traces { print("\n") }
   print("""
+    {side_by_side(board, controller, reference)}
     Totals
     {totals_table(board, totals)}
     Deepest stack: {stack.with_commas()} of {image.layout.stack_top().with_noun("byte")}.

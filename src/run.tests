@@ -53,3 +53,27 @@ test "wrong tables are reported at the first event that differs" {
       reference:  record works 2
     """
 }
+
+test "the timeline shows a task waiting for a lock" {
+  board = board_of("""
+    lines 2; levels 2; peripheral pin line 0; shared x bytes 1; boot a; fire pin at 2
+    task a priority 1; work 1; lock x; work 3; unlock x; work 1
+    task b priority 2 on pin; work 1; lock x; work 1; unlock x
+    """)
+
+  expect report(board, link(board), 12, false).starts_with("""
+    The first 12 ticks (# runs, L runs with a lock, - waits)
+         controller    reference
+         0         10  0         10
+      a  #LLL--#.....  #LLL--#.....
+      b  ..--#L......  ..--#L......
+
+    """)
+}
+
+test "a long run is compared to its end, but only its beginning is drawn" {
+  board = board_of("lines 1; levels 1; boot a; task a priority 1; work 9223372036854775807")
+  output = report(board, link(board), Int.max_value(), false)
+  expect output.starts_with("The first 200 ticks")
+  expect output.ends_with("3 events in 9,223,372,036,854,775,807 ticks.\n")
+}
