@@ -22,3 +22,16 @@
 7. A start within a task's message limit is delivered once, in order. One beyond it is refused, and I'm told.
 
 ## Other rules
+- A limit counts the starts that wait. A start's slot is free again as soon as its task begins.
+- A refused start is dropped and counted, and the task that made it carries on.
+- A peripheral that fires while its handler is already waiting is counted as missed. One that has no
+  handler does nothing.
+- A peripheral has at most one handler, and no task may start a handler, since that would fake the
+  peripheral's interrupt.
+- Only `work` takes time. All that's due at a tick fires before any task moves at that tick, so a
+  task can be preempted between its last work and its end.
+- A run stops as soon as the clock reaches `--ticks`, so a task whose work ends just then isn't counted
+  as finished. The whole run is compared and counted, but only its first 200 ticks are drawn.
+- A message is a number below 2^64 that fits the task's message size, or 0 if it's left out.
+- Shortages of levels and of lines are reported together. RAM, the 256 started tasks and the 65,536
+  code addresses are checked after those, one at a time.
