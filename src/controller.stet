@@ -74,29 +74,17 @@ fn arbitrate(planes: [u64; 8], asking: u64) -> (u8, u64) {
 
   var rivals = asking, priority: u8 = 0
   for k in reverse 0..8 {
-    invariant (rivals == 0) == (asking == 0)
+    // The rivals are the asking lines whose priorities begin with the best bits found so far.
     invariant every line in 0..64 {
       has_bit(rivals, line) == (has_bit(asking, line) and top_bits(planes, line, k) == priority)
     }
 
-    invariant every line in 0..64 {
-      if has_bit(asking, line) { top_bits(planes, line, k) <= priority }
-    }
-
     ahead = rivals & planes[k]
-    proof common_bits(rivals, planes[k])
     rivals = if ahead != 0 { ahead } else { rivals }
     priority = priority * 2 + u8(Int(ahead != 0))
   }
 
   (priority, rivals)
-}
-
-proof fn common_bits(a: u64, b: u64) {
-  claim every k in 0..64 { has_bit(a & b, k) == (has_bit(a, k) and has_bit(b, k)) } by bits
-  claim every k in 0..64 {
-    if has_bit(a, k) and has_bit(b, k) { (a & b) != 0 }
-  } by bits
 }
 
 // Chooses the line that interrupts now.
@@ -119,10 +107,6 @@ pub fn Controller.winner(self) -> Interrupt? {
   if asking == 0 { return none }
   (priority, lines) = arbitrate(@planes, asking)
   if level_of(priority) <= @mask { return none }
-  prove if lines != 0 { has_bit(lines, lines.trailing_zeros()) } by bits
-  prove every line in 0..64 {
-    if has_bit(lines, line) { lines.trailing_zeros() <= line }
-  } by bits
 
   Interrupt { line: lines.trailing_zeros(), priority }
 }

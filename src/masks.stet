@@ -27,17 +27,7 @@ pub fn shared_masks(board: Board, plan: Plan) -> List<Level> {
   claim every shared, mask in result { is_needed(board, plan, shared, mask) }
 
   var masks = List<Level>.filled(board.shared.size, 0)
-  for id, task in board.tasks {
-    invariant masks.size == board.shared.size
-    invariant every shared, mask in masks { is_needed(board, plan, shared, mask) }
-    invariant every shared, mask in masks {
-      every done in 0..id {
-        if locks(board.tasks[done], shared) { plan.levels[done] <= mask }
-      }
-    }
-
-    raise_for(edit masks, task, plan.levels[id])
-  }
+  for id, task in board.tasks { raise_for(edit masks, task, plan.levels[id]) }
 
   masks
 }
@@ -48,12 +38,7 @@ fn raise_for(edit masks: List<Level>, task: Task, level: Level) {
     masks[shared] == if locks(task, shared) { max(before, level) } else { before }
   }
 
-  for at, step in task.steps {
-    invariant masks.size == (old masks).size
-    invariant every shared, before in old masks {
-      masks[shared] == if task.steps[..at].has(:lock(shared)) { max(before, level) } else { before }
-    }
-
+  for step in task.steps {
     if step is :lock(locked) { masks[locked] = max(masks[locked], level) }
   }
 }
