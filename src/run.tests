@@ -77,3 +77,8 @@ test "a long run is compared to its end, but only its beginning is drawn" {
   expect output.starts_with("The first 200 ticks")
   expect output.ends_with("3 events in 9,223,372,036,854,775,807 ticks.\n")
 }
+
+test "events after the drawing ends are still counted" {
+  output = report(overloaded(), link(overloaded()), 300, false)
+  expect output.starts_with("The first 200 ticks") and output.contains("a          149    300")
+}
