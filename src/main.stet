@@ -55,6 +55,14 @@ fn build(board: Board) -> (Plan, Image) {
   (plan, image)
 }
 
+fn print_run(board: Board, image: Image, options: Run) {
+  io.with_stdout(
+    print => run(board, image, options.ticks, options.trace, print)
+  ) catch Divergence(divergence) {
+    fail Failure { trouble: :divergence, message: explain_divergence(board, divergence) }
+  }
+}
+
 fn execute(command: Command) {
   match command {
     :plan(file) => {
@@ -65,18 +73,14 @@ fn execute(command: Command) {
     :run(file, options) => {
       board = read_board(file)
       (_, image) = build(board)
-      io.with_stdout(
-        print => run(board, image, options.ticks, options.trace, print)
-      ) catch Divergence(divergence) {
-        fail Failure { trouble: :divergence, message: explain_divergence(board, divergence) }
-      }
+      print_run(board, image, options)
     }
   }
 }
 
-fn main() -> u8 {
-  command = cli.read<Command>("irqplan") catch e { return cli.report(e) }
-  execute(command) catch e {
+// Does the job, reports any trouble, and returns the exit code.
+fn exit_code_of(job: fn() fails Failure | io.Error) -> u8 {
+  job() catch e {
     failure = match e {
       Failure(failure) => failure
       io.Error(lost) => Failure {
@@ -90,4 +94,9 @@ fn main() -> u8 {
   }
 
   0
+}
+
+fn main() -> u8 {
+  command = cli.read<Command>("irqplan") catch e { return cli.report(e) }
+  exit_code_of(() => execute(command))
 }

@@ -1,6 +1,6 @@
 // These tests run the real main on a simulated machine.
 import server/scenarios { CommandResult, run_command, start_command, write_file }
-import ./samples { weather_text }
+import ./samples { link, weather, weather_text }
 
 const weather_plan: Str = embed "../test/weather.plan"
 const weather_run: Str = embed "../test/weather.run"
@@ -79,5 +79,26 @@ test "a reader that goes away ends the tool with 141" with scenarios {
     process = start_command("plan weather")
     process.close_output()
     expect process.wait_for_exit(1m) == 141
+  })
+}
+
+// No board file leads to a divergence, so this stands in for a main that has linked a wrong mask.
+fn main_with_wrong_mask() -> u8 {
+  board = weather() catch _ { panic("the example is a valid board") }
+  var image = link(board) catch _ { panic("the example fits its board") }
+  image.tables.masks[0] = 1
+  exit_code_of(() => print_run(board, image, Run { trace: false }))
+}
+
+test "a divergence is explained, gives no verdict, and exits with 4" with scenarios {
+  scenarios.run(main_with_wrong_mask, autostart: false, () => {
+    stderr = """
+      The order differs at tick 15. That's a bug in irqplan, so don't use these tables.
+        controller: sample begins
+        reference:  record works 2
+
+      """
+
+    expect run_command("") == CommandResult { exit_code: 4, stderr }
   })
 }

@@ -45,5 +45,10 @@ expect_text err 'Too few priority levels'
 expect_exit 2 "$PROGRAM" plan missing
 expect_text err 'no such file or folder'
 
+for command in plan run; do
+  expect_exit 3 sh -c '"$PROGRAM" "$1" blink > /dev/full' sh "$command"
+  expect_text err 'The output is incomplete'
+done
+
 expect_exit 0 "$PROGRAM" --help
 expect_text out usage
