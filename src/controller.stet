@@ -31,12 +31,26 @@ pub type Controller {
   vectors: [u16; max_lines] = [0; max_lines],
 }
 
-pub fn Controller.new() -> Controller { Controller {} }
+pub fn Controller.new() -> Controller {
+  claim result.mask == 0
+  claim every line in 0..64 { not result.pending_bit(line) and not result.enable_bit(line) }
+
+  Controller {}
+}
 
 fn bit(line: Line) -> u64 { u64(1) << line }
 
-pub fn Controller.is_pending(self, line: Line) -> Bool { (@pending & bit(line)) != 0 }
-pub fn Controller.is_enabled(self, line: Line) -> Bool { (@enabled & bit(line)) != 0 }
+pub fn Controller.is_pending(self, line: Line) -> Bool {
+  claim result == @pending_bit(line)
+
+  (@pending & bit(line)) != 0
+}
+
+pub fn Controller.is_enabled(self, line: Line) -> Bool {
+  claim result == @enable_bit(line)
+
+  (@enabled & bit(line)) != 0
+}
 
 // A line's priority register from bit `low` up, read back one bit at a time.
 spec fn top_bits(planes: [u64; 8], line: Int, low: Int) -> Int {
@@ -46,19 +60,61 @@ spec fn top_bits(planes: [u64; 8], line: Int, low: Int) -> Int {
   2 * top_bits(planes, line, low + 1) + Int(has_bit(planes[low], line))
 }
 
-spec fn Controller.priority(self, line: Line) -> Int { top_bits(@planes, line, 0) }
-spec fn Controller.is_asking(self, line: Line) -> Bool { has_bit(@pending & @enabled, line) }
+// A line's four registers, as the claims read them.
+pub spec fn Controller.pending_bit(self, line: Int) -> Bool { has_bit(@pending, line) }
+pub spec fn Controller.enable_bit(self, line: Int) -> Bool { has_bit(@enabled, line) }
+pub spec fn Controller.priority(self, line: Int) -> Int { top_bits(@planes, line, 0) }
+pub spec fn Controller.vector(self, line: Line) -> Int { @vectors[line] }
+
+pub spec fn Controller.is_asking(self, line: Int) -> Bool {
+  @pending_bit(line) and @enable_bit(line)
+}
+
+// Says that only the mask and the pending bits may differ.
+pub spec fn Controller.is_set_up_like(self, other: Controller) -> Bool {
+  @enabled == other.enabled and @planes == other.planes and @vectors == other.vectors
+}
 
 pub fn Controller.enable(edit self, line: Line, priority: u8, vector: u16) {
+  claim @enable_bit(line) and @priority(line) == priority and @vector(line) == vector
+  claim @mask == old @mask and @pending == old @pending
+  claim every other in 0..64 {
+    if other != line {
+      @enable_bit(other) == (old self).enable_bit(other)
+        and @priority(other) == (old self).priority(other)
+        and @vector(other) == (old self).vector(other)
+    }
+  }
+
+  spec before = @planes
   for k in 0..8 {
+    invariant every j in 0..8 {
+      every n in 0..64 {
+        has_bit(@planes[j], n)
+          == if j < k and n == line { has_bit(priority, j) } else { has_bit(before[j], n) }
+      }
+    }
+
     @planes[k] = (@planes[k] & ~bit(line)) | (u64((priority >> k) & 1) << line)
+  }
+
+  proof reads_back(@planes, line, priority, 0)
+  prove every other in 0..64 {
+    if other != line { top_bits(@planes, other, 0) == top_bits(before, other, 0) }
+  } by {
+    reads_the_same(@planes, before, other, 0)
   }
 
   @vectors[line] = vector
   @enabled |= bit(line)
 }
 
-pub fn Controller.pend(edit self, line: Line) { @pending |= bit(line) }
+pub fn Controller.pend(edit self, line: Line) {
+  claim every n in 0..64 { @pending_bit(n) == (n == line or (old self).pending_bit(n)) }
+  claim @mask == old @mask and @is_set_up_like(old self)
+
+  @pending |= bit(line)
+}
 
 // Returns the highest priority among the asking lines, and the lines that have it. Like a hardware
 // arbiter, it compares them all at once, from the top bit down.
@@ -113,7 +169,30 @@ pub fn Controller.winner(self) -> Interrupt? {
 
 // Clears the winner's pending bit, masks its level, and returns its handler's address.
 pub fn Controller.accept(edit self, interrupt: Interrupt) -> u16 {
+  claim every n in 0..64 {
+    @pending_bit(n) == (n != interrupt.line and (old self).pending_bit(n))
+  }
+
+  claim @mask == interrupt.priority / 2 and @is_set_up_like(old self)
+  claim result == @vector(interrupt.line)
+
   @pending &= ~bit(interrupt.line)
   @mask = level_of(interrupt.priority)
   @vectors[interrupt.line]
+}
+
+proof fn reads_back(planes: [u64; 8], line: Int, priority: u8, low: Int) {
+  require 0 <= low <= 8, every k in 0..8 { has_bit(planes[k], line) == has_bit(priority, k) }
+  decreases 8 - low
+  claim top_bits(planes, line, low) == u64(priority) >> low
+
+  if low < 8 { reads_back(planes, line, priority, low + 1) }
+}
+
+proof fn reads_the_same(a: [u64; 8], b: [u64; 8], line: Int, low: Int) {
+  require 0 <= low <= 8, every k in 0..8 { has_bit(a[k], line) == has_bit(b[k], line) }
+  decreases 8 - low
+  claim top_bits(a, line, low) == top_bits(b, line, low)
+
+  if low < 8 { reads_the_same(a, b, line, low + 1) }
 }
