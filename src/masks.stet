@@ -57,6 +57,13 @@ pub fn queue_mask(board: Board, plan: Plan, level: Level) -> Level {
     }
   }
 
+  // It holds back no more levels than it must.
+  claim result == level or any id, task in board.tasks {
+    plan.levels[id] == result and any step in task.steps {
+      step is :start(start) and plan.levels.get(start.task) == level
+    }
+  }
+
   var mask = level
   for id, task in board.tasks {
     for step in task.steps {
