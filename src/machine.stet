@@ -4,6 +4,7 @@
 import ./board { Board, PeripheralId, Start, Step, TaskId, Tick, Ticks }
 import ./controller { Controller, Interrupt, Level }
 import ./image { Image }
+import ./queue { Queue }
 import ./tables { DispatcherRow, LineRow, TaskRow }
 import ./world { Event, Input }
 
@@ -40,6 +41,10 @@ pub fn Machine.stack_used(self) -> Int { @image.layout.stack_top() - @stack_poin
 pub fn Machine.most_stack_used(self) -> Int { @image.layout.stack_top() - @lowest_stack_pointer }
 
 pub fn Machine.apply(edit self, input: Input) -> Event {
+  claim never uses Queue.push except [Machine.enqueue]
+  claim never uses Queue.pop except [Machine.dequeue]
+  claim never uses Queue.count except [Machine.enqueue, Machine.dequeue]
+
   match input {
     :boot(start) => @start(start)
     :fire(peripheral) => @fire(peripheral)
@@ -56,37 +61,64 @@ fn Machine.raise_mask(edit self, level: Level) -> Level {
   before
 }
 
-// Queues the message, and sets the dispatcher's pending bit.
 fn Machine.start(edit self, start: Start) -> Event {
+  claim @controller.mask == old @controller.mask
+
   number = @image.numbers[start.task] else panic("a handler can't be started")
   task = TaskRow.decode(@image.tables.tasks[number])
   dispatcher = DispatcherRow.decode(@image.tables.dispatchers[task.dispatcher])
   old_mask = @raise_mask(dispatcher.mask)
-  slot = task.inbox.push(edit @ram)
-  if slot is some(at) {
-    store_message(edit @ram[at..at + task.inbox.slot_bytes], start.message)
-    turn = dispatcher.ready.push(edit @ram) else panic("a ready queue has room for all its inboxes")
-    @ram[turn] = number
-    @controller.pend(dispatcher.line)
-  }
-
+  is_queued = @enqueue(dispatcher, task, number, start.message)
   @controller.mask = old_mask
-  if slot is none { :refused(start) } else { :started(start) }
+  if is_queued { :started(start) } else { :refused(start) }
 }
 
-// Moves the oldest waiting task's message to the stack, and jumps to that task. If more are waiting
-// it pends itself again. Looping over them here would keep out the handlers of its own level.
+// Jumps to the task that has waited longest.
 fn Machine.dispatch(edit self, number: u8) {
+  claim @controller.mask == old @controller.mask
+
   dispatcher = DispatcherRow.decode(@image.tables.dispatchers[number])
   old_mask = @raise_mask(dispatcher.mask)
+  @program_counter = @dequeue(dispatcher)
+  @controller.mask = old_mask
+}
+
+// The next two are the kernel's critical sections. The simulated kernel takes no time, so nothing
+// would interrupt them even with no mask. A real one's would be, and so they insist on it.
+
+// Queues the message if there's room, and sets the dispatcher's pending bit.
+fn Machine.enqueue(
+  edit self,
+  dispatcher: DispatcherRow,
+  task: TaskRow,
+  number: u8,
+  message: u64,
+) -> Bool {
+  require @controller.mask >= dispatcher.mask
+  proved require @controller.mask >= dispatcher.mask
+
+  at = task.inbox.push(edit @ram) else return false
+  store_message(edit @ram[at..at + task.inbox.slot_bytes], message)
+  turn = dispatcher.ready.push(edit @ram) else panic("a ready queue has room for all its inboxes")
+  @ram[turn] = number
+  @controller.pend(dispatcher.line)
+  true
+}
+
+// Moves the oldest waiting task's message to the stack, and returns that task's entry. If more are
+// waiting it pends the dispatcher again. Looping over them would keep out the handlers of its
+// level.
+fn Machine.dequeue(edit self, dispatcher: DispatcherRow) -> u16 {
+  require @controller.mask >= dispatcher.mask
+  proved require @controller.mask >= dispatcher.mask
+
   turn = dispatcher.ready.pop(edit @ram) else panic("a dispatcher is only pended for a task")
   task = TaskRow.decode(@image.tables.tasks[@ram[turn]])
   slot = task.inbox.pop(edit @ram) else panic("a ready task has a message")
   @grow_stack(task.inbox.slot_bytes)
   @ram.copy_items(slot, @stack_pointer, task.inbox.slot_bytes)
   if dispatcher.ready.count(@ram) > 0 { @controller.pend(dispatcher.line) }
-  @controller.mask = old_mask
-  @program_counter = task.entry
+  task.entry
 }
 
 // A message is a little-endian number, padded with zeros to the size of its slot.
