@@ -4,6 +4,7 @@
 import ./board { Board, PeripheralId, Start, Step, TaskId, Tick, Ticks }
 import ./controller { Controller, Interrupt, Level }
 import ./image { Image }
+import ./message { load_message }
 import ./queue { Queue }
 import ./tables { DispatcherRow, LineRow, TaskRow }
 import ./world { Event, Input }
@@ -97,10 +98,11 @@ fn Machine.enqueue(
   require @controller.mask >= dispatcher.mask
   proved require @controller.mask >= dispatcher.mask
 
-  at = task.inbox.push(edit @ram) else return false
-  store_message(edit @ram[at..at + task.inbox.slot_bytes], message)
-  turn = dispatcher.ready.push(edit @ram) else panic("a ready queue has room for all its inboxes")
-  @ram[turn] = number
+  if not task.inbox.push(edit @ram, message) { return false }
+  if not dispatcher.ready.push(edit @ram, number) {
+    panic("a ready queue has room for all its inboxes")
+  }
+
   @controller.pend(dispatcher.line)
   true
 }
@@ -119,21 +121,6 @@ fn Machine.dequeue(edit self, dispatcher: DispatcherRow) -> u16 {
   @ram.copy_items(slot, @stack_pointer, task.inbox.slot_bytes)
   if dispatcher.ready.count(@ram) > 0 { @controller.pend(dispatcher.line) }
   task.entry
-}
-
-// A message is a little-endian number, padded with zeros to the size of its slot.
-fn store_message(edit slot: [u8], message: u64) {
-  var rest = message
-  for edit byte in slot {
-    byte = u8.wrap(rest)
-    rest >>= 8
-  }
-}
-
-fn load_message(slot: [u8]) -> u64 {
-  var message: u64 = 0
-  for byte in reverse slot { message = (message << 8) | byte }
-  message
 }
 
 // The hardware

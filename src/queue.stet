@@ -1,6 +1,7 @@
 // A ring buffer in the board's RAM: a count, the index of the oldest slot, and then the slots.
 // Zeroed RAM is an empty queue.
 import ./board { Limit }
+import ./message { fits, store_message }
 
 pub data Queue { address: u16, slots: Limit, slot_bytes: u8 }
 
@@ -8,7 +9,14 @@ fn counter_bytes(slots: Size) -> Int {
   if slots <= 255 { 1 } else { 2 }
 }
 
+// What README.md says that a queue costs.
+pub spec fn queue_size(slots: Int, slot_bytes: Int) -> Int {
+  (if slots > 255 { 4 } else { 2 }) + slots * slot_bytes
+}
+
 pub fn queue_bytes(slots: Size, slot_bytes: u8) -> Size {
+  claim result == queue_size(slots, slot_bytes)
+
   2 * counter_bytes(slots) + slots * slot_bytes
 }
 
@@ -30,28 +38,171 @@ fn Queue.wrapped(self, slot: Int) -> Int {
   if slot < @slots { slot } else { slot - @slots }
 }
 
-pub fn Queue.count(self, ram: [u8]) -> u16 { @load(ram, @address) }
+// The address after the queue's last byte.
+pub spec fn Queue.end(self) -> Int { @address + queue_size(@slots, @slot_bytes) }
 
-// Takes a slot at the back, and returns its address for the caller to fill.
-pub fn Queue.push(self, edit ram: [u8]) -> Size? {
-  claim (result is none) == (@count(old ram) >= @slots)
-  claim if result is none { ram == old ram } else { @count(ram) == @count(old ram) + 1 }
+// Counter 0 is the count, and counter 1 is the index of the oldest slot.
+spec fn Queue.counter(self, ram: [u8], n: Int) -> Int {
+  require @end() <= ram.size and 0 <= n <= 1
 
+  if @slots <= 255 {
+    ram[@address + n]
+  } else {
+    ram[@address + 2 * n] + 256 * ram[@address + 2 * n + 1]
+  }
+}
+
+spec fn Queue.place(self, slot: Int) -> Int {
+  claim if 0 <= slot < @slots {
+    @address + queue_size(@slots, 0) <= result and result + @slot_bytes <= @end()
+  }
+
+  @address + queue_size(@slots, 0) + slot * @slot_bytes
+}
+
+spec fn Queue.number_in(self, ram: [u8], slot: Int) -> Int {
+  require @end() <= ram.size and 0 <= slot < @slots
+
+  little_endian(ram[@place(slot)..@place(slot) + @slot_bytes])
+}
+
+// Says that the queue has just these numbers, oldest first.
+pub spec fn Queue.holds(self, ram: [u8], numbers: [Int]) -> Bool {
+  @is_sound(ram) and @items(ram) == numbers
+}
+
+pub spec fn Queue.is_sound(self, ram: [u8]) -> Bool {
+  @end() <= ram.size and @counter(ram, 0) <= @slots and @counter(ram, 1) < @slots
+}
+
+spec fn Queue.item(self, ram: [u8], k: Int) -> Int {
+  if not (@is_sound(ram) and 0 <= k < @slots) { return 0 }
+  slot = @counter(ram, 1) + k
+  @number_in(ram, if slot < @slots { slot } else { slot - @slots })
+}
+
+pub spec fn Queue.items(self, ram: [u8]) -> [Int] {
+  opaque
+
+  if @is_sound(ram) { range_list(0, @counter(ram, 0)).map(k => @item(ram, k)) } else { [] }
+}
+
+// Says that no byte differs outside from..to.
+pub spec fn same_outside(a: [u8], b: [u8], from: Int, to: Int) -> Bool {
+  a.size == b.size and every i in 0..a.size { from <= i < to or a[i] == b[i] }
+}
+
+pub fn Queue.count(self, ram: [u8]) -> u16 {
+  claim if @is_sound(ram) { result == @items(ram).size }
+
+  @load(ram, @address)
+}
+
+// Adds a number at the back, or returns false if the queue is full.
+pub fn Queue.push(self, edit ram: [u8], number: u64) -> Bool {
+  claim result == (@count(old ram) < @slots)
+  claim if result { @count(ram) == @count(old ram) + 1 } else { ram == old ram }
+  claim if @is_sound(old ram) {
+    @is_sound(ram)
+      and same_outside(ram, old ram, @address, @end())
+      and result == (@items(old ram).size < @slots)
+  }
+
+  claim if result and @is_sound(old ram) and fits(number, @slot_bytes) {
+    @items(ram) == @items(old ram) + [Int(number)]
+  }
+
+  spec before = ram
   count = Int(@count(ram))
-  if count >= @slots { return none }
+  if count >= @slots { return false }
+  slot = @wrapped(count + @load(ram, @oldest_address()))
+  at = @slot_address(slot)
+  store_message(edit ram[at..at + @slot_bytes], number)
   @store(edit ram, @address, count + 1)
-  @slot_address(@wrapped(count + @load(ram, @oldest_address())))
+  proof if @is_sound(before) {
+    prove @counter(ram, 0) == count + 1 and @counter(ram, 1) == @counter(before, 1)
+    prove every other in 0..@slots {
+      if other != slot { @number_in(ram, other) == @number_in(before, other) }
+    } by {
+      slots_are_apart(self, slot, other)
+      slot_is_kept(self, before, ram, other)
+    }
+
+    prove if fits(number, @slot_bytes) { @number_in(ram, slot) == number }
+    prove every k in 0..count { @item(ram, k) == @item(before, k) }
+  }
+
+  true
 }
 
 // Frees the slot at the front, and returns its address. It can be read until the next push.
 pub fn Queue.pop(self, edit ram: [u8]) -> Size? {
   claim (result is none) == (@count(old ram) == 0)
   claim if result is none { ram == old ram } else { @count(ram) == @count(old ram) - 1 }
+  claim if @is_sound(old ram) {
+    @is_sound(ram)
+      and same_outside(ram, old ram, @address, @end())
+      and (result is none) == @items(old ram).is_empty()
+  }
 
+  claim if result is some(at) and @is_sound(old ram) {
+    @address <= at
+      and at + @slot_bytes <= @end()
+      and @items(old ram) == [little_endian(ram[at..at + @slot_bytes])] + @items(ram)
+  }
+
+  spec before = ram
   count = Int(@count(ram))
   if count == 0 { return none }
   oldest = Int(@load(ram, @oldest_address()))
   @store(edit ram, @oldest_address(), @wrapped(oldest + 1))
   @store(edit ram, @address, count - 1)
+  proof if @is_sound(before) {
+    prove @counter(ram, 0) == count - 1 and @counter(ram, 1) == @wrapped(oldest + 1)
+    prove every slot in 0..@slots { @number_in(ram, slot) == @number_in(before, slot) } by {
+      slot_is_kept(self, before, ram, slot)
+    }
+
+    prove every k in 0..count - 1 { @item(ram, k) == @item(before, k + 1) }
+  }
+
   @slot_address(oldest)
+}
+
+pub proof fn zeroed_is_empty(queue: Queue, ram: [u8]) {
+  require queue.end() <= ram.size, every byte in ram { byte == 0 }
+  claim queue.holds(ram, [])
+}
+
+// What a queue holds depends on its own bytes alone.
+pub proof fn queue_is_kept(queue: Queue, before: [u8], after: [u8]) {
+  require queue.is_sound(before), after.size == before.size
+  require every i in queue.address..queue.end() { after[i] == before[i] }
+  claim queue.holds(after, queue.items(before))
+
+  prove every slot in 0..queue.slots {
+    queue.number_in(after, slot) == queue.number_in(before, slot)
+  } by {
+    slot_is_kept(queue, before, after, slot)
+  }
+
+  prove every k in 0..queue.slots { queue.item(after, k) == queue.item(before, k) }
+}
+
+proof fn slots_are_apart(queue: Queue, a: Int, b: Int) {
+  claim a == b
+    or queue.place(a) + queue.slot_bytes <= queue.place(b)
+    or queue.place(b) + queue.slot_bytes <= queue.place(a)
+}
+
+proof fn slot_is_kept(queue: Queue, before: [u8], after: [u8], slot: Int) {
+  spec from = queue.place(slot)
+  spec to = from + queue.slot_bytes
+
+  require queue.end() <= before.size, after.size == before.size, 0 <= slot < queue.slots
+  require every i in from..to { after[i] == before[i] }
+
+  claim queue.number_in(after, slot) == queue.number_in(before, slot)
+
+  prove after[from..to] == before[from..to]
 }

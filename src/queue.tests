@@ -1,3 +1,5 @@
+import ./message { load_message }
+
 type Call = push([u8; 3]) | pop
 
 // Makes each call on a queue and on a Deque, with a guard byte on each side of the queue.
@@ -9,12 +11,9 @@ fn check_against_deque(slots: Limit, slot_bytes: u8, calls: [Call]) {
   for call in calls {
     match call {
       :push(bytes) => {
-        slot = queue.push(edit ram)
-        expect (slot is none) == (model.size == slots)
-        if slot is some(at) {
-          ram[at..at + slot_bytes].copy_from(bytes[..slot_bytes])
-          model.push_back(bytes[..slot_bytes])
-        }
+        is_queued = queue.push(edit ram, load_message(bytes[..slot_bytes]))
+        expect is_queued == (model.size != slots)
+        if is_queued { model.push_back(bytes[..slot_bytes]) }
       }
       :pop => {
         slot = queue.pop(edit ram)

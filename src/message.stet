@@ -1,0 +1,53 @@
+// A message is a little-endian number, padded with zeros to the size of its slot.
+
+// Says that the message can be written in this many bytes.
+pub spec fn fits(message: Int, bytes: Int) -> Bool {
+  decreases bytes
+
+  if bytes <= 0 { message == 0 } else { fits(message / 256, bytes - 1) }
+}
+
+pub fn store_message(edit slot: [u8], message: u64) {
+  claim if fits(message, slot.size) { little_endian(slot) == message }
+
+  var rest = message
+  for at, edit byte in slot {
+    invariant rest == shifted(message, at)
+    invariant every i in 0..at { slot[i] == shifted(message, i) % 256 }
+
+    byte = u8.wrap(rest)
+    rest >>= 8
+  }
+
+  proof reads_back(slot, message)
+}
+
+pub fn load_message(slot: [u8]) -> u64 {
+  claim if little_endian(slot) <= u64.max_value() { result == little_endian(slot) }
+
+  var message: u64 = 0
+  for at, byte in reverse slot {
+    invariant if little_endian(slot[at..]) <= u64.max_value() {
+      message == little_endian(slot[at..])
+    }
+
+    message = (message << 8) | byte
+  }
+
+  message
+}
+
+spec fn shifted(message: Int, bytes: Int) -> Int {
+  decreases bytes
+  claim if bytes > 0 { result == shifted(message, bytes - 1) / 256 }
+
+  if bytes <= 0 { message } else { shifted(message / 256, bytes - 1) }
+}
+
+proof fn reads_back(slot: [u8], message: Int) {
+  require message >= 0, every i in 0..slot.size { slot[i] == shifted(message, i) % 256 }
+  decreases slot.size
+  claim if fits(message, slot.size) { little_endian(slot) == message }
+
+  if slot.size > 0 { reads_back(slot[1..], message / 256) }
+}
