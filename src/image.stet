@@ -32,6 +32,7 @@ fn check_fit(board: Board, plan: Plan, layout: Layout) {
 }
 
 pub fn Image.of(board: Board, plan: Plan) -> Image {
+  proved require plan.suits(board)
   claim if succeeds { result.layout.bytes <= board.ram }
 
   layout = Layout.of(board, plan)

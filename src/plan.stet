@@ -63,6 +63,36 @@ fn level_of(ranked: [Priority], priority: Priority) -> Level {
   1 + (ranked.find(priority) else panic("every task's priority is ranked"))
 }
 
+// Every task has one of the board's levels, and priorities are neither merged nor swapped.
+pub spec fn Plan.keeps_priorities(self, board: Board) -> Bool {
+  @levels.size == board.tasks.size
+    and (every level in @levels { 1 <= level <= board.levels })
+    and every a, first in board.tasks {
+      every b, second in board.tasks {
+        (first.priority < second.priority) == (@levels[a] < @levels[b])
+      }
+    }
+}
+
+// No peripheral loses its line, and no line or level has two dispatchers.
+pub spec fn Plan.uses_spare_lines(self, board: Board) -> Bool {
+  (every dispatcher in @dispatchers { is_spare(board, dispatcher.line) })
+    and every a, first in @dispatchers {
+      every b, second in @dispatchers {
+        if a < b { first.line < second.line and first.level < second.level }
+      }
+    }
+}
+
+// The plan has all that, and every task that can be started has a dispatcher at its level.
+pub spec fn Plan.suits(self, board: Board) -> Bool {
+  @keeps_priorities(board) and @uses_spare_lines(board) and every id, task in board.tasks {
+    if task.trigger is :started(_) {
+      any dispatcher in @dispatchers { dispatcher.level == @levels[id] }
+    }
+  }
+}
+
 pub fn Plan.of(board: Board) -> Plan {
   // It's refused exactly when something is short, and says what.
   spec too_few_levels = priorities(board.tasks).size > board.levels
@@ -75,38 +105,13 @@ pub fn Plan.of(board: Board) -> Plan {
     succeeds
   }
 
-  // Every task gets one of the board's levels, and priorities are neither merged nor swapped.
-  claim if succeeds {
-    result.levels.size == board.tasks.size
-      and every level in result.levels { 1 <= level <= board.levels }
-  }
+  claim if succeeds { result.suits(board) }
 
+  // No dispatcher takes up a line and a queue for nothing.
   claim if succeeds {
-    every a, first in board.tasks {
-      every b, second in board.tasks {
-        (first.priority < second.priority) == (result.levels[a] < result.levels[b])
-      }
-    }
-  }
-
-  // No peripheral loses its line, and no line or level has two dispatchers.
-  claim if succeeds {
-    every dispatcher in result.dispatchers { is_spare(board, dispatcher.line) }
-  }
-
-  claim if succeeds {
-    every a, first in result.dispatchers {
-      every b, second in result.dispatchers {
-        if a < b { first.line < second.line and first.level < second.level }
-      }
-    }
-  }
-
-  // Every task that can be started has a dispatcher at its level.
-  claim if succeeds {
-    every id, task in board.tasks {
-      if task.trigger is :started(_) {
-        any dispatcher in result.dispatchers { dispatcher.level == result.levels[id] }
+    every dispatcher in result.dispatchers {
+      any id, task in board.tasks {
+        task.trigger is :started(_) and result.levels[id] == dispatcher.level
       }
     }
   }
