@@ -7,6 +7,14 @@ pub spec fn fits(message: Int, bytes: Int) -> Bool {
   if bytes <= 0 { message == 0 } else { fits(message / 256, bytes - 1) }
 }
 
+pub proof fn fits_below_limit(message: Int, bytes: Int) {
+  require bytes >= 0, 0 <= message < 1 << (8 * min(bytes, 8))
+  decreases bytes
+  claim fits(message, bytes)
+
+  if bytes > 0 { fits_below_limit(message / 256, bytes - 1) }
+}
+
 pub fn store_message(edit slot: [u8], message: u64) {
   claim if fits(message, slot.size) { little_endian(slot) == message }
 

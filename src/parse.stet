@@ -1,9 +1,12 @@
 // Reads a board file. Everything that the rest of the program assumes of a Board is checked here.
 import ./board {
-  Board, Firing, Inbox, Peripheral, Shared, SharedId, Start, Step, Task, Trigger, address_space,
+  Board, Firing, Inbox, Peripheral, Shared, SharedId, Start, Step, Task, TaskId, Trigger,
+  address_space,
 }
 import ./controller { max_level, max_lines }
+import ./message { fits_below_limit }
 import ./statement { Mistake, Statement, statements }
+import ./validity { are_valid_steps, can_start, held_after, is_valid }
 
 table Keyword | is_step: Bool | form: Str {
   lines       | false         | "lines N"
@@ -22,8 +25,11 @@ table Keyword | is_step: Bool | form: Str {
 
 // The names of one kind of thing, numbered in the order that they were declared.
 type Names { kind: Text, ids: Map<Text, Size> = Map() }
+  claim every _, id in @ids { id < @ids.size }
 
 fn Names.declare(edit self, edit line: Statement) -> Text {
+  claim if succeeds { @ids.size == old @ids.size + 1 }
+
   name = line.name()
   if @ids.has(name) { fail line.mistake("{@kind} '{name}' is declared twice") }
   @ids[name] = @ids.size
@@ -31,6 +37,8 @@ fn Names.declare(edit self, edit line: Statement) -> Text {
 }
 
 fn Names.look_up(self, edit line: Statement) -> Size {
+  claim if succeeds { result < @ids.size }
+
   name = line.name()
   @ids.get(name) else fail line.mistake("there's no {@kind} named '{name}'")
 }
@@ -40,6 +48,16 @@ type Parser {
   peripherals: Names = Names { kind: "peripheral" },
   shared: Names = Names { kind: "shared data" },
   tasks: Names = Names { kind: "task" },
+}
+  claim every method {
+    if succeeds and (old self).is_sound() { @is_sound() }
+  }
+
+// All that has been read so far is valid, and every name stands for something.
+spec fn Parser.is_sound(self) -> Bool {
+  is_valid(@board)
+    and @peripherals.ids.size == @board.peripherals.size
+    and @shared.ids.size == @board.shared.size
 }
 
 // A statement, with the steps that follow it if it's a task.
@@ -89,21 +107,40 @@ fn missing(keyword: Keyword) -> Mistake {
 
 // Statements may come in any order, so each kind is read after the kinds that it refers to.
 pub fn parse(text: Str) -> Board {
+  claim if succeeds { is_valid(result) }
+
   all = blocks(text)
   var parser = Parser {}
   parser.board.lines = setting(all, :lines, max_lines) else fail missing(:lines)
   parser.board.levels = setting(all, :levels, max_level) else fail missing(:levels)
   if setting(all, :ram, address_space) is some(ram) { parser.board.ram = ram }
-  read_each(all, :peripheral, (edit line) => parser.add_peripheral(edit line))
-  read_each(all, :shared, (edit line) => parser.add_shared(edit line))
-  read_each(all, :task, (edit line) => parser.add_task(edit line))
+  parser.add_each(all, :peripheral)
+  parser.add_each(all, :shared)
+  parser.add_each(all, :task)
   for id, block in all.filter(block => block.keyword is :task) {
-    parser.board.tasks[id].steps = parser.steps(block)
+    invariant parser.is_sound()
+
+    parser.add_steps(id, block)
   }
 
-  read_each(all, :boot, (edit line) => parser.board.boot.push(parser.start(edit line)))
-  read_each(all, :fire, (edit line) => parser.add_firing(edit line))
+  parser.add_each(all, :boot)
+  parser.add_each(all, :fire)
   parser.board
+}
+
+fn Parser.add_each(edit self, all: [Block], keyword: Keyword) {
+  read_each(all, keyword, (edit line) => {
+    invariant if (old self).is_sound() { @is_sound() }
+
+    match keyword {
+      :peripheral => @add_peripheral(edit line)
+      :shared => @add_shared(edit line)
+      :task => @add_task(edit line)
+      :boot => @add_boot(edit line)
+      :fire => @add_firing(edit line)
+      else => panic("settings and steps are read in other ways")
+    }
+  })
 }
 
 fn Parser.add_peripheral(edit self, edit line: Statement) {
@@ -145,6 +182,12 @@ fn Parser.trigger(self, edit line: Statement) -> Trigger {
   :started(Inbox { limit: u16(limit), message_bytes: u8(message_bytes) })
 }
 
+fn Parser.add_steps(edit self, task: TaskId, block: Block) {
+  @board.tasks[task].steps = @steps(block)
+}
+
+fn Parser.add_boot(edit self, edit line: Statement) { @board.boot.push(@start(edit line)) }
+
 fn Parser.add_firing(edit self, edit line: Statement) {
   var firing = Firing {
     peripheral: @peripherals.look_up(edit line),
@@ -157,20 +200,28 @@ fn Parser.add_firing(edit self, edit line: Statement) {
 }
 
 fn Parser.start(self, edit line: Statement) -> Start {
+  claim if succeeds { can_start(@board.tasks, result) }
+
   task = @tasks.look_up(edit line)
   :started(inbox) = @board.tasks[task].trigger
     else fail line.mistake("only its peripheral can start '{@board.tasks[task].name}'")
 
+  proof fits_below_limit(0, inbox.message_bytes)
   if not line.has_more() { return Start { task, message: 0 } }
   if inbox.message_bytes == 0 {
     fail line.mistake("'{@board.tasks[task].name}' takes no message")
   }
 
   largest = u64.max_value() >> (64 - 8 * min(Int(inbox.message_bytes), 8))
-  Start { task, message: line.unsigned(0, largest) }
+  message = line.unsigned(0, largest)
+  proof fits_below_limit(message, inbox.message_bytes)
+  Start { task, message }
 }
 
 fn Parser.step(self, keyword: Keyword, take line: Statement) -> Step {
+  claim if succeeds and result is :lock(id) { id < @shared.ids.size }
+  claim if succeeds and result is :start(start) { can_start(@board.tasks, start) }
+
   step: Step = match keyword {
     :work => :work(line.number(1))
     :lock => :lock(@shared.look_up(edit line))
@@ -185,8 +236,15 @@ fn Parser.step(self, keyword: Keyword, take line: Statement) -> Step {
 
 // Locks have to nest, since each one keeps the old mask on the stack.
 fn Parser.steps(self, task: Block) -> List<Step> {
+  claim if succeeds and @is_sound() {
+    are_valid_steps(@board, result) and held_after(result).is_empty()
+  }
+
   var steps = List<Step>(), held = List<SharedId>()
   for (keyword, line) in task.body {
+    invariant held == held_after(steps)
+    invariant if @is_sound() { are_valid_steps(@board, steps) }
+
     step = @step(keyword, line)
     match step {
       :lock(id) => {

@@ -1,0 +1,57 @@
+// What the proofs assume of a Board. The parser is proved to accept no other.
+import ./board { Board, SharedId, Start, Step, Task }
+import ./message { fits }
+
+pub spec fn can_start(tasks: [Task], start: Start) -> Bool {
+  start.task < tasks.size
+    and tasks[start.task].trigger is :started(inbox)
+    and fits(start.message, inbox.message_bytes)
+}
+
+// The locks that a task holds after these steps, outermost first.
+pub spec fn held_after(steps: [Step]) -> [SharedId] {
+  last = steps.last() else return []
+  held = held_after(steps[..steps.size - 1])
+  match last {
+    :lock(shared) => held + [shared]
+    :unlock(_) if held.size > 0 => held[..held.size - 1]
+    else => held
+  }
+}
+
+// Each step names something that's there, and the locks nest.
+pub spec fn are_valid_steps(board: Board, steps: [Step]) -> Bool {
+  every at, step in steps {
+    match step {
+      :work(_) => true
+      :lock(shared) => shared < board.shared.size and not held_after(steps[..at]).has(shared)
+      :unlock(shared) => held_after(steps[..at]).last() == shared
+      :start(start) => can_start(board.tasks, start)
+    }
+  }
+}
+
+pub spec fn has_separate_lines(board: Board) -> Bool {
+  every a, first in board.peripherals {
+    every b, second in board.peripherals { a == b or first.line != second.line }
+  }
+}
+
+pub spec fn has_separate_handlers(board: Board) -> Bool {
+  every a, first in board.tasks {
+    if first.trigger is :handler(peripheral) {
+      peripheral < board.peripherals.size
+        and every b, second in board.tasks { a == b or first.trigger != second.trigger }
+    }
+  }
+}
+
+pub spec fn is_valid(board: Board) -> Bool {
+  has_separate_lines(board)
+    and has_separate_handlers(board)
+    and (every task in board.tasks {
+      are_valid_steps(board, task.steps) and held_after(task.steps).is_empty()
+    })
+    and (every start in board.boot { can_start(board.tasks, start) })
+    and every firing in board.firings { firing.peripheral < board.peripherals.size }
+}
