@@ -1,11 +1,16 @@
 // Links a plan into what goes on the board: the tables, the tasks' code and the layout of RAM.
-import ./board { Board, Step, TaskId, address_space }
+import ./board { Board, Step, Task, TaskId, address_space }
 import ./controller { priority_register }
 import ./layout { Layout, Purpose, ready_slots }
+import ./linkage {
+  are_line_rows, has_dispatchers, has_tasks, is_dispatcher_line, is_linked, has_code, entry_of,
+  number_of,
+}
 import ./masks { queue_mask, shared_masks }
 import ./plan { Plan }
 import ./queue { Queue }
 import ./tables { DispatcherRow, LineRow, Tables, TaskRow }
+import ./validity { has_separate_lines }
 
 // A ready queue has one byte for a task's number.
 pub const max_started_tasks = 256
@@ -34,20 +39,67 @@ fn check_fit(board: Board, plan: Plan, layout: Layout) {
 pub fn Image.of(board: Board, plan: Plan) -> Image {
   proved require plan.suits(board)
   claim if succeeds { result.layout.bytes <= board.ram }
+  claim if succeeds { is_linked(board, plan, result) }
+
+  // Whatever else the tables hold, a peripheral's line leads to its own handler or has no row.
+  claim if succeeds and has_separate_lines(board) {
+    every id, peripheral in board.peripherals {
+      every row in result.tables.lines {
+        if row[0] == peripheral.line {
+          result.code.get(row.load_le16(2)) is some(:begin(task))
+            and board.tasks.get(task)?.trigger == :handler(id)
+        }
+      }
+    }
+  }
+
+  // It's only refused for something that the board really lacks.
+  claim if fails TooLarge.ram(needed) { needed.is_exact(board, plan) and needed.bytes > board.ram }
+  claim if fails TooLarge.started_tasks(needed) {
+    needed == number_of(board, board.tasks.size) and needed > 256
+  }
+
+  claim if fails TooLarge.code(needed) {
+    needed == entry_of(board, plan, board.tasks.size) and needed > 65_536
+  }
 
   layout = Layout.of(board, plan)
   check_fit(board, plan, layout)
-  addresses = Map.of(layout.regions, region => (region.purpose, region.address))
+  addresses = addresses_in(layout)
   var image = Image { layout }
   image.add_dispatchers(board, plan, addresses)
   image.add_tasks(board, plan, addresses)
-  image.tables.lines.sort_by(row => LineRow.decode(row).line)
+  image.tables.lines.sort_by(row => row[0])
   image.tables.masks = shared_masks(board, plan).map(mask => u8(mask))
   image
 }
 
+spec fn are_addresses(layout: Layout, addresses: Map<Purpose, Size>) -> Bool {
+  every purpose, address in addresses {
+    any region in layout.regions { region.purpose == purpose and region.address == address }
+  }
+}
+
+fn addresses_in(layout: Layout) -> Map<Purpose, Size> {
+  claim are_addresses(layout, result)
+
+  Map.of(layout.regions, region => (region.purpose, region.address))
+}
+
 fn Image.add_dispatchers(edit self, board: Board, plan: Plan, addresses: Map<Purpose, Size>) {
+  proved require @layout.wastes_nothing(board, plan) and are_addresses(@layout, addresses)
+  proved require has_dispatchers(board, plan, self, 0)
+    and @code.size == 1
+    and @tables.lines.is_empty()
+  claim has_dispatchers(board, plan, self, plan.dispatchers.size)
+    and @code.size == 1 + plan.dispatchers.size
+  claim are_line_rows(board, plan, 0, @tables.lines)
+
   for number, dispatcher in plan.dispatchers {
+    invariant has_dispatchers(board, plan, self, number) and @code.size == 1 + number
+    invariant @tables.lines.size == number
+      and every at, row in @tables.lines { is_dispatcher_line(plan, at, row) }
+
     (line, level) = (dispatcher.line, dispatcher.level)
     ready = Queue {
       address: u16(addresses[:ready(level)]),
@@ -64,7 +116,17 @@ fn Image.add_dispatchers(edit self, board: Board, plan: Plan, addresses: Map<Pur
 }
 
 fn Image.add_tasks(edit self, board: Board, plan: Plan, addresses: Map<Purpose, Size>) {
+  proved require @layout.wastes_nothing(board, plan) and are_addresses(@layout, addresses)
+  proved require has_tasks(board, plan, self, 0) and are_line_rows(board, plan, 0, @tables.lines)
+  claim has_tasks(board, plan, self, board.tasks.size)
+  claim are_line_rows(board, plan, board.tasks.size, @tables.lines)
+  claim (old @code).is_prefix_of(@code)
+
   for id, task in board.tasks {
+    invariant has_tasks(board, plan, self, id)
+    invariant are_line_rows(board, plan, id, @tables.lines)
+    invariant (old @code).is_prefix_of(@code)
+
     (entry, level) = (u16(@code.size), plan.levels[id])
     match task.trigger {
       :handler(peripheral) => {
@@ -85,8 +147,15 @@ fn Image.add_tasks(edit self, board: Board, plan: Plan, addresses: Map<Purpose, 
       }
     }
 
-    @code.push(:begin(id))
-    for step in task.steps { @code.push(:step(id, step)) }
-    @code.push(:end(id))
+    add_code(edit @code, id, task)
   }
+}
+
+fn add_code(edit code: List<Instruction>, id: TaskId, task: Task) {
+  claim (old code).is_prefix_of(code) and code.size == old code.size + task.steps.size + 2
+  claim has_code(code, old code.size, id, task)
+
+  code.push(:begin(id))
+  for step in task.steps { code.push(:step(id, step)) }
+  code.push(:end(id))
 }

@@ -4,13 +4,18 @@ import ./board { Board, Task }
 import ./controller { Level }
 import ./plan { Plan }
 
-spec fn locks(task: Task, shared: Int) -> Bool {
+pub spec fn locks(task: Task, shared: Int) -> Bool {
   any step in task.steps { step is :lock(locked) and locked == shared }
 }
 
-// Says that `mask` is no higher than it has to be.
-spec fn is_needed(board: Board, plan: Plan, shared: Int, mask: Int) -> Bool {
-  mask == 0 or any id, task in board.tasks { locks(task, shared) and plan.levels[id] == mask }
+// Says that `mask` covers every task that locks the data, and is no higher than it has to be.
+pub spec fn is_shared_mask(board: Board, plan: Plan, shared: Int, mask: Int) -> Bool {
+  plan.levels.size == board.tasks.size
+    and (every id, task in board.tasks {
+      if locks(task, shared) { plan.levels[id] <= mask }
+    })
+    and (mask == 0
+      or any id, task in board.tasks { locks(task, shared) and plan.levels[id] == mask })
 }
 
 // The mask for each piece of shared data.
@@ -18,13 +23,7 @@ pub fn shared_masks(board: Board, plan: Plan) -> List<Level> {
   require plan.levels.size == board.tasks.size
 
   claim result.size == board.shared.size
-  claim every shared, mask in result {
-    every id, task in board.tasks {
-      if locks(task, shared) { plan.levels[id] <= mask }
-    }
-  }
-
-  claim every shared, mask in result { is_needed(board, plan, shared, mask) }
+  claim every shared, mask in result { is_shared_mask(board, plan, shared, mask) }
 
   var masks = List<Level>.filled(board.shared.size, 0)
   for id, task in board.tasks { raise_for(edit masks, task, plan.levels[id]) }
@@ -43,26 +42,28 @@ fn raise_for(edit masks: List<Level>, task: Task, level: Level) {
   }
 }
 
+spec fn starts_at(plan: Plan, task: Task, level: Int) -> Bool {
+  any step in task.steps {
+    step is :start(start) and plan.levels.get(start.task) == level
+  }
+}
+
 // A dispatcher's queues are shared data too: it takes from them, and every task that starts one of
-// its tasks adds to them.
+// its tasks adds to them. This says that `mask` is the highest of their levels.
+pub spec fn is_queue_mask(board: Board, plan: Plan, level: Int, mask: Int) -> Bool {
+  plan.levels.size == board.tasks.size
+    and mask >= level
+    and (every id, task in board.tasks {
+      if starts_at(plan, task, level) { plan.levels[id] <= mask }
+    })
+    and (mask == level
+      or any id, task in board.tasks { starts_at(plan, task, level) and plan.levels[id] == mask })
+}
+
 pub fn queue_mask(board: Board, plan: Plan, level: Level) -> Level {
   require plan.levels.size == board.tasks.size
 
-  claim result >= level
-  claim every id, task in board.tasks {
-    every step in task.steps {
-      if step is :start(start) and plan.levels.get(start.task) == level {
-        plan.levels[id] <= result
-      }
-    }
-  }
-
-  // It holds back no more levels than it must.
-  claim result == level or any id, task in board.tasks {
-    plan.levels[id] == result and any step in task.steps {
-      step is :start(start) and plan.levels.get(start.task) == level
-    }
-  }
+  claim is_queue_mask(board, plan, level, result)
 
   var mask = level
   for id, task in board.tasks {

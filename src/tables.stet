@@ -1,5 +1,5 @@
 // The kernel's tables, byte for byte as they go in flash. Numbers are little-endian.
-import ./controller { Level, Line }
+import ./controller { Level, Line, max_level, max_lines }
 import ./queue { Queue }
 
 pub const line_row_bytes = 4
@@ -42,20 +42,35 @@ pub fn LineRow.decode(row: [u8; line_row_bytes]) -> LineRow {
   LineRow { line: row[0], priority: row[1], vector: row.load_le16(2) }
 }
 
+// The row that these bytes stand for, or none if a field is out of range.
+pub spec fn DispatcherRow.read(row: [u8; dispatcher_row_bytes]) -> DispatcherRow? {
+  if row[0] >= max_lines or row[1] > max_level or row.load_le16(4) == 0 { return none }
+  ready = Queue { address: row.load_le16(2), slots: row.load_le16(4), slot_bytes: 1 }
+  DispatcherRow { line: row[0], mask: row[1], ready }
+}
+
 pub fn DispatcherRow.encode(self) -> [u8; dispatcher_row_bytes] {
-  claim DispatcherRow.decode(result) == self
+  claim DispatcherRow.read(result) == self
 
   (address, slots) = (@ready.address, @ready.slots)
   [u8(@line), u8(@mask), low(address), high(address), low(slots), high(slots)]
 }
 
 pub fn DispatcherRow.decode(row: [u8; dispatcher_row_bytes]) -> DispatcherRow {
+  claim DispatcherRow.read(row) == result
+
   ready = Queue { address: row.load_le16(2), slots: row.load_le16(4), slot_bytes: 1 }
   DispatcherRow { line: row[0], mask: row[1], ready }
 }
 
+pub spec fn TaskRow.read(row: [u8; task_row_bytes]) -> TaskRow? {
+  if row.load_le16(5) == 0 { return none }
+  inbox = Queue { address: row.load_le16(3), slots: row.load_le16(5), slot_bytes: row[7] }
+  TaskRow { entry: row.load_le16(0), dispatcher: row[2], inbox }
+}
+
 pub fn TaskRow.encode(self) -> [u8; task_row_bytes] {
-  claim TaskRow.decode(result) == self
+  claim TaskRow.read(result) == self
 
   Queue { address, slots, slot_bytes } = @inbox
   [
@@ -71,6 +86,8 @@ pub fn TaskRow.encode(self) -> [u8; task_row_bytes] {
 }
 
 pub fn TaskRow.decode(row: [u8; task_row_bytes]) -> TaskRow {
+  claim TaskRow.read(row) == result
+
   inbox = Queue { address: row.load_le16(3), slots: row.load_le16(5), slot_bytes: row[7] }
   TaskRow { entry: row.load_le16(0), dispatcher: row[2], inbox }
 }
