@@ -1,0 +1,244 @@
+// NOTES.md's scheduling rules, written as plainly as they can be, for the proofs alone. The machine
+// and the reference scheduler are each proved to follow them, and so to agree with each other.
+import ./board { Board, PeripheralId, SharedId, Start, Step, TaskId, Ticks }
+import ./masks { locks }
+import ./validity { can_start, held_after, is_valid }
+import ./world { Event, Input }
+
+// A task that has begun and not ended.
+pub spec data Frame { task: TaskId, next_step: Int = 0, worked: Int = 0 }
+
+pub spec data Schedule {
+  waiting: List<Start> = [],  // starts and firings, oldest first
+  frames: List<Frame> = [],   // The last one is running, and has preempted the others.
+}
+
+pub spec data Move { event: Event, next: Schedule }
+
+pub spec fn priority_of(board: Board, task: TaskId) -> Int {
+  if task < board.tasks.size { board.tasks[task].priority } else { 0 }
+}
+
+pub spec fn steps_of(board: Board, task: TaskId) -> [Step] {
+  if task < board.tasks.size { board.tasks[task].steps } else { [] }
+}
+
+// How many runs of a task may wait. A peripheral is remembered just once.
+pub spec fn limit_of(board: Board, task: TaskId) -> Int {
+  if task < board.tasks.size and board.tasks[task].trigger is :started(inbox) {
+    inbox.limit
+  } else {
+    1
+  }
+}
+
+pub spec fn count_of(waiting: [Start], task: Int) -> Int {
+  waiting.count(start => start.task == task)
+}
+
+// The priority of the most urgent task that locks the data, among the first `count`.
+pub spec fn ceiling(board: Board, shared: Int, count: Int) -> Int {
+  require 0 <= count <= board.tasks.size
+  decreases count
+  claim result >= 0
+  claim every id in 0..count {
+    if locks(board.tasks[id], shared) { board.tasks[id].priority <= result }
+  }
+
+  claim result == 0 or any id in 0..count {
+    locks(board.tasks[id], shared) and board.tasks[id].priority == result
+  }
+
+  if count == 0 { return 0 }
+  (task, rest) = (board.tasks[count - 1], ceiling(board, shared, count - 1))
+  if locks(task, shared) { max(rest, task.priority) } else { rest }
+}
+
+// A task's priority while it holds these locks.
+pub spec fn raised_priority(board: Board, task: TaskId, held: [SharedId]) -> Int {
+  claim result >= priority_of(board, task)
+  claim every shared in held { result >= ceiling(board, shared, board.tasks.size) }
+
+  last = held.last() else return priority_of(board, task)
+  max(raised_priority(board, task, held[..held.size - 1]), ceiling(board, last, board.tasks.size))
+}
+
+pub spec fn Frame.held(self, board: Board) -> [SharedId] {
+  steps = steps_of(board, @task)
+  if 0 <= @next_step <= steps.size { held_after(steps[..@next_step]) } else { [] }
+}
+
+// The priority that a task has to beat. Any task beats the idle loop.
+pub spec fn running_priority(board: Board, frames: [Frame]) -> Int {
+  frame = frames.last() else return -1
+  raised_priority(board, frame.task, frame.held(board))
+}
+
+// Waiting tasks go by priority. Among equals, handlers go first, by line.
+pub spec fn rank(board: Board, task: TaskId) -> Int {
+  if task < board.tasks.size
+      and board.tasks[task].trigger is :handler(peripheral)
+      and peripheral < board.peripherals.size {
+    65 * priority_of(board, task) + 64 - board.peripherals[peripheral].line
+  } else {
+    65 * priority_of(board, task)
+  }
+}
+
+// The position of the oldest of those that rank highest.
+pub spec fn first_in_line(board: Board, waiting: [Start]) -> Int {
+  require waiting.size > 0
+  claim 0 <= result < waiting.size
+  claim every at, other in waiting {
+    rank(board, other.task) < rank(board, waiting[result].task)
+      or rank(board, other.task) == rank(board, waiting[result].task) and result <= at
+  }
+
+  last = waiting.size - 1
+  if last == 0 { return 0 }
+  best = first_in_line(board, waiting[..last])
+  if rank(board, waiting[last].task) > rank(board, waiting[best].task) { last } else { best }
+}
+
+// The position of the waiting task that begins now, if one does.
+pub spec fn Schedule.due(self, board: Board) -> Int? {
+  if @waiting.is_empty() { return none }
+  first = first_in_line(board, @waiting)
+  if priority_of(board, @waiting[first].task) > running_priority(board, @frames) {
+    first
+  } else {
+    none
+  }
+}
+
+pub spec fn Schedule.apply(self, board: Board, input: Input) -> Move {
+  match input {
+    :boot(start) => @start(board, start)
+    :fire(peripheral) => @fire(board, peripheral)
+    :run(most) => if @due(board) is some(at) { @begin(at) } else { @advance(board, most) }
+  }
+}
+
+pub spec fn Schedule.start(self, board: Board, start: Start) -> Move {
+  if count_of(@waiting, start.task) >= limit_of(board, start.task) {
+    return Move { event: :refused(start), next: self }
+  }
+
+  Move { event: :started(start), next: Schedule { ..self, waiting: @waiting + [start] } }
+}
+
+pub spec fn Schedule.fire(self, board: Board, peripheral: PeripheralId) -> Move {
+  task = board.tasks.find_where(task => task.trigger == :handler(peripheral))
+    else return Move { event: :ignored(peripheral), next: self }
+
+  if count_of(@waiting, task) > 0 { return Move { event: :missed(peripheral), next: self } }
+  waiting = @waiting + [Start { task, message: 0 }]
+  Move { event: :fired(peripheral), next: Schedule { ..self, waiting } }
+}
+
+pub spec fn Schedule.begin(self, at: Int) -> Move {
+  require 0 <= at < @waiting.size
+
+  frames = @frames + [Frame { task: @waiting[at].task }]
+  Move { event: :began(@waiting[at]), next: Schedule { waiting: @waiting.without(at), frames } }
+}
+
+// The running task takes its next step.
+pub spec fn Schedule.advance(self, board: Board, most: Ticks) -> Move {
+  frame = @frames.last() else return Move { event: :idled(most), next: self }
+  (task, below) = (frame.task, @frames[..@frames.size - 1])
+  step = steps_of(board, task).get(frame.next_step)
+    else return Move { event: :ended(task), next: Schedule { ..self, frames: below } }
+
+  next = Schedule { ..self, frames: below + [Frame { task, next_step: frame.next_step + 1 }] }
+  match step {
+    :work(total) if 0 < total - frame.worked <= most => Move {
+      event: :worked(task, total - frame.worked),
+      next,
+    }
+    :work(_) => {
+      frames = below + [Frame { ..frame, worked: frame.worked + most }]
+      Move { event: :worked(task, most), next: Schedule { ..self, frames } }
+    }
+    :lock(shared) => Move { event: :locked(task, shared), next }
+    :unlock(shared) => Move { event: :unlocked(task, shared), next }
+    :start(start) => next.start(board, start)
+  }
+}
+
+// What the rules guarantee
+
+// No task has more starts waiting than its limit.
+pub spec fn are_within_limits(board: Board, waiting: [Start]) -> Bool {
+  (every start in waiting {
+    can_start(board.tasks, start)
+      or start.task < board.tasks.size
+        and board.tasks[start.task].trigger is :handler(_)
+        and start.message == 0
+  }) and every task in 0..board.tasks.size { count_of(waiting, task) <= limit_of(board, task) }
+}
+
+pub spec fn Frame.is_sound(self, board: Board) -> Bool {
+  steps = steps_of(board, @task)
+  @task < board.tasks.size
+    and 0 <= @next_step <= steps.size
+    and (@worked == 0 or steps.get(@next_step) is some(:work(total)) and 0 < @worked < total)
+}
+
+// Each task is more urgent than all those that it has preempted, even with their locks.
+pub spec fn are_nested(board: Board, frames: [Frame]) -> Bool {
+  (every frame in frames { frame.is_sound(board) }) and every b, above in frames {
+    every a in 0..b {
+      raised_priority(board, frames[a].task, frames[a].held(board)) < priority_of(board, above.task)
+    }
+  }
+}
+
+pub spec fn Schedule.is_sound(self, board: Board) -> Bool {
+  are_within_limits(board, @waiting) and are_nested(board, @frames)
+}
+
+pub spec fn is_valid_input(board: Board, input: Input) -> Bool {
+  match input {
+    :boot(start) => can_start(board.tasks, start)
+    :fire(peripheral) => peripheral < board.peripherals.size
+    :run(_) => true
+  }
+}
+
+pub proof fn stays_sound(board: Board, schedule: Schedule, input: Input) {
+  require is_valid(board), schedule.is_sound(board), is_valid_input(board, input)
+  claim schedule.apply(board, input).next.is_sound(board)
+}
+
+pub proof fn holds_only_its_own_locks(steps: [Step], shared: SharedId) {
+  claim if held_after(steps).has(shared) { steps.has(:lock(shared)) }
+
+  if steps.size > 0 { holds_only_its_own_locks(steps[..steps.size - 1], shared) }
+}
+
+// Two tasks never hold the same shared data at once.
+pub proof fn has_one_holder(board: Board, schedule: Schedule, shared: SharedId, a: Int, b: Int) {
+  require schedule.is_sound(board), 0 <= a < b < schedule.frames.size
+  claim not (schedule.frames[a].held(board).has(shared)
+    and schedule.frames[b].held(board).has(shared))
+
+  above = schedule.frames[b]
+  holds_only_its_own_locks(steps_of(board, above.task)[..above.next_step], shared)
+}
+
+// No task begins while a more urgent one waits, or ahead of an older start of the same priority.
+pub proof fn nobody_jumps_the_queue(board: Board, schedule: Schedule, at: Int, other: Int) {
+  require schedule.due(board) == at, 0 <= other < schedule.waiting.size
+
+  spec first = schedule.waiting[at]
+  spec passed = priority_of(board, schedule.waiting[other].task)
+  claim passed <= priority_of(board, first.task)
+  claim if other < at and can_start(board.tasks, first) { passed < priority_of(board, first.task) }
+}
+
+// The board is never idle while a task has something to do.
+pub proof fn idles_only_when_done(board: Board, schedule: Schedule, input: Input) {
+  require schedule.apply(board, input).event is :idled(_)
+  claim schedule.waiting.is_empty() and schedule.frames.is_empty()
+}
