@@ -9,6 +9,7 @@ import ./parse { parse }
 import ./plan { Plan }
 import ./run { explain_divergence, run }
 import ./shortage { explain_shortage, explain_size }
+import ./validity { is_valid }
 
 // Maps a board's tasks onto its spare interrupt lines.
 type Command =
@@ -56,6 +57,8 @@ fn build(board: Board) -> (Plan, Image) {
 }
 
 fn print_run(board: Board, image: Image, options: Run) {
+  proved require is_valid(board)
+
   io.with_stdout(
     print => run(board, image, options.ticks, options.trace, print)
   ) catch Divergence(divergence) {

@@ -1,7 +1,14 @@
 // An ordinary software scheduler: preemptive, with fixed priorities, one ready queue and
 // priority-ceiling mutexes. It's the yardstick for the tables, so it works from the board's own
 // priorities, and must never use the plan, the masks or the controller.
+part proofs/reference
+
 import ./board { Board, PeripheralId, Priority, Start, TaskId, Tick, Ticks }
+import ./schedule {
+  Frame, Move, Schedule, are_within_limits, ceiling, count_of, first_in_line, is_valid_input,
+  priority_of, raised_priority, stays_sound,
+}
+import ./validity { is_valid }
 import ./world { Event, Input }
 
 // Among jobs of one priority, these go in this order.
@@ -22,16 +29,25 @@ fn goes_before(a: Job, b: Job) -> Bool {
 }
 
 pub type Reference {
-  board: read Board,
+  pub readonly board: read Board,
   ceilings: List<Priority>,  // by shared data
   handlers: List<TaskId?>,   // by peripheral
   waiting: List<Int>,        // by task, its jobs that haven't begun
   ready: Heap<Job> = Heap(),
   running: Job? = none,
   starts: Int = 0,
+
+  // For the proofs: what the rules say has happened, and the jobs of `ready` in the order they
+  // came.
+  pub readonly schedule: ProofOnly<Schedule> = proof_only(Schedule {}),
+  arrivals: ProofOnly<List<Job>> = proof_only([]),
+  preempted: ProofOnly<List<Job>> = proof_only([]),
 }
 
 pub fn Reference.new(board: Board) -> Reference {
+  proved require is_valid(board)
+  claim result.is_in_step() and result.board == board and result.schedule == Schedule {}
+
   var ceilings = List<Priority>.filled(board.shared.size, 0)
   for task in board.tasks {
     for step in task.steps {
@@ -44,20 +60,33 @@ pub fn Reference.new(board: Board) -> Reference {
 }
 
 pub fn Reference.apply(edit self, input: Input) -> Event {
-  match input {
+  proved require @is_in_step() and is_valid_input(@board, input)
+  spec move = (old @schedule).apply(old @board, input)
+  claim @is_in_step() and @board == old @board and result == move.event and @schedule == move.next
+
+  proof stays_sound(@board, @schedule, input)
+  event = match input {
     :boot(start) => @start(start)
     :fire(peripheral) => @fire(peripheral)
     :run(ticks) => @reschedule() else @run(ticks)
   }
+
+  @schedule = proof_only(move.next)
+  event
 }
 
 fn Reference.make_ready(edit self, start: Start, standing: Standing, turn: Int) {
   @waiting[start.task] += 1
-  priority = @board.tasks[start.task].priority
-  @ready.push(Job { start, priority, standing, turn }, goes_before)
+  job = Job { start, priority: @board.tasks[start.task].priority, standing, turn }
+  @arrivals = proof_only(@arrivals + [job])
+  @ready.push(job, goes_before)
 }
 
 fn Reference.start(edit self, start: Start) -> Event {
+  proved require @has_waiting(@schedule.waiting) and are_within_limits(@board, @schedule.waiting)
+  spec move = (old @schedule).start(old @board, start)
+  claim result == move.event and @has_waiting(move.next.waiting)
+
   :started(inbox) = @board.tasks[start.task].trigger else panic("a handler can't be started")
   if @waiting[start.task] == inbox.limit { return :refused(start) }
   @starts += 1
@@ -66,6 +95,9 @@ fn Reference.start(edit self, start: Start) -> Event {
 }
 
 fn Reference.fire(edit self, peripheral: PeripheralId) -> Event {
+  proved require @is_in_step()
+  claim @has_made(@schedule.fire(@board, peripheral), result)
+
   task = @handlers[peripheral] else return :ignored(peripheral)
   if @waiting[task] > 0 { return :missed(peripheral) }
   @make_ready(Start { task, message: 0 }, :handler, @board.peripherals[peripheral].line)
@@ -74,12 +106,37 @@ fn Reference.fire(edit self, peripheral: PeripheralId) -> Event {
 
 // Switches to the first ready job if it outranks the running one, and says if that job is new.
 fn Reference.reschedule(edit self) -> Event? {
+  proved require @is_in_step()
+  claim if @schedule.due(@board) is some(at) {
+    result is some(event) and @has_made(@schedule.begin(at), event)
+  } else {
+    result is none and @shows(@schedule) and (@running is none) == @schedule.frames.is_empty()
+  }
+
   best = (try @ready.peek()).priority
+  proof top_of_heap(self)
   if @running is some(job) and job.priority >= best { return none }
+  spec before = self
   next = try @ready.pop(goes_before)
+  proof is_an_order(before.ready.items())
   event: Event? = if next.standing is :preempted { none } else { :began(next.start) }
-  if event is not none { @waiting[next.start.task] -= 1 }
+  if event is none {
+    @preempted = proof_only(@preempted[..@preempted.size - 1])
+    prove @running is none and @schedule.due(@board) is none
+    prove is_permutation(before.arrivals + before.preempted, @arrivals + @preempted + [next])
+    prove @has_waiting(@schedule.waiting)
+  } else {
+    @waiting[next.start.task] -= 1
+    spec first = first_in_line(@board, @schedule.waiting)
+    @arrivals = proof_only(@arrivals.without(first))
+    prove @schedule.due(@board) == first
+    prove is_permutation(before.arrivals + before.preempted, @arrivals + @preempted + [next])
+    prove @has_waiting(@schedule.waiting.without(first))
+    prove is_begun_job(@board, next, Frame { task: next.start.task })
+  }
+
   if replace(edit @running, next) is some(job) {
+    @preempted = proof_only(@preempted + [Job { ..job, standing: :preempted }])
     @ready.push(Job { ..job, standing: :preempted }, goes_before)
   }
 
@@ -87,6 +144,9 @@ fn Reference.reschedule(edit self) -> Event? {
 }
 
 fn Reference.run(edit self, most: Ticks) -> Event {
+  proved require @is_in_step() and (@running is none) == @schedule.frames.is_empty()
+  claim @has_made(@schedule.advance(@board, most), result)
+
   edit job = @running else return :idled(most)
   task = job.start.task
   step = @board.tasks[task].steps.get(job.next_step) else {

@@ -5,6 +5,7 @@ import ./compare { Divergence, Pair, compare }
 import ./controller { Controller }
 import ./image { Image }
 import ./timeline { Timeline, side_by_side }
+import ./validity { is_valid }
 import ./world { Event }
 
 type Totals { finished: Int = 0, ticks: Int = 0, refused: Int = 0, missed: Int = 0 }
@@ -54,6 +55,8 @@ fn trace_pair(board: Board, pair: Pair, controller: Controller) -> Text {
 }
 
 pub fn run<E>(board: Board, image: Image, ticks: Tick, traces: Bool, print: fn([u8]) fails E) {
+  proved require is_valid(board)
+
   var totals = List.filled(board.tasks.size, Totals {}), events = 0, stack = 0
   var controller = Timeline(board), reference = Timeline(board)
   if traces {

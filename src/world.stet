@@ -1,5 +1,7 @@
 // The clock and the peripherals that drive a scheduler, and the events that it answers with.
 import ./board { Board, PeripheralId, SharedId, Start, TaskId, Tick, Ticks }
+import ./schedule { is_valid_input }
+import ./validity { is_valid }
 
 pub type Input =
   | boot(Start)
@@ -25,7 +27,7 @@ pub fn Event.ticks(self) -> Tick {
 }
 
 pub type World {
-  board: read Board,
+  pub readonly board: read Board,
   end: Tick,
   pub readonly now: Tick = 0,
   booted: Size = 0,
@@ -39,6 +41,8 @@ pub fn World.new(board: Board, end: Tick) -> World {
 
 // Everything that's due at a tick fires before any task moves at that tick.
 pub fn World.next(edit self) -> Input? {
+  claim if result is some(input) and is_valid(@board) { is_valid_input(@board, input) }
+
   if @now >= @end { return none }
   if @board.boot.get(@booted) is some(start) {
     @booted += 1

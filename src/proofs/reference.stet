@@ -1,0 +1,116 @@
+// How the reference scheduler's jobs stand for a Schedule, and why its heap gives the right one.
+part of reference
+
+spec fn is_new_job(board: Board, job: Job, start: Start) -> Bool {
+  job.start == start
+    and start.task < board.tasks.size
+    and job.priority == priority_of(board, start.task)
+    and job.next_step == 0
+    and job.worked == 0
+    and job.priorities_before_locks.is_empty()
+    and match board.tasks[start.task].trigger {
+      :handler(peripheral) => job.standing is :handler
+        and peripheral < board.peripherals.size
+        and job.turn == board.peripherals[peripheral].line
+      :started(_) => job.standing is :started
+    }
+}
+
+spec fn is_begun_job(board: Board, job: Job, frame: Frame) -> Bool {
+  held = frame.held(board)
+  job.start.task == frame.task
+    and job.next_step == frame.next_step
+    and job.worked == frame.worked
+    and job.priority == raised_priority(board, frame.task, held)
+    and job.priorities_before_locks.size == held.size
+    and every at, before in job.priorities_before_locks {
+      before == raised_priority(board, frame.task, held[..at])
+    }
+}
+
+// There's a job for each that waits, and the starts' serial numbers rise.
+spec fn are_arrivals(board: Board, jobs: [Job], starts: Int, waiting: [Start]) -> Bool {
+  jobs.size == waiting.size
+    and (every at, job in jobs { is_new_job(board, job, waiting[at]) })
+    and every b, job in jobs {
+      if job.standing is :started {
+        job.turn <= starts and every a in 0..b {
+          if jobs[a].standing is :started { jobs[a].turn < job.turn }
+        }
+      }
+    }
+}
+
+spec fn are_preempted(board: Board, jobs: [Job], frames: [Frame]) -> Bool {
+  jobs.size <= frames.size and every at, job in jobs {
+    job.standing is :preempted and is_begun_job(board, job, frames[at])
+  }
+}
+
+spec fn is_heap_of(heap: [Job], arrivals: [Job], preempted: [Job]) -> Bool {
+  is_heap(heap, goes_before) and is_permutation(heap, arrivals + preempted)
+}
+
+spec fn Reference.knows_board(self) -> Bool {
+  is_valid(@board)
+    and @ceilings.size == @board.shared.size
+    and (every shared, known in @ceilings { known == ceiling(@board, shared, @board.tasks.size) })
+    and @handlers.size == @board.peripherals.size
+    and every peripheral, handler in @handlers {
+      handler == @board.tasks.find_where(task => task.trigger == :handler(peripheral))
+    }
+}
+
+spec fn Reference.has_waiting(self, waiting: [Start]) -> Bool {
+  is_heap_of(@ready.items(), @arrivals, @preempted)
+    and are_arrivals(@board, @arrivals, @starts, waiting)
+    and @waiting.size == @board.tasks.size
+    and every task, count in @waiting { count == count_of(waiting, task) }
+}
+
+spec fn Reference.has_frames(self, frames: [Frame]) -> Bool {
+  are_preempted(@board, @preempted, frames) and match @running {
+    some(job) =>
+      frames.size == @preempted.size + 1 and is_begun_job(@board, job, frames[@preempted.size])
+    none => frames.size == @preempted.size
+  }
+}
+
+spec fn Reference.shows(self, schedule: Schedule) -> Bool {
+  @has_waiting(schedule.waiting) and @has_frames(schedule.frames)
+}
+
+spec fn Reference.has_made(self, move: Move, event: Event) -> Bool {
+  event == move.event and @shows(move.next)
+}
+
+pub spec fn Reference.is_in_step(self) -> Bool {
+  @knows_board() and @schedule.is_sound(@board) and @shows(@schedule)
+}
+
+proof fn is_an_order(jobs: [Job]) { claim is_strict_weak_order(jobs, goes_before) }
+
+// The top of the heap is the first in line, or the job that was preempted last.
+proof fn top_of_heap(reference: Reference) {
+  spec board = reference.board
+  spec schedule = reference.schedule
+  spec heap = reference.ready.items()
+
+  require reference.is_in_step(), heap.size > 0
+
+  claim every start in schedule.waiting { priority_of(board, start.task) <= heap[0].priority }
+  claim if heap[0].standing is :preempted {
+    reference.preempted.last() == heap[0]
+  } else {
+    schedule.waiting.size > 0
+      and reference.arrivals[first_in_line(board, schedule.waiting)] == heap[0]
+      and every job in reference.preempted { job.priority < heap[0].priority }
+  }
+
+  is_an_order(heap)
+  heap_root_is_minimum(heap, goes_before)
+  prove every job in reference.arrivals + reference.preempted { not goes_before(job, heap[0]) }
+  prove every job in reference.arrivals { not goes_before(job, heap[0]) }
+  prove every job in reference.preempted { not goes_before(job, heap[0]) }
+  prove reference.arrivals.has(heap[0]) or reference.preempted.has(heap[0])
+}
