@@ -23,6 +23,7 @@ pub data Image {
   code: List<Instruction> = [:idle],
   layout: Layout,
   numbers: List<u8?> = [],  // For each task, its row in the table of started tasks.
+  plan: ProofOnly<Plan>,
 }
 
 // Each case has what was needed.
@@ -39,7 +40,7 @@ fn check_fit(board: Board, plan: Plan, layout: Layout) {
 pub fn Image.of(board: Board, plan: Plan) -> Image {
   proved require plan.suits(board)
   claim if succeeds { result.layout.bytes <= board.ram }
-  claim if succeeds { is_linked(board, plan, result) }
+  claim if succeeds { is_linked(board, plan, result) and result.plan == plan }
 
   // Whatever else the tables hold, a peripheral's line leads to its own handler or has no row.
   claim if succeeds and has_separate_lines(board) {
@@ -66,7 +67,7 @@ pub fn Image.of(board: Board, plan: Plan) -> Image {
   layout = Layout.of(board, plan)
   check_fit(board, plan, layout)
   addresses = addresses_in(layout)
-  var image = Image { layout }
+  var image = Image { layout, plan: proof_only(plan) }
   image.add_dispatchers(board, plan, addresses)
   image.add_tasks(board, plan, addresses)
   image.tables.lines.sort_by(row => row[0])

@@ -6,6 +6,7 @@ import ./masks { is_queue_mask, is_shared_mask }
 import ./plan { Dispatcher, Plan }
 import ./queue { Queue }
 import ./tables { DispatcherRow, TaskRow, dispatcher_row_bytes, line_row_bytes, task_row_bytes }
+import ./validity { is_valid }
 
 // The idle loop comes first, then each dispatcher, and then each task's code.
 pub spec fn entry_of(board: Board, plan: Plan, task: Int) -> Int {
@@ -157,4 +158,9 @@ pub spec fn is_linked(board: Board, plan: Plan, image: Image) -> Bool {
     and has_tasks(board, plan, image, board.tasks.size)
     and image.tables.masks.size == board.shared.size
     and every shared, mask in image.tables.masks { is_shared_mask(board, plan, shared, mask) }
+}
+
+// All that the proofs about a run rely on.
+pub spec fn is_runnable(board: Board, image: Image) -> Bool {
+  is_valid(board) and image.plan.suits(board) and is_linked(board, image.plan, image)
 }

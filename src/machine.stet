@@ -4,9 +4,11 @@
 import ./board { Board, PeripheralId, Start, Step, TaskId, Tick, Ticks }
 import ./controller { Controller, Interrupt, Level }
 import ./image { Image }
+import ./linkage { is_runnable }
 import ./message { load_message }
+import ./proofs/lines { has_loaded, is_set_up, loading_sets_up }
 import ./queue { Queue }
-import ./tables { DispatcherRow, LineRow, TaskRow }
+import ./tables { DispatcherRow, LineRow, TaskRow, line_row_bytes }
 import ./world { Event, Input }
 
 pub type Machine {
@@ -20,13 +22,26 @@ pub type Machine {
   worked: List<Tick>,  // How far each task is into a `work` step, which stands for its own code.
 }
 
-pub fn Machine.new(board: Board, image: Image) -> Machine {
+fn load_controller(rows: [[u8; line_row_bytes]]) -> Controller {
+  claim has_loaded(result, rows) and result.mask == 0
+  claim every line in 0..64 { not result.pending_bit(line) }
+
   var controller = Controller()
-  for bytes in image.tables.lines {
+  for done, bytes in rows {
+    invariant has_loaded(controller, rows[..done])
+
     row = LineRow.decode(bytes)
     controller.enable(row.line, row.priority, row.vector)
   }
 
+  controller
+}
+
+pub fn Machine.new(board: Board, image: Image) -> Machine {
+  claim if is_runnable(board, image) { is_set_up(board, image, result.controller) }
+
+  controller = load_controller(image.tables.lines)
+  proof if is_runnable(board, image) { loading_sets_up(board, image, controller) }
   Machine {
     board,
     image,
