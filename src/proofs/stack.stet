@@ -1,0 +1,155 @@
+// How the one stack stands for the tasks that have begun, and why it fits in its region.
+import ../board { Board, SharedId, Step, TaskId }
+import ../image { Image }
+import ../layout { lock_depth, stack_size, task_stack_size }
+import ../linkage { entry_of, is_runnable }
+import ../masks { locks }
+import ../schedule {
+  Frame, are_nested, ceiling, priority_of, raised_priority, running_priority, steps_of,
+}
+import ../validity { are_valid_steps, held_after }
+import ./lines { level_of }
+import ./queues { stack_end }
+
+// Says that a mask holds back just the tasks that a priority does.
+pub spec fn stands_for(board: Board, image: Image, mask: Int, priority: Int) -> Bool {
+  0 <= mask <= 127 and every task in 0..board.tasks.size {
+    (level_of(image, task) <= mask) == (priority_of(board, task) <= priority)
+  }
+}
+
+// A task's message and its own stack.
+pub spec fn own_bytes(board: Board, task: TaskId) -> Int {
+  claim result >= 0
+
+  if task < board.tasks.size {
+    Int(board.tasks[task].stack_bytes) + board.tasks[task].message_bytes()
+  } else {
+    0
+  }
+}
+
+// From the stack pointer up, a task has the old mask for each lock that it holds, innermost first,
+// then its own bytes, and then the mask and the address that it will return to.
+pub spec fn holds_frames(
+  board: Board,
+  image: Image,
+  stack: [u8],
+  address: Int,
+  mask: Int,
+  frames: [Frame],
+) -> Bool {
+  decreases frames.size
+
+  if not stands_for(board, image, mask, running_priority(board, frames)) { return false }
+  frame = frames.last() else return address == 0 and stack.is_empty()
+  held = frame.held(board)
+  base = held.size + own_bytes(board, frame.task)
+  frame.task < board.tasks.size
+    and address == entry_of(board, image.plan, frame.task) + 1 + frame.next_step
+    and base + 3 <= stack.size
+    and (every at in 0..held.size {
+      stands_for(
+        board,
+        image,
+        stack[held.size - 1 - at],
+        raised_priority(board, frame.task, held[..at]),
+      )
+    })
+    and holds_frames(
+      board,
+      image,
+      stack[base + 3..],
+      stack[base + 1] + 256 * Int(stack[base + 2]),
+      stack[base],
+      frames[..frames.size - 1],
+    )
+}
+
+// Says that leaving the interrupt would go back to these frames.
+pub spec fn returns_to(board: Board, image: Image, stack: [u8], frames: [Frame]) -> Bool {
+  stack.size >= 3
+    and holds_frames(board, image, stack[3..], stack[1] + 256 * Int(stack[2]), stack[0], frames)
+}
+
+pub proof fn mask_stands_for_ceiling(board: Board, image: Image, task: TaskId, shared: SharedId) {
+  require is_runnable(board, image), task < board.tasks.size, locks(board.tasks[task], shared)
+  claim stands_for(
+    board,
+    image,
+    image.tables.masks[shared],
+    ceiling(board, shared, board.tasks.size),
+  )
+}
+
+pub proof fn level_stands_for_priority(board: Board, image: Image, task: TaskId) {
+  require is_runnable(board, image), task < board.tasks.size
+  claim stands_for(board, image, level_of(image, task), priority_of(board, task))
+}
+
+pub spec fn bytes_in_use(board: Board, frames: [Frame]) -> Int {
+  frame = frames.last() else return 0
+  bytes_in_use(board, frames[..frames.size - 1])
+    + frame.held(board).size
+    + own_bytes(board, frame.task)
+    + 3
+}
+
+pub proof fn uses_its_bytes(
+  board: Board,
+  image: Image,
+  stack: [u8],
+  address: Int,
+  mask: Int,
+  frames: [Frame],
+) {
+  require holds_frames(board, image, stack, address, mask, frames)
+  decreases frames.size
+  claim stack.size == bytes_in_use(board, frames)
+
+  if frames.last() is some(frame) {
+    base = frame.held(board).size + own_bytes(board, frame.task)
+    uses_its_bytes(
+      board,
+      image,
+      stack[base + 3..],
+      stack[base + 1] + 256 * Int(stack[base + 2]),
+      stack[base],
+      frames[..frames.size - 1],
+    )
+  }
+}
+
+// However the tasks preempt each other, they need no more stack than was costed.
+pub proof fn stack_has_room(board: Board, image: Image, frames: [Frame]) {
+  require is_runnable(board, image), are_nested(board, frames)
+  claim bytes_in_use(board, frames) <= stack_end(image.layout)
+
+  fits_levels(board, image, frames, 127)
+}
+
+proof fn fits_levels(board: Board, image: Image, frames: [Frame], level: Int) {
+  require is_runnable(board, image), are_nested(board, frames), level >= 0
+  require if frames.last() is some(frame) { level_of(image, frame.task) <= level }
+  decreases level
+  claim bytes_in_use(board, frames) <= stack_size(board, image.plan, level)
+
+  if frames.last() is some(frame) {
+    if level_of(image, frame.task) < level {
+      fits_levels(board, image, frames, level - 1)
+    } else {
+      fits_levels(board, image, frames[..frames.size - 1], level - 1)
+      depth_counts_held(board, steps_of(board, frame.task), frame.next_step)
+      prove frame.held(board).size + own_bytes(board, frame.task) + 3
+        <= task_stack_size(board.tasks[frame.task])
+    }
+  }
+}
+
+proof fn depth_counts_held(board: Board, steps: [Step], count: Int) {
+  require are_valid_steps(board, steps), 0 <= count <= steps.size
+  decreases count
+  claim held_after(steps[..count]).size == lock_depth(steps[..count])
+
+  if count > 0 { depth_counts_held(board, steps, count - 1) }
+}
