@@ -1,9 +1,9 @@
 // Runs the tables and the reference scheduler in step, on the same inputs.
 import ./board { Board, Tick }
 import ./image { Image }
+import ./linkage { is_runnable }
 import ./machine { Machine }
 import ./reference { Reference }
-import ./validity { is_valid }
 import ./world { Event, World }
 
 // What the two sides did with one input.
@@ -12,13 +12,19 @@ pub data Pair { tick: Tick, controller: Event, reference: Event }
 pub data Divergence { pair: Pair }
 
 // Shows each pair to `observe`, with the machine as it is afterward. It stops at the first pair
-// that differs, which would be a bug in this program.
+// that differs. That's proved not to happen, but it's cheap to check, and tests damage the tables.
 pub fn compare<E>(board: Board, image: Image, ticks: Tick, observe: fn(Pair, Machine) fails E) {
-  proved require is_valid(board)
+  proved require is_runnable(board, image)
+
+  // The tables and the reference give the same events, in the same order, on every board.
+  claim never fails Divergence { .. }
 
   var world = World(board, ticks), machine = Machine(board, image), reference = Reference(board)
   while world.next() is some(input) {
     invariant world.board == board and reference.board == board and reference.is_in_step()
+    invariant machine.board == board
+      and machine.is_in_step()
+      and machine.schedule == reference.schedule
 
     pair = Pair {
       tick: world.now,

@@ -1,18 +1,35 @@
 // The simulated board: a processor, the interrupt controller, and exactly the RAM that was costed.
 // It has no scheduler. The whole kernel is `start`, `dispatch` and `raise_mask`, and all that those
 // know comes from the bytes of the tables.
+part proofs/machine
+
 import ./board { Board, PeripheralId, Start, Step, TaskId, Tick, Ticks }
 import ./controller { Controller, Interrupt, Level }
-import ./image { Image }
-import ./linkage { is_runnable }
+import ./image { Image, Instruction }
+import ./linkage { entry_of, is_runnable, number_of }
 import ./message { load_message }
-import ./proofs/lines { has_loaded, is_set_up, loading_sets_up }
-import ./queue { Queue }
+import ./proofs/lines {
+  dispatcher_of, has_loaded, has_pending, is_set_up, is_started, level_of, line_of,
+  lines_are_separate, loading_sets_up, vector_of, winner_is_first_in_line,
+}
+import ./proofs/queues {
+  Rows, differ_only_for, has_queues, joins_at_the_back, leaves_from_the_front, looks_up,
+  others_are_kept, queues_start_empty, ready_has_room, rows_of, stack_end, stack_leaves_queues,
+}
+import ./proofs/stack {
+  frame_is_pushed, holds_frames, level_stands_for_priority, mask_stands_for_ceiling, own_bytes,
+  returns_to,
+}
+import ./queue { Queue, queue_is_kept, same_outside }
+import ./schedule {
+  Frame, Move, Schedule, count_of, first_in_line, is_valid_input, stays_sound, steps_of,
+}
 import ./tables { DispatcherRow, LineRow, TaskRow, line_row_bytes }
+import ./validity { can_start }
 import ./world { Event, Input }
 
 pub type Machine {
-  board: read Board,
+  pub readonly board: read Board,
   image: read Image,
   pub readonly controller: Controller,
   ram: List<u8>,
@@ -20,6 +37,7 @@ pub type Machine {
   stack_pointer: Size,
   lowest_stack_pointer: Size,
   worked: List<Tick>,  // How far each task is into a `work` step, which stands for its own code.
+  pub readonly schedule: ProofOnly<Schedule> = proof_only(Schedule {}),  // what the rules say
 }
 
 fn load_controller(rows: [[u8; line_row_bytes]]) -> Controller {
@@ -38,15 +56,18 @@ fn load_controller(rows: [[u8; line_row_bytes]]) -> Controller {
 }
 
 pub fn Machine.new(board: Board, image: Image) -> Machine {
-  claim if is_runnable(board, image) { is_set_up(board, image, result.controller) }
+  proved require is_runnable(board, image)
+  claim result.is_in_step() and result.board == board and result.schedule == Schedule {}
 
   controller = load_controller(image.tables.lines)
-  proof if is_runnable(board, image) { loading_sets_up(board, image, controller) }
+  ram = List.filled(image.layout.bytes, u8(0))
+  proof loading_sets_up(board, image, controller)
+  proof queues_start_empty(board, image, ram)
   Machine {
     board,
     image,
     controller,
-    ram: List.filled(image.layout.bytes, u8(0)),
+    ram,
     stack_pointer: image.layout.stack_top(),
     lowest_stack_pointer: image.layout.stack_top(),
     worked: List<Tick>.filled(board.tasks.size, 0),
@@ -57,15 +78,22 @@ pub fn Machine.stack_used(self) -> Int { @image.layout.stack_top() - @stack_poin
 pub fn Machine.most_stack_used(self) -> Int { @image.layout.stack_top() - @lowest_stack_pointer }
 
 pub fn Machine.apply(edit self, input: Input) -> Event {
+  proved require @is_in_step() and is_valid_input(@board, input)
+  spec move = (old @schedule).apply(old @board, input)
+  claim @is_in_step() and @board == old @board and result == move.event and @schedule == move.next
   claim never uses Queue.push except [Machine.enqueue]
   claim never uses Queue.pop except [Machine.dequeue]
   claim never uses Queue.count except [Machine.enqueue, Machine.dequeue]
 
-  match input {
+  proof stays_sound(@board, @schedule, input)
+  event = match input {
     :boot(start) => @start(start)
     :fire(peripheral) => @fire(peripheral)
     :run(ticks) => @run(ticks)
   }
+
+  @schedule = proof_only(move.next)
+  event
 }
 
 // The kernel
@@ -78,24 +106,30 @@ fn Machine.raise_mask(edit self, level: Level) -> Level {
 }
 
 fn Machine.start(edit self, start: Start) -> Event {
+  proved require @has_waiting(@schedule.waiting) and can_start(@board.tasks, start)
+  spec move = (old @schedule).start(old @board, start)
+  claim result == move.event and @has_waiting(move.next.waiting) and @stack() == (old self).stack()
   claim @controller.mask == old @controller.mask
 
+  proof looks_up(@board, @image, start.task)
   number = @image.numbers[start.task] else panic("a handler can't be started")
   task = TaskRow.decode(@image.tables.tasks[number])
   dispatcher = DispatcherRow.decode(@image.tables.dispatchers[task.dispatcher])
   old_mask = @raise_mask(dispatcher.mask)
-  is_queued = @enqueue(dispatcher, task, number, start.message)
+  is_queued = @enqueue(dispatcher, task, number, start)
   @controller.mask = old_mask
   if is_queued { :started(start) } else { :refused(start) }
 }
 
-// Jumps to the task that has waited longest.
 fn Machine.dispatch(edit self, number: u8) {
+  proved require @is_dispatching() and number == dispatcher_of(@board, @image, @first_task())
+  claim @is_beginning()
   claim @controller.mask == old @controller.mask
 
+  proof looks_up(@board, @image, @first_task())
   dispatcher = DispatcherRow.decode(@image.tables.dispatchers[number])
   old_mask = @raise_mask(dispatcher.mask)
-  @program_counter = @dequeue(dispatcher)
+  @dequeue(dispatcher)
   @controller.mask = old_mask
 }
 
@@ -108,39 +142,89 @@ fn Machine.enqueue(
   dispatcher: DispatcherRow,
   task: TaskRow,
   number: u8,
-  message: u64,
+  start: Start,
 ) -> Bool {
   require @controller.mask >= dispatcher.mask
   proved require @controller.mask >= dispatcher.mask
+  proved require @has_waiting(@schedule.waiting) and can_start(@board.tasks, start)
+  proved require rows_of(@board, @image, start.task) == Rows { task, dispatcher }
+    and number == number_of(@board, start.task)
+  spec move = (old @schedule).start(old @board, start)
+  claim result == (move.event is :started(_))
+    and @has_waiting(move.next.waiting)
+    and @stack() == (old self).stack()
 
-  if not task.inbox.push(edit @ram, message) { return false }
+  proof looks_up(@board, @image, start.task)
+  if not task.inbox.push(edit @ram, start.message) { return false }
+  spec halfway = @ram
+  proof {
+    queue_is_kept(dispatcher.ready, old @ram, halfway)
+    joins_at_the_back(@board, @image, @schedule.waiting, start)
+    ready_has_room(@board, @image, move.next.waiting, start.task)
+  }
+
   if not dispatcher.ready.push(edit @ram, number) {
     panic("a ready queue has room for all its inboxes")
   }
 
+  proof queue_is_kept(task.inbox, halfway, @ram)
+  proof others_are_kept(
+    @board,
+    @image,
+    start.task,
+    old @ram,
+    @ram,
+    @schedule.waiting,
+    move.next.waiting,
+  )
   @controller.pend(dispatcher.line)
   true
 }
 
-// Moves the oldest waiting task's message to the stack, and returns that task's entry. If more are
+// Moves the oldest waiting task's message to the stack, and jumps to that task. If more are
 // waiting it pends the dispatcher again. Looping over them would keep out the handlers of its
 // level.
-fn Machine.dequeue(edit self, dispatcher: DispatcherRow) -> u16 {
+fn Machine.dequeue(edit self, dispatcher: DispatcherRow) {
   require @controller.mask >= dispatcher.mask
   proved require @controller.mask >= dispatcher.mask
+  proved require @is_dispatching()
+    and rows_of(@board, @image, @first_task())?.dispatcher == dispatcher
+  claim @is_beginning()
+
+  spec first = first_in_line(@board, @schedule.waiting)
+  spec rest = @schedule.waiting.without(first)
+  proof {
+    looks_up(@board, @image, @first_task())
+    due_is_oldest(@board, @image, @schedule, first)
+    leaves_from_the_front(@board, @image, @schedule.waiting, first)
+  }
 
   turn = dispatcher.ready.pop(edit @ram) else panic("a dispatcher is only pended for a task")
+  prove @ram[turn] == number_of(@board, @first_task())
   task = TaskRow.decode(@image.tables.tasks[@ram[turn]])
+  spec halfway = @ram
+  proof queue_is_kept(task.inbox, old @ram, halfway)
   slot = task.inbox.pop(edit @ram) else panic("a ready task has a message")
+  spec popped = @ram
+  proof queue_is_kept(dispatcher.ready, halfway, popped)
+  proof others_are_kept(@board, @image, @first_task(), old @ram, popped, @schedule.waiting, rest)
   @grow_stack(task.inbox.slot_bytes)
   @ram.copy_items(slot, @stack_pointer, task.inbox.slot_bytes)
+  proof stack_leaves_queues(@board, @image, popped, @ram, rest)
+  prove @stack()[..task.inbox.slot_bytes] == popped[slot..slot + task.inbox.slot_bytes]
+  prove @stack()[task.inbox.slot_bytes..] == (old self).stack()
   if dispatcher.ready.count(@ram) > 0 { @controller.pend(dispatcher.line) }
-  task.entry
+  prove has_pending(@board, @image, @controller, rest)
+  @program_counter = task.entry
 }
 
 // The hardware
 
 fn Machine.fire(edit self, peripheral: PeripheralId) -> Event {
+  proved require @is_in_step() and peripheral < @board.peripherals.size
+  claim @has_made(@schedule.fire(@board, peripheral), result)
+
+  proof fires(self, peripheral)
   line = @board.peripherals[peripheral].line
   if not @controller.is_enabled(line) { return :ignored(peripheral) }
   if @controller.is_pending(line) { return :missed(peripheral) }
@@ -154,6 +238,10 @@ fn Machine.grow_stack(edit self, bytes: Size) {
 }
 
 fn Machine.push(edit self, byte: u8) {
+  proved require @stack_pointer <= @top() <= @ram.size
+  claim @stack() == [byte] + (old self).stack() and @stack_pointer == old @stack_pointer - 1
+  claim same_outside(@ram, old @ram, 0, @top())
+
   @grow_stack(1)
   @ram[@stack_pointer] = byte
 }
@@ -164,9 +252,18 @@ fn Machine.pop(edit self) -> u8 {
 }
 
 fn Machine.enter_interrupt(edit self, interrupt: Interrupt) {
-  for byte in @program_counter.be_bytes() { @push(byte) }
+  proved require @is_in_step() and @controller.winner() == interrupt
+  claim @is_dispatching() or @is_beginning()
+  claim @controller.mask == level_of(@image, @first_task())
+
+  proof interrupts_when_due(self)
+  @push(u8(@program_counter / 256))
+  @push(u8(@program_counter % 256))
   @push(u8(@controller.mask))
   @program_counter = @controller.accept(interrupt)
+  proof stack_leaves_queues(@board, @image, old @ram, @ram, @schedule.waiting)
+  prove @stack()[3..] == (old self).stack()
+  proof enters(self)
 }
 
 fn Machine.leave_interrupt(edit self) {
@@ -176,8 +273,16 @@ fn Machine.leave_interrupt(edit self) {
 }
 
 fn Machine.run(edit self, most: Ticks) -> Event {
+  proved require @is_in_step()
+  claim @has_made(@schedule.apply(@board, :run(most)), result)
+
   loop {
+    invariant @is_in_step()
+      or @is_beginning() and @controller.mask == level_of(@image, @first_task())
+
+    proof if @is_in_step() { interrupts_when_due(self) } else { begins_undisturbed(self) }
     if @controller.winner() is some(interrupt) { @enter_interrupt(interrupt) }
+    proof fetches(self)
     match @image.code[@program_counter] {
       :dispatch(number) => @dispatch(number)
       :idle => return :idled(most)
@@ -191,19 +296,33 @@ fn Machine.run(edit self, most: Ticks) -> Event {
 // The tasks' own code
 
 fn Machine.begin(edit self, task: TaskId) -> Event {
+  proved require @is_beginning()
+    and task == @first_task()
+    and @controller.mask == level_of(@image, task)
+  claim @schedule.due(@board) is some(at) and @has_made(@schedule.begin(at), result)
+
   message = load_message(@ram[@stack_pointer..@stack_pointer + @board.tasks[task].message_bytes()])
   @grow_stack(@board.tasks[task].stack_bytes)
   @program_counter += 1
+  proof begins(old self, self)
   :began(Start { task, message })
 }
 
 fn Machine.end(edit self, task: TaskId) -> Event {
+  proved require @is_at(:end(task))
+  claim @has_made(@schedule.advance(@board, 1), result)
+
   @stack_pointer += Int(@board.tasks[task].stack_bytes) + @board.tasks[task].message_bytes()
   @leave_interrupt()
+  proof waiting_is_kept(old self, self, @schedule.waiting)
+  prove @stack() == (old self).stack()[@stack_pointer - old @stack_pointer..]
   :ended(task)
 }
 
 fn Machine.step(edit self, task: TaskId, step: Step, most: Ticks) -> Event {
+  proved require @is_at(:step(task, step))
+  claim @has_made(@schedule.advance(@board, most), result)
+
   event: Event = match step {
     :work(total) => {
       ticks = min(most, total - @worked[task])
@@ -225,5 +344,7 @@ fn Machine.step(edit self, task: TaskId, step: Step, most: Ticks) -> Event {
   }
 
   @program_counter += 1
+  proof if step is not :start(_) { waiting_is_kept(old self, self, @schedule.waiting) }
+  proof steps_on(old self, self, task, step)
   event
 }

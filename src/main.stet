@@ -4,12 +4,12 @@ import io
 import ./board { Board, Tick }
 import ./compare { Divergence }
 import ./image { Image }
+import ./linkage { is_runnable }
 import ./listing { listing }
 import ./parse { parse }
 import ./plan { Plan }
 import ./run { explain_divergence, run }
 import ./shortage { explain_shortage, explain_size }
-import ./validity { is_valid }
 
 // Maps a board's tasks onto its spare interrupt lines.
 type Command =
@@ -57,7 +57,7 @@ fn build(board: Board) -> (Plan, Image) {
 }
 
 fn print_run(board: Board, image: Image, options: Run) {
-  proved require is_valid(board)
+  proved require is_runnable(board, image)
 
   io.with_stdout(
     print => run(board, image, options.ticks, options.trace, print)

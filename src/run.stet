@@ -4,8 +4,8 @@ import ./columns { columns }
 import ./compare { Divergence, Pair, compare }
 import ./controller { Controller }
 import ./image { Image }
+import ./linkage { is_runnable }
 import ./timeline { Timeline, side_by_side }
-import ./validity { is_valid }
 import ./world { Event }
 
 type Totals { finished: Int = 0, ticks: Int = 0, refused: Int = 0, missed: Int = 0 }
@@ -55,7 +55,7 @@ fn trace_pair(board: Board, pair: Pair, controller: Controller) -> Text {
 }
 
 pub fn run<E>(board: Board, image: Image, ticks: Tick, traces: Bool, print: fn([u8]) fails E) {
-  proved require is_valid(board)
+  proved require is_runnable(board, image)
 
   var totals = List.filled(board.tasks.size, Totals {}), events = 0, stack = 0
   var controller = Timeline(board), reference = Timeline(board)

@@ -87,6 +87,28 @@ pub proof fn level_stands_for_priority(board: Board, image: Image, task: TaskId)
   claim stands_for(board, image, level_of(image, task), priority_of(board, task))
 }
 
+pub proof fn frame_is_pushed(
+  board: Board,
+  image: Image,
+  stack: [u8],
+  frames: [Frame],
+  task: TaskId,
+) {
+  require is_runnable(board, image), task < board.tasks.size, own_bytes(board, task) <= stack.size
+  require returns_to(board, image, stack[own_bytes(board, task)..], frames)
+  claim holds_frames(
+    board,
+    image,
+    stack,
+    entry_of(board, image.plan, task) + 1,
+    level_of(image, task),
+    frames + [Frame { task }],
+  )
+
+  level_stands_for_priority(board, image, task)
+  prove stack[own_bytes(board, task)..][3..] == stack[own_bytes(board, task) + 3..]
+}
+
 pub spec fn bytes_in_use(board: Board, frames: [Frame]) -> Int {
   frame = frames.last() else return 0
   bytes_in_use(board, frames[..frames.size - 1])

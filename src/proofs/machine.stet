@@ -1,0 +1,309 @@
+// How the machine's registers and RAM stand for a Schedule, and why each of its moves keeps that.
+// An interrupt takes it from `is_in_step` through `is_dispatching` and `is_beginning`, and back.
+part of machine
+
+spec fn Machine.top(self) -> Int { stack_end(@image.layout) }
+
+spec fn Machine.stack(self) -> [u8] {
+  if @stack_pointer <= @top() <= @ram.size { @ram[@stack_pointer..@top()] } else { [] }
+}
+
+spec fn Machine.is_sound(self) -> Bool {
+  is_runnable(@board, @image)
+    and is_set_up(@board, @image, @controller)
+    and @schedule.is_sound(@board)
+    and @stack_pointer <= @top() <= @ram.size
+}
+
+spec fn Machine.has_waiting(self, waiting: [Start]) -> Bool {
+  @is_sound()
+    and has_queues(@board, @image, @ram, waiting)
+    and has_pending(@board, @image, @controller, waiting)
+}
+
+spec fn Machine.has_worked(self, frames: [Frame]) -> Bool {
+  @worked.size == @board.tasks.size
+    and (every frame in frames { @worked.get(frame.task) == frame.worked })
+    and every task, ticks in @worked {
+      ticks == 0 or any frame in frames { frame.task == task }
+    }
+}
+
+spec fn Machine.has_frames(self, frames: [Frame]) -> Bool {
+  @has_worked(frames)
+    and holds_frames(@board, @image, @stack(), @program_counter, @controller.mask, frames)
+}
+
+spec fn Machine.has_made(self, move: Move, event: Event) -> Bool {
+  event == move.event and @has_waiting(move.next.waiting) and @has_frames(move.next.frames)
+}
+
+pub spec fn Machine.is_in_step(self) -> Bool {
+  @has_waiting(@schedule.waiting) and @has_frames(@schedule.frames)
+}
+
+spec fn Machine.first_task(self) -> TaskId {
+  if @schedule.due(@board) is some(at) { @schedule.waiting[at].task } else { 0 }
+}
+
+// It has taken a dispatcher's interrupt, and the task that's due is still in its queues.
+spec fn Machine.is_dispatching(self) -> Bool {
+  at = @schedule.due(@board) else return false
+  task = @schedule.waiting[at].task
+  is_started(@board, task) and @has_accepted(task)
+}
+
+spec fn Machine.has_accepted(self, task: TaskId) -> Bool {
+  @is_sound()
+    and task < @board.tasks.size
+    and has_queues(@board, @image, @ram, @schedule.waiting)
+    and (every line in 0..64 {
+      @controller.pending_bit(line)
+        == (line != line_of(@board, @image, task)
+          and any start in @schedule.waiting { line_of(@board, @image, start.task) == line })
+    })
+    and @program_counter == vector_of(@board, @image, task)
+    and @has_worked(@schedule.frames)
+    and returns_to(@board, @image, @stack(), @schedule.frames)
+}
+
+// It's at the entry of the task that's due, with that task's message on the stack.
+spec fn Machine.is_beginning(self) -> Bool {
+  at = @schedule.due(@board) else return false
+  Start { task, message } = @schedule.waiting[at]
+  bytes = @board.tasks.get(task)?.message_bytes() else return false
+  @has_waiting(@schedule.waiting.without(at))
+    and @program_counter == entry_of(@board, @image.plan, task)
+    and @has_worked(@schedule.frames)
+    and bytes <= @stack().size
+    and little_endian(@stack()[..bytes]) == message
+    and returns_to(@board, @image, @stack()[bytes..], @schedule.frames)
+}
+
+// No task is due, and this instruction is the running task's next.
+spec fn Machine.is_at(self, instruction: Instruction) -> Bool {
+  @is_in_step()
+    and @schedule.due(@board) is none
+    and instruction == next_instruction(@board, @schedule.frames)
+}
+
+spec fn next_instruction(board: Board, frames: [Frame]) -> Instruction {
+  frame = frames.last() else return :idle
+  step = steps_of(board, frame.task).get(frame.next_step) else return :end(frame.task)
+  :step(frame.task, step)
+}
+
+spec fn Machine.is_set_up_like(self, before: Machine) -> Bool {
+  identical(@board, before.board)
+    and identical(@image, before.image)
+    and @schedule == before.schedule
+    and @controller.is_set_up_like(before.controller)
+    and @stack_pointer <= @top()
+}
+
+// What the running task does to its stack and its mask leaves the waiting tasks alone.
+proof fn waiting_is_kept(before: Machine, after: Machine, waiting: [Start]) {
+  require before.has_waiting(waiting), after.is_set_up_like(before)
+  require after.controller.pending == before.controller.pending,
+    same_outside(after.ram, before.ram, 0, before.top())
+  claim after.has_waiting(waiting)
+
+  stack_leaves_queues(before.board, before.image, before.ram, after.ram, waiting)
+}
+
+proof fn interrupts_when_due(machine: Machine) {
+  spec (board, image, schedule) = (machine.board, machine.image, machine.schedule)
+
+  require machine.is_in_step()
+
+  claim (machine.controller.winner() is none) == (schedule.due(board) is none)
+  claim if machine.controller.winner() is some(won) and schedule.due(board) is some(at) {
+    won.line == line_of(board, image, schedule.waiting[at].task)
+      and won.priority / 2 == level_of(image, schedule.waiting[at].task)
+  }
+
+  winner_is_first_in_line(board, image, machine.controller, schedule.waiting)
+}
+
+proof fn begins_undisturbed(machine: Machine) {
+  spec (board, image, schedule) = (machine.board, machine.image, machine.schedule)
+
+  require machine.is_beginning(), machine.controller.mask == level_of(image, machine.first_task())
+
+  claim machine.controller.winner() is none
+
+  if schedule.due(board) is some(at) {
+    winner_is_first_in_line(board, image, machine.controller, schedule.waiting.without(at))
+  }
+}
+
+proof fn fetches(machine: Machine) {
+  spec (board, image, schedule) = (machine.board, machine.image, machine.schedule)
+  spec instruction = image.code.get(machine.program_counter)
+  claim if machine.is_in_step() { instruction == next_instruction(board, schedule.frames) }
+  claim if machine.is_beginning() and schedule.due(board) is some(at) {
+    instruction == :begin(schedule.waiting[at].task)
+  }
+
+  claim if machine.is_dispatching() and schedule.due(board) is some(at) {
+    instruction is some(:dispatch(number))
+      and number == dispatcher_of(board, image, schedule.waiting[at].task)
+  }
+}
+
+// A handler waits in its pending bit, and in no queue.
+proof fn handler_has_no_queue(
+  board: Board,
+  image: Image,
+  ram: [u8],
+  task: TaskId,
+  waiting: [Start],
+  next: [Start],
+) {
+  require is_runnable(board, image), task < board.tasks.size, not is_started(board, task)
+  require has_queues(board, image, ram, waiting), differ_only_for(board, image, waiting, next, task)
+  claim has_queues(board, image, ram, next)
+
+  has_own_line(board, image, task)
+}
+
+proof fn has_own_line(board: Board, image: Image, task: TaskId) {
+  require is_runnable(board, image), task < board.tasks.size, not is_started(board, task)
+  claim every other in 0..board.tasks.size {
+    other == task or line_of(board, image, other) != line_of(board, image, task)
+  } by {
+    lines_are_separate(board, image, task, other)
+  }
+}
+
+proof fn fires(machine: Machine, peripheral: PeripheralId) {
+  spec (board, image, schedule) = (machine.board, machine.image, machine.schedule)
+  spec move = schedule.fire(board, peripheral)
+
+  require machine.is_in_step(), peripheral < board.peripherals.size
+
+  spec line = board.peripherals[peripheral].line
+  claim has_queues(board, image, machine.ram, move.next.waiting)
+  claim machine.controller.enable_bit(line) == (move.event is not :ignored(_))
+  claim move.event is :ignored(_)
+    or machine.controller.pending_bit(line) == (move.event is :missed(_))
+
+  if board.tasks.find_where(task => task.trigger == :handler(peripheral)) is some(task) {
+    start = Start { task, message: 0 }
+    has_own_line(board, image, task)
+    joins_at_the_back(board, image, schedule.waiting, start)
+    handler_has_no_queue(
+      board,
+      image,
+      machine.ram,
+      task,
+      schedule.waiting,
+      schedule.waiting + [start],
+    )
+  }
+}
+
+// The task that's due is the oldest on its line.
+proof fn due_is_oldest(board: Board, image: Image, schedule: Schedule, at: Int) {
+  require is_runnable(board, image), schedule.is_sound(board), schedule.due(board) == at
+
+  spec task = schedule.waiting[at].task
+  claim every earlier in schedule.waiting[..at] {
+    line_of(board, image, earlier.task) != line_of(board, image, task)
+  } by {
+    lines_are_separate(board, image, task, earlier.task)
+  }
+}
+
+// A handler needs no dispatcher, as its vector is its entry.
+proof fn enters(machine: Machine) {
+  spec (board, image, schedule) = (machine.board, machine.image, machine.schedule)
+
+  require schedule.due(board) is some(at) and machine.has_accepted(schedule.waiting[at].task)
+
+  claim machine.is_dispatching() or machine.is_beginning()
+
+  if schedule.due(board) is some(at) and not is_started(board, schedule.waiting[at].task) {
+    task = schedule.waiting[at].task
+    due_is_oldest(board, image, schedule, at)
+    leaves_from_the_front(board, image, schedule.waiting, at)
+    has_own_line(board, image, task)
+    handler_has_no_queue(
+      board,
+      image,
+      machine.ram,
+      task,
+      schedule.waiting,
+      schedule.waiting.without(at),
+    )
+    prove count_of(schedule.waiting.without(at), task) == 0
+    prove has_pending(board, image, machine.controller, schedule.waiting.without(at))
+    prove machine.is_beginning()
+  }
+}
+
+proof fn begins(before: Machine, after: Machine) {
+  spec (board, image, schedule) = (before.board, before.image, before.schedule)
+  spec task = before.first_task()
+
+  require before.is_beginning(),
+    before.controller.mask == level_of(image, task),
+    after.is_set_up_like(before)
+  require after.ram == before.ram,
+    after.worked == before.worked,
+    identical(after.controller, before.controller)
+  require after.program_counter == before.program_counter + 1
+  require after.stack_pointer == before.stack_pointer - board.tasks[task].stack_bytes
+
+  claim schedule.due(board) is some(at)
+    and after.has_made(schedule.begin(at), :began(schedule.waiting[at]))
+
+  if schedule.due(board) is some(at) {
+    waiting_is_kept(before, after, schedule.waiting.without(at))
+    level_stands_for_priority(board, image, task)
+    prove after.stack()[own_bytes(board, task)..]
+      == before.stack()[board.tasks[task].message_bytes()..]
+    frame_is_pushed(board, image, after.stack(), schedule.frames, task)
+    prove every frame in schedule.frames { frame.task != task }
+  }
+}
+
+// The running task has finished a step.
+proof fn steps_on(before: Machine, after: Machine, task: TaskId, step: Step) {
+  spec (board, image, frames) = (before.board, before.image, before.schedule.frames)
+  spec (stack, mask) = (before.stack(), before.controller.mask)
+
+  require before.is_at(:step(task, step)),
+    identical(after.board, board),
+    identical(after.image, image)
+  require after.program_counter == before.program_counter + 1
+  require if step is :work(_) {
+    after.worked == before.worked.with_item_at(task, 0)
+  } else {
+    after.worked == before.worked
+  }
+
+  require match step {
+    :lock(shared) => after.stack() == [u8(mask)] + stack
+      and after.controller.mask == max(mask, image.tables.masks[shared])
+    :unlock(_) => stack == [u8(after.controller.mask)] + after.stack()
+    :work(_) | :start(_) => after.stack() == stack and after.controller.mask == mask
+  }
+
+  spec top = frames[frames.size - 1]
+  spec next = Frame { task, next_step: top.next_step + 1 }
+  claim after.has_frames(frames[..frames.size - 1] + [next])
+
+  prove steps_of(board, task)[..next.next_step][..top.next_step]
+    == steps_of(board, task)[..top.next_step]
+  if step is :lock(shared) {
+    mask_stands_for_ceiling(board, image, task, shared)
+    prove next.held(board) == top.held(board) + [shared]
+  }
+
+  if step is :unlock(shared) { prove top.held(board) == next.held(board) + [shared] }
+  if step is :work(_) | :start(_) { prove top.held(board) == next.held(board) }
+  prove after.stack()[next.held(board).size + own_bytes(board, task) + 3..]
+    == stack[top.held(board).size + own_bytes(board, task) + 3..]
+  prove after.has_worked(frames[..frames.size - 1] + [next])
+}
