@@ -17,8 +17,8 @@ import ./proofs/queues {
   others_are_kept, queues_start_empty, ready_has_room, rows_of, stack_end, stack_leaves_queues,
 }
 import ./proofs/stack {
-  frame_is_pushed, holds_frames, level_stands_for_priority, mask_stands_for_ceiling, own_bytes,
-  returns_to,
+  bytes_in_use, frame_is_pushed, holds_frames, level_stands_for_priority, mask_stands_for_ceiling,
+  own_bytes, return_uses_its_bytes, returns_to, stack_has_room, uses_its_bytes,
 }
 import ./queue { Queue, queue_is_kept, same_outside }
 import ./schedule {
@@ -58,6 +58,8 @@ fn load_controller(rows: [[u8; line_row_bytes]]) -> Controller {
 pub fn Machine.new(board: Board, image: Image) -> Machine {
   proved require is_runnable(board, image)
   claim result.is_in_step() and result.board == board and result.schedule == Schedule {}
+  claim result.ram.size == image.layout.bytes
+  claim never panics
 
   controller = load_controller(image.tables.lines)
   ram = List.filled(image.layout.bytes, u8(0))
@@ -81,6 +83,11 @@ pub fn Machine.apply(edit self, input: Input) -> Event {
   proved require @is_in_step() and is_valid_input(@board, input)
   spec move = (old @schedule).apply(old @board, input)
   claim @is_in_step() and @board == old @board and result == move.event and @schedule == move.next
+
+  // It never faults: its stack and its queues never overflow, and it stays inside the costed RAM.
+  claim never panics
+  claim terminates
+
   claim never uses Queue.push except [Machine.enqueue]
   claim never uses Queue.pop except [Machine.dequeue]
   claim never uses Queue.count except [Machine.enqueue, Machine.dequeue]
@@ -110,6 +117,7 @@ fn Machine.start(edit self, start: Start) -> Event {
   spec move = (old @schedule).start(old @board, start)
   claim result == move.event and @has_waiting(move.next.waiting) and @stack() == (old self).stack()
   claim @controller.mask == old @controller.mask
+  claim never panics
 
   proof looks_up(@board, @image, start.task)
   number = @image.numbers[start.task] else panic("a handler can't be started")
@@ -125,6 +133,7 @@ fn Machine.dispatch(edit self, number: u8) {
   proved require @is_dispatching() and number == dispatcher_of(@board, @image, @first_task())
   claim @is_beginning()
   claim @controller.mask == old @controller.mask
+  claim never panics
 
   proof looks_up(@board, @image, @first_task())
   dispatcher = DispatcherRow.decode(@image.tables.dispatchers[number])
@@ -153,6 +162,7 @@ fn Machine.enqueue(
   claim result == (move.event is :started(_))
     and @has_waiting(move.next.waiting)
     and @stack() == (old self).stack()
+  claim never panics
 
   proof looks_up(@board, @image, start.task)
   if not task.inbox.push(edit @ram, start.message) { return false }
@@ -190,11 +200,13 @@ fn Machine.dequeue(edit self, dispatcher: DispatcherRow) {
   proved require @is_dispatching()
     and rows_of(@board, @image, @first_task())?.dispatcher == dispatcher
   claim @is_beginning()
+  claim never panics
 
   spec first = first_in_line(@board, @schedule.waiting)
   spec rest = @schedule.waiting.without(first)
   proof {
     looks_up(@board, @image, @first_task())
+    has_room(self)
     due_is_oldest(@board, @image, @schedule, first)
     leaves_from_the_front(@board, @image, @schedule.waiting, first)
   }
@@ -223,6 +235,7 @@ fn Machine.dequeue(edit self, dispatcher: DispatcherRow) {
 fn Machine.fire(edit self, peripheral: PeripheralId) -> Event {
   proved require @is_in_step() and peripheral < @board.peripherals.size
   claim @has_made(@schedule.fire(@board, peripheral), result)
+  claim never panics
 
   proof fires(self, peripheral)
   line = @board.peripherals[peripheral].line
@@ -238,9 +251,10 @@ fn Machine.grow_stack(edit self, bytes: Size) {
 }
 
 fn Machine.push(edit self, byte: u8) {
-  proved require @stack_pointer <= @top() <= @ram.size
+  proved require @stack_pointer <= @top() <= @ram.size and @stack_pointer > 0
   claim @stack() == [byte] + (old self).stack() and @stack_pointer == old @stack_pointer - 1
   claim same_outside(@ram, old @ram, 0, @top())
+  claim never panics
 
   @grow_stack(1)
   @ram[@stack_pointer] = byte
@@ -255,8 +269,10 @@ fn Machine.enter_interrupt(edit self, interrupt: Interrupt) {
   proved require @is_in_step() and @controller.winner() == interrupt
   claim @is_dispatching() or @is_beginning()
   claim @controller.mask == level_of(@image, @first_task())
+  claim never panics
 
   proof interrupts_when_due(self)
+  proof has_room(self)
   @push(u8(@program_counter / 256))
   @push(u8(@program_counter % 256))
   @push(u8(@controller.mask))
@@ -275,16 +291,22 @@ fn Machine.leave_interrupt(edit self) {
 fn Machine.run(edit self, most: Ticks) -> Event {
   proved require @is_in_step()
   claim @has_made(@schedule.apply(@board, :run(most)), result)
+  claim never panics
+  claim terminates
 
   loop {
     invariant @is_in_step()
       or @is_beginning() and @controller.mask == level_of(@image, @first_task())
+    decreases if @controller.winner() is none { 0 } else { 1 }
 
     proof if @is_in_step() { interrupts_when_due(self) } else { begins_undisturbed(self) }
     if @controller.winner() is some(interrupt) { @enter_interrupt(interrupt) }
     proof fetches(self)
     match @image.code[@program_counter] {
-      :dispatch(number) => @dispatch(number)
+      :dispatch(number) => {
+        @dispatch(number)
+        proof begins_undisturbed(self)
+      }
       :idle => return :idled(most)
       :begin(task) => return @begin(task)
       :step(task, step) => return @step(task, step, most)
@@ -300,7 +322,9 @@ fn Machine.begin(edit self, task: TaskId) -> Event {
     and task == @first_task()
     and @controller.mask == level_of(@image, task)
   claim @schedule.due(@board) is some(at) and @has_made(@schedule.begin(at), result)
+  claim never panics
 
+  proof has_room(self)
   message = load_message(@ram[@stack_pointer..@stack_pointer + @board.tasks[task].message_bytes()])
   @grow_stack(@board.tasks[task].stack_bytes)
   @program_counter += 1
@@ -311,6 +335,7 @@ fn Machine.begin(edit self, task: TaskId) -> Event {
 fn Machine.end(edit self, task: TaskId) -> Event {
   proved require @is_at(:end(task))
   claim @has_made(@schedule.advance(@board, 1), result)
+  claim never panics
 
   @stack_pointer += Int(@board.tasks[task].stack_bytes) + @board.tasks[task].message_bytes()
   @leave_interrupt()
@@ -322,6 +347,7 @@ fn Machine.end(edit self, task: TaskId) -> Event {
 fn Machine.step(edit self, task: TaskId, step: Step, most: Ticks) -> Event {
   proved require @is_at(:step(task, step))
   claim @has_made(@schedule.advance(@board, most), result)
+  claim never panics
 
   event: Event = match step {
     :work(total) => {
@@ -332,6 +358,7 @@ fn Machine.step(edit self, task: TaskId, step: Step, most: Ticks) -> Event {
       :worked(task, ticks)
     }
     :lock(shared) => {
+      proof has_room_to_lock(self, task, shared)
       old_mask = @raise_mask(@image.tables.masks[shared])
       @push(u8(old_mask))
       :locked(task, shared)

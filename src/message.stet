@@ -31,14 +31,15 @@ pub fn store_message(edit slot: [u8], message: u64) {
 }
 
 pub fn load_message(slot: [u8]) -> u64 {
-  claim if little_endian(slot) <= u64.max_value() { result == little_endian(slot) }
+  proved require little_endian(slot) <= u64.max_value()
+  claim result == little_endian(slot)
+  claim never panics
 
   var message: u64 = 0
   for at, byte in reverse slot {
-    invariant if little_endian(slot[at..]) <= u64.max_value() {
-      message == little_endian(slot[at..])
-    }
+    invariant message == little_endian(slot[at..])
 
+    proof high_bytes_are_smaller(slot, at)
     message = (message << 8) | byte
   }
 
@@ -58,4 +59,11 @@ proof fn reads_back(slot: [u8], message: Int) {
   claim if fits(message, slot.size) { little_endian(slot) == message }
 
   if slot.size > 0 { reads_back(slot[1..], message / 256) }
+}
+
+proof fn high_bytes_are_smaller(slot: [u8], at: Int) {
+  require 0 <= at <= slot.size
+  claim little_endian(slot[at..]) <= little_endian(slot)
+
+  if at > 0 { high_bytes_are_smaller(slot, at - 1) }
 }

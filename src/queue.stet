@@ -93,24 +93,20 @@ pub spec fn same_outside(a: [u8], b: [u8], from: Int, to: Int) -> Bool {
 }
 
 pub fn Queue.count(self, ram: [u8]) -> u16 {
-  claim if @is_sound(ram) { result == @items(ram).size }
+  proved require @is_sound(ram)
+  claim result == @items(ram).size
+  claim never panics
 
   @load(ram, @address)
 }
 
 // Adds a number at the back, or returns false if the queue is full.
 pub fn Queue.push(self, edit ram: [u8], number: u64) -> Bool {
-  claim result == (@count(old ram) < @slots)
-  claim if result { @count(ram) == @count(old ram) + 1 } else { ram == old ram }
-  claim if @is_sound(old ram) {
-    @is_sound(ram)
-      and same_outside(ram, old ram, @address, @end())
-      and result == (@items(old ram).size < @slots)
-  }
-
-  claim if result and @is_sound(old ram) and fits(number, @slot_bytes) {
-    @items(ram) == @items(old ram) + [Int(number)]
-  }
+  proved require @is_sound(ram) and fits(number, @slot_bytes)
+  claim result == (@items(old ram).size < @slots)
+  claim if result { @holds(ram, @items(old ram) + [Int(number)]) } else { ram == old ram }
+  claim same_outside(ram, old ram, @address, @end())
+  claim never panics
 
   spec before = ram
   count = Int(@count(ram))
@@ -119,7 +115,7 @@ pub fn Queue.push(self, edit ram: [u8], number: u64) -> Bool {
   at = @slot_address(slot)
   store_message(edit ram[at..at + @slot_bytes], number)
   @store(edit ram, @address, count + 1)
-  proof if @is_sound(before) {
+  proof {
     prove @counter(ram, 0) == count + 1 and @counter(ram, 1) == @counter(before, 1)
     prove every other in 0..@slots {
       if other != slot { @number_in(ram, other) == @number_in(before, other) }
@@ -128,7 +124,7 @@ pub fn Queue.push(self, edit ram: [u8], number: u64) -> Bool {
       slot_is_kept(self, before, ram, other)
     }
 
-    prove if fits(number, @slot_bytes) { @number_in(ram, slot) == number }
+    prove @number_in(ram, slot) == number
     prove every k in 0..count { @item(ram, k) == @item(before, k) }
   }
 
@@ -137,19 +133,18 @@ pub fn Queue.push(self, edit ram: [u8], number: u64) -> Bool {
 
 // Frees the slot at the front, and returns its address. It can be read until the next push.
 pub fn Queue.pop(self, edit ram: [u8]) -> Size? {
-  claim (result is none) == (@count(old ram) == 0)
-  claim if result is none { ram == old ram } else { @count(ram) == @count(old ram) - 1 }
-  claim if @is_sound(old ram) {
-    @is_sound(ram)
-      and same_outside(ram, old ram, @address, @end())
-      and (result is none) == @items(old ram).is_empty()
-  }
-
-  claim if result is some(at) and @is_sound(old ram) {
+  proved require @is_sound(ram)
+  claim (result is none) == @items(old ram).is_empty()
+  claim if result is some(at) {
     @address <= at
       and at + @slot_bytes <= @end()
       and @items(old ram) == [little_endian(ram[at..at + @slot_bytes])] + @items(ram)
+  } else {
+    ram == old ram
   }
+
+  claim @is_sound(ram) and same_outside(ram, old ram, @address, @end())
+  claim never panics
 
   spec before = ram
   count = Int(@count(ram))
@@ -157,7 +152,7 @@ pub fn Queue.pop(self, edit ram: [u8]) -> Size? {
   oldest = Int(@load(ram, @oldest_address()))
   @store(edit ram, @oldest_address(), @wrapped(oldest + 1))
   @store(edit ram, @address, count - 1)
-  proof if @is_sound(before) {
+  proof {
     prove @counter(ram, 0) == count - 1 and @counter(ram, 1) == @wrapped(oldest + 1)
     prove every slot in 0..@slots { @number_in(ram, slot) == @number_in(before, slot) } by {
       slot_is_kept(self, before, ram, slot)

@@ -307,3 +307,53 @@ proof fn steps_on(before: Machine, after: Machine, task: TaskId, step: Step) {
     == stack[top.held(board).size + own_bytes(board, task) + 3..]
   prove after.has_worked(frames[..frames.size - 1] + [next])
 }
+
+// The stack has room for all that the task that's due has yet to put on it.
+proof fn has_room(machine: Machine) {
+  spec (board, image, schedule) = (machine.board, machine.image, machine.schedule)
+  spec (task, stack) = (machine.first_task(), machine.stack())
+
+  require machine.is_sound(), schedule.due(board) is not none
+
+  claim if machine.is_in_step() { machine.stack_pointer >= 3 }
+  claim if machine.is_dispatching() { machine.stack_pointer >= board.tasks[task].message_bytes() }
+  claim if machine.is_beginning() { machine.stack_pointer >= board.tasks[task].stack_bytes }
+
+  stays_sound(board, schedule, :run(1))
+  stack_has_room(board, image, schedule.frames + [Frame { task }])
+  prove bytes_in_use(board, schedule.frames) + own_bytes(board, task) + 3 <= machine.top()
+  if machine.is_in_step() {
+    uses_its_bytes(
+      board, image, stack, machine.program_counter, machine.controller.mask, schedule.frames,
+    )
+  }
+
+  if machine.is_dispatching() { return_uses_its_bytes(board, image, stack, schedule.frames) }
+  if machine.is_beginning() {
+    return_uses_its_bytes(board, image, stack[board.tasks[task].message_bytes()..], schedule.frames)
+  }
+}
+
+proof fn has_room_to_lock(machine: Machine, task: TaskId, shared: Size) {
+  spec (board, image, schedule) = (machine.board, machine.image, machine.schedule)
+
+  require machine.is_at(:step(task, :lock(shared)))
+
+  claim machine.stack_pointer > 0
+    and shared < image.tables.masks.size
+    and image.tables.masks[shared] <= 127
+
+  top = schedule.frames[schedule.frames.size - 1]
+  next = Frame { task, next_step: top.next_step + 1 }
+  prove next.held(board) == top.held(board) + [shared]
+  stays_sound(board, schedule, :run(1))
+  stack_has_room(board, image, schedule.frames[..schedule.frames.size - 1] + [next])
+  uses_its_bytes(
+    board,
+    image,
+    machine.stack(),
+    machine.program_counter,
+    machine.controller.mask,
+    schedule.frames,
+  )
+}

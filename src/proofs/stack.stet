@@ -142,6 +142,13 @@ pub proof fn uses_its_bytes(
   }
 }
 
+pub proof fn return_uses_its_bytes(board: Board, image: Image, stack: [u8], frames: [Frame]) {
+  require returns_to(board, image, stack, frames)
+  claim stack.size == bytes_in_use(board, frames) + 3
+
+  uses_its_bytes(board, image, stack[3..], stack[1] + 256 * Int(stack[2]), stack[0], frames)
+}
+
 // However the tasks preempt each other, they need no more stack than was costed.
 pub proof fn stack_has_room(board: Board, image: Image, frames: [Frame]) {
   require is_runnable(board, image), are_nested(board, frames)
