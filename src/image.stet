@@ -42,6 +42,16 @@ pub fn Image.of(board: Board, plan: Plan) -> Image {
   claim if succeeds { result.layout.bytes <= board.ram }
   claim if succeeds { is_linked(board, plan, result) and result.plan == plan }
 
+  // The flash that's costed has no row to spare. A dispatcher's 10 bytes include its line's row.
+  spec started = number_of(board, board.tasks.size)
+  claim if succeeds {
+    result.tables.bytes()
+      == 10 * plan.dispatchers.size
+        + 8 * started
+        + 4 * (board.tasks.size - started)
+        + board.shared.size
+  }
+
   // Whatever else the tables hold, a peripheral's line leads to its own handler or has no row.
   claim if succeeds and has_separate_lines(board) {
     every id, peripheral in board.peripherals {
@@ -56,9 +66,7 @@ pub fn Image.of(board: Board, plan: Plan) -> Image {
 
   // It's only refused for something that the board really lacks.
   claim if fails TooLarge.ram(needed) { needed.is_exact(board, plan) and needed.bytes > board.ram }
-  claim if fails TooLarge.started_tasks(needed) {
-    needed == number_of(board, board.tasks.size) and needed > 256
-  }
+  claim if fails TooLarge.started_tasks(needed) { needed == started and needed > 256 }
 
   claim if fails TooLarge.code(needed) {
     needed == entry_of(board, plan, board.tasks.size) and needed > 65_536

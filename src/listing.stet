@@ -5,10 +5,16 @@ import ./columns { columns }
 import ./controller { Line, level_of }
 import ./image { Image }
 import ./layout { Layout, task_stack_bytes }
+import ./linkage { is_runnable }
 import ./plan { Plan }
 import ./tables { DispatcherRow, LineRow, TaskRow }
 
 pub fn listing(board: Board, plan: Plan, image: Image) -> Text {
+  // No tables are printed but those that the proofs are about.
+  proved require is_runnable(board, image)
+    and image.plan == plan
+    and image.layout.bytes <= board.ram
+
   ram = image.layout.bytes
   """
     Tasks
