@@ -21,6 +21,7 @@ pub fn compare<E>(board: Board, image: Image, ticks: Tick, observe: fn(Pair, Mac
 
   var world = World(board, ticks), machine = Machine(board, image), reference = Reference(board)
   while world.next() is some(input) {
+    // Both sides stand for the same Schedule, so the rules give them the same event.
     invariant world.board == board and reference.board == board and reference.is_in_step()
     invariant machine.board == board
       and machine.is_in_step()

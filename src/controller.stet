@@ -99,11 +99,6 @@ pub fn Controller.enable(edit self, line: Line, priority: u8, vector: u16) {
   }
 
   proof reads_back(@planes, line, priority, 0)
-  prove every other in 0..64 {
-    if other != line { top_bits(@planes, other, 0) == top_bits(before, other, 0) }
-  } by {
-    reads_the_same(@planes, before, other, 0)
-  }
 
   @vectors[line] = vector
   @enabled |= bit(line)
@@ -187,12 +182,4 @@ proof fn reads_back(planes: [u64; 8], line: Int, priority: u8, low: Int) {
   claim top_bits(planes, line, low) == u64(priority) >> low
 
   if low < 8 { reads_back(planes, line, priority, low + 1) }
-}
-
-proof fn reads_the_same(a: [u64; 8], b: [u64; 8], line: Int, low: Int) {
-  require 0 <= low <= 8, every k in 0..8 { has_bit(a[k], line) == has_bit(b[k], line) }
-  decreases 8 - low
-  claim top_bits(a, line, low) == top_bits(b, line, low)
-
-  if low < 8 { reads_the_same(a, b, line, low + 1) }
 }

@@ -74,7 +74,6 @@ pub fn Layout.of(board: Board, plan: Plan) -> Layout {
   // The stack comes first and grows down, so that it would overflow into a fault and not into data.
   layout.add(:stack, stack_bytes(board, plan))
   for done, dispatcher in plan.dispatchers {
-    invariant layout.wastes_nothing(board, plan)
     invariant every region in layout.regions {
       region.purpose is :stack
         or any d in 0..done { region.purpose == :ready(plan.dispatchers[d].level) }
@@ -91,7 +90,6 @@ pub fn Layout.of(board: Board, plan: Plan) -> Layout {
       region.purpose is :stack | :ready(_) or (region.purpose is :inbox(owner) and owner < id)
     }
 
-    invariant every dispatcher in plan.dispatchers { layout.has(:ready(dispatcher.level)) }
     invariant every t in 0..id {
       if board.tasks[t].trigger is :started(_) { layout.has(:inbox(t)) }
     }
@@ -102,14 +100,8 @@ pub fn Layout.of(board: Board, plan: Plan) -> Layout {
   }
 
   for id, shared in board.shared {
-    invariant layout.wastes_nothing(board, plan)
     invariant every region in layout.regions {
       if region.purpose is :shared(other) { other < id }
-    }
-
-    invariant every dispatcher in plan.dispatchers { layout.has(:ready(dispatcher.level)) }
-    invariant every t, task in board.tasks {
-      if task.trigger is :started(_) { layout.has(:inbox(t)) }
     }
 
     invariant every other in 0..id { layout.has(:shared(other)) }
@@ -141,8 +133,6 @@ pub fn ready_slots(board: Board, plan: Plan, level: Level) -> Size {
 
   var slots = 0
   for id, task in board.tasks {
-    invariant slots == total_limit(board, plan, level, id)
-
     if plan.levels[id] == level and task.trigger is :started(inbox) { slots += inbox.limit }
   }
 
@@ -221,7 +211,6 @@ pub fn stack_bytes(board: Board, plan: Plan) -> Size {
 
   var deepest = List<Size>.filled(max_level + 1, 0)
   for id, task in board.tasks {
-    invariant deepest.size == max_level + 1
     invariant every level, bytes in deepest { bytes == level_stack_size(board, plan, level, id) }
 
     edit bytes = deepest[plan.levels[id]]

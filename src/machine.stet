@@ -1,6 +1,6 @@
 // The simulated board: a processor, the interrupt controller, and exactly the RAM that was costed.
-// It has no scheduler. The whole kernel is `start`, `dispatch` and `raise_mask`, and all that those
-// know comes from the bytes of the tables.
+// It has no scheduler. The whole kernel is `start`, `dispatch` and their three helpers, and all
+// that those know comes from the bytes of the tables.
 part proofs/machine
 
 import ./board { Board, PeripheralId, Start, Step, TaskId, Tick, Ticks }
@@ -17,8 +17,8 @@ import ./proofs/queues {
   others_are_kept, queues_start_empty, ready_has_room, rows_of, stack_end, stack_leaves_queues,
 }
 import ./proofs/stack {
-  bytes_in_use, frame_is_pushed, holds_frames, level_stands_for_priority, mask_stands_for_ceiling,
-  own_bytes, return_uses_its_bytes, returns_to, stack_has_room, uses_its_bytes,
+  bytes_in_use, frame_is_pushed, holds_frames, mask_stands_for_ceiling, own_bytes,
+  return_uses_its_bytes, returns_to, stack_has_room, uses_its_bytes,
 }
 import ./queue { Queue, queue_is_kept, same_outside }
 import ./schedule {
@@ -45,9 +45,7 @@ fn load_controller(rows: [[u8; line_row_bytes]]) -> Controller {
   claim every line in 0..64 { not result.pending_bit(line) }
 
   var controller = Controller()
-  for done, bytes in rows {
-    invariant has_loaded(controller, rows[..done])
-
+  for bytes in rows {
     row = LineRow.decode(bytes)
     controller.enable(row.line, row.priority, row.vector)
   }
@@ -191,9 +189,8 @@ fn Machine.enqueue(
   true
 }
 
-// Moves the oldest waiting task's message to the stack, and jumps to that task. If more are
-// waiting it pends the dispatcher again. Looping over them would keep out the handlers of its
-// level.
+// Moves the oldest waiting task's message to the stack, and jumps to that task. If more are waiting
+// it pends its line again. Looping over them here would keep out the handlers of its own level.
 fn Machine.dequeue(edit self, dispatcher: DispatcherRow) {
   require @controller.mask >= dispatcher.mask
   proved require @controller.mask >= dispatcher.mask
@@ -295,6 +292,8 @@ fn Machine.run(edit self, most: Ticks) -> Event {
   claim terminates
 
   loop {
+    // It only goes round again after a dispatch, and then nothing can interrupt the task's
+    // beginning.
     invariant @is_in_step()
       or @is_beginning() and @controller.mask == level_of(@image, @first_task())
     decreases if @controller.winner() is none { 0 } else { 1 }

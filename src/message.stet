@@ -21,7 +21,6 @@ pub fn store_message(edit slot: [u8], message: u64) {
   var rest = message
   for at, edit byte in slot {
     invariant rest == shifted(message, at)
-    invariant every i in 0..at { slot[i] == shifted(message, i) % 256 }
 
     byte = u8.wrap(rest)
     rest >>= 8
@@ -37,8 +36,6 @@ pub fn load_message(slot: [u8]) -> u64 {
 
   var message: u64 = 0
   for at, byte in reverse slot {
-    invariant message == little_endian(slot[at..])
-
     proof high_bytes_are_smaller(slot, at)
     message = (message << 8) | byte
   }

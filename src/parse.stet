@@ -130,8 +130,6 @@ pub fn parse(text: Str) -> Board {
 
 fn Parser.add_each(edit self, all: [Block], keyword: Keyword) {
   read_each(all, keyword, (edit line) => {
-    invariant if (old self).is_sound() { @is_sound() }
-
     match keyword {
       :peripheral => @add_peripheral(edit line)
       :shared => @add_shared(edit line)
@@ -213,9 +211,7 @@ fn Parser.start(self, edit line: Statement) -> Start {
   }
 
   largest = u64.max_value() >> (64 - 8 * min(Int(inbox.message_bytes), 8))
-  message = line.unsigned(0, largest)
-  proof fits_below_limit(message, inbox.message_bytes)
-  Start { task, message }
+  Start { task, message: line.unsigned(0, largest) }
 }
 
 fn Parser.step(self, keyword: Keyword, take line: Statement) -> Step {
@@ -243,7 +239,6 @@ fn Parser.steps(self, task: Block) -> List<Step> {
   var steps = List<Step>(), held = List<SharedId>()
   for (keyword, line) in task.body {
     invariant held == held_after(steps)
-    invariant if @is_sound() { are_valid_steps(@board, steps) }
 
     step = @step(keyword, line)
     match step {

@@ -121,11 +121,9 @@ pub fn Queue.push(self, edit ram: [u8], number: u64) -> Bool {
       if other != slot { @number_in(ram, other) == @number_in(before, other) }
     } by {
       slots_are_apart(self, slot, other)
-      slot_is_kept(self, before, ram, other)
     }
 
     prove @number_in(ram, slot) == number
-    prove every k in 0..count { @item(ram, k) == @item(before, k) }
   }
 
   true
@@ -164,24 +162,11 @@ pub fn Queue.pop(self, edit ram: [u8]) -> Size? {
   @slot_address(oldest)
 }
 
-pub proof fn zeroed_is_empty(queue: Queue, ram: [u8]) {
-  require queue.end() <= ram.size, every byte in ram { byte == 0 }
-  claim queue.holds(ram, [])
-}
-
 // What a queue holds depends on its own bytes alone.
 pub proof fn queue_is_kept(queue: Queue, before: [u8], after: [u8]) {
   require queue.is_sound(before), after.size == before.size
   require every i in queue.address..queue.end() { after[i] == before[i] }
   claim queue.holds(after, queue.items(before))
-
-  prove every slot in 0..queue.slots {
-    queue.number_in(after, slot) == queue.number_in(before, slot)
-  } by {
-    slot_is_kept(queue, before, after, slot)
-  }
-
-  prove every k in 0..queue.slots { queue.item(after, k) == queue.item(before, k) }
 }
 
 proof fn slots_are_apart(queue: Queue, a: Int, b: Int) {
@@ -198,6 +183,4 @@ proof fn slot_is_kept(queue: Queue, before: [u8], after: [u8], slot: Int) {
   require every i in from..to { after[i] == before[i] }
 
   claim queue.number_in(after, slot) == queue.number_in(before, slot)
-
-  prove after[from..to] == before[from..to]
 }

@@ -37,8 +37,7 @@ pub type Reference {
   running: Job? = none,
   starts: Int = 0,
 
-  // For the proofs: what the rules say has happened, and the jobs of `ready` in the order they
-  // came.
+  // For the proofs: what the rules say has happened, and the jobs of `ready` in their order.
   pub readonly schedule: ProofOnly<Schedule> = proof_only(Schedule {}),
   arrivals: ProofOnly<List<Job>> = proof_only([]),
   preempted: ProofOnly<List<Job>> = proof_only([]),

@@ -133,11 +133,8 @@ pub proof fn winner_is_first_in_line(
 
   if controller.winner() is some(won) {
     first = waiting[first_in_line(board, waiting)].task
-    prove controller.is_asking(line_of(board, image, first))
     if waiting.first_where(start => line_of(board, image, start.task) == won.line) is some(start) {
       registers_follow_rank(board, image, start.task, first)
     }
-  } else {
-    prove every start in waiting { controller.is_asking(line_of(board, image, start.task)) }
   }
 }

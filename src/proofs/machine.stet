@@ -171,8 +171,6 @@ proof fn has_own_line(board: Board, image: Image, task: TaskId) {
   require is_runnable(board, image), task < board.tasks.size, not is_started(board, task)
   claim every other in 0..board.tasks.size {
     other == task or line_of(board, image, other) != line_of(board, image, task)
-  } by {
-    lines_are_separate(board, image, task, other)
   }
 }
 
@@ -192,14 +190,6 @@ proof fn fires(machine: Machine, peripheral: PeripheralId) {
     start = Start { task, message: 0 }
     has_own_line(board, image, task)
     joins_at_the_back(board, image, schedule.waiting, start)
-    handler_has_no_queue(
-      board,
-      image,
-      machine.ram,
-      task,
-      schedule.waiting,
-      schedule.waiting + [start],
-    )
   }
 }
 
@@ -210,8 +200,6 @@ proof fn due_is_oldest(board: Board, image: Image, schedule: Schedule, at: Int) 
   spec task = schedule.waiting[at].task
   claim every earlier in schedule.waiting[..at] {
     line_of(board, image, earlier.task) != line_of(board, image, task)
-  } by {
-    lines_are_separate(board, image, task, earlier.task)
   }
 }
 
@@ -260,9 +248,6 @@ proof fn begins(before: Machine, after: Machine) {
 
   if schedule.due(board) is some(at) {
     waiting_is_kept(before, after, schedule.waiting.without(at))
-    level_stands_for_priority(board, image, task)
-    prove after.stack()[own_bytes(board, task)..]
-      == before.stack()[board.tasks[task].message_bytes()..]
     frame_is_pushed(board, image, after.stack(), schedule.frames, task)
     prove every frame in schedule.frames { frame.task != task }
   }
@@ -319,9 +304,7 @@ proof fn has_room(machine: Machine) {
   claim if machine.is_dispatching() { machine.stack_pointer >= board.tasks[task].message_bytes() }
   claim if machine.is_beginning() { machine.stack_pointer >= board.tasks[task].stack_bytes }
 
-  stays_sound(board, schedule, :run(1))
   stack_has_room(board, image, schedule.frames + [Frame { task }])
-  prove bytes_in_use(board, schedule.frames) + own_bytes(board, task) + 3 <= machine.top()
   if machine.is_in_step() {
     uses_its_bytes(
       board, image, stack, machine.program_counter, machine.controller.mask, schedule.frames,
@@ -345,8 +328,6 @@ proof fn has_room_to_lock(machine: Machine, task: TaskId, shared: Size) {
 
   top = schedule.frames[schedule.frames.size - 1]
   next = Frame { task, next_step: top.next_step + 1 }
-  prove next.held(board) == top.held(board) + [shared]
-  stays_sound(board, schedule, :run(1))
   stack_has_room(board, image, schedule.frames[..schedule.frames.size - 1] + [next])
   uses_its_bytes(
     board,

@@ -3,7 +3,7 @@ import ../board { Board, Start, TaskId }
 import ../image { Image }
 import ../layout { Layout, Purpose, total_limit }
 import ../linkage { entry_of, fills_region, is_runnable, number_of }
-import ../queue { Queue, queue_is_kept, same_outside, zeroed_is_empty }
+import ../queue { Queue, queue_is_kept, same_outside }
 import ../schedule { are_within_limits, count_of, limit_of }
 import ../tables { DispatcherRow, TaskRow }
 import ./lines { dispatcher_of, is_started, level_of, line_of, lines_are_separate }
@@ -109,11 +109,7 @@ pub proof fn queues_start_empty(board: Board, image: Image, ram: [u8]) {
   claim has_queues(board, image, ram, [])
 
   prove every task in 0..board.tasks.size { has_queues_of(board, image, ram, [], task) } by {
-    if rows_of(board, image, task) is some(rows) {
-      looks_up(board, image, task)
-      zeroed_is_empty(rows.task.inbox, ram)
-      zeroed_is_empty(rows.dispatcher.ready, ram)
-    }
+    if rows_of(board, image, task) is some(rows) { looks_up(board, image, task) }
   }
 }
 

@@ -107,10 +107,6 @@ proof fn top_of_heap(reference: Reference) {
       and every job in reference.preempted { job.priority < heap[0].priority }
   }
 
-  is_an_order(heap)
-  heap_root_is_minimum(heap, goes_before)
-  prove every job in reference.arrivals + reference.preempted { not goes_before(job, heap[0]) }
-  prove every job in reference.arrivals { not goes_before(job, heap[0]) }
   prove every job in reference.preempted { not goes_before(job, heap[0]) }
   prove reference.arrivals.has(heap[0]) or reference.preempted.has(heap[0])
 }

@@ -82,11 +82,6 @@ pub proof fn mask_stands_for_ceiling(board: Board, image: Image, task: TaskId, s
   )
 }
 
-pub proof fn level_stands_for_priority(board: Board, image: Image, task: TaskId) {
-  require is_runnable(board, image), task < board.tasks.size
-  claim stands_for(board, image, level_of(image, task), priority_of(board, task))
-}
-
 pub proof fn frame_is_pushed(
   board: Board,
   image: Image,
@@ -104,9 +99,6 @@ pub proof fn frame_is_pushed(
     level_of(image, task),
     frames + [Frame { task }],
   )
-
-  level_stands_for_priority(board, image, task)
-  prove stack[own_bytes(board, task)..][3..] == stack[own_bytes(board, task) + 3..]
 }
 
 pub spec fn bytes_in_use(board: Board, frames: [Frame]) -> Int {
@@ -169,8 +161,6 @@ proof fn fits_levels(board: Board, image: Image, frames: [Frame], level: Int) {
     } else {
       fits_levels(board, image, frames[..frames.size - 1], level - 1)
       depth_counts_held(board, steps_of(board, frame.task), frame.next_step)
-      prove frame.held(board).size + own_bytes(board, frame.task) + 3
-        <= task_stack_size(board.tasks[frame.task])
     }
   }
 }
