@@ -84,23 +84,44 @@ step takes one. [NOTES.md](NOTES.md) has the reference scheduler's rules.
 
 ## What's proved, and what isn't
 
-Proved for every board, of the calls that return:
-- The plan never merges or swaps two priorities, and uses only levels that the board has.
-- The plan gives every started task a dispatcher at its level, and every dispatcher a line of its own
-  that no peripheral has.
-- Planning reports too few levels or lines exactly when there are too few.
-- Shared data's mask is the level of the most urgent task that locks it. A dispatcher's queue mask
-  covers the dispatcher and every task that starts one of its tasks.
-- The regions of RAM don't overlap, they add up to the total, and no tables are made if that's more
-  than the board has.
-- Each row of a table reads back as it was written.
-- Given its registers, the controller picks the most urgent line that's pending, enabled and above the
-  mask, and the lowest line on a tie.
+### Proved, for every board file that's accepted
 
-Checked on every `run`, and tested on random boards, but not proved:
-- The tables and the reference scheduler give the same events, at the same ticks, with the same messages.
-- The simulated board gets only the RAM that was costed, and its stack stays inside its region.
+| [Rule](NOTES.md) | What's proved | Where |
+|-|-|-|
+| 1. Same order | Given the same boots, firings and ticks, the tables on the simulated board and the reference scheduler give the same events, with the same messages and lengths, however long they run. | `compare` |
+| 2. Peripherals' lines | In the tables, a peripheral's line leads to its own handler, or has no row. Each dispatcher has a spare line to itself. | `Image.of` |
+| 3. Priorities | The tables give each task a level that the board has, and never merge or swap two priorities. | `Plan.of`, `Image.of` |
+| 4. Shortages | Too few levels or lines are reported exactly when there are too few. After that, tables are refused exactly when they need too much RAM, or too many started tasks or code addresses. | `Plan.of`, `Image.of` |
+| 5. Shared data | No two tasks hold the same data at once. Its mask in the tables is the level of the most urgent task that locks it. A dispatcher's mask is the highest of its own level and its starters', and the kernel only enters the code that uses its queues with the mask at least that high. | `has_one_holder`, `Image.of`, `Machine.enqueue`, `Machine.dequeue` |
+| 6. Memory | Each region of RAM, and the flash, has exactly the size that's given above. The regions don't overlap, and add up to the total. The simulated board has just that RAM, and never faults: the stack and each queue stay inside their own regions. | `Layout.of`, `Image.of`, `Machine.apply` |
+| 7. Messages | A start is refused exactly when its task's limit is reached. Otherwise it waits until it begins, once, with its message, and never ahead of a more urgent task or an older start of its priority. The board never idles while one waits. | `Machine.apply`, `nobody_jumps_the_queue`, `idles_only_when_done` |
 
-Only tested: reading board files, copying the plan and the masks into the tables, the regions' sizes,
-that messages keep their order and limits, that a lock has one holder, and all that's printed. The
-simulated kernel takes no time, so no run interrupts it to try the queue masks.
+The scheduling rules are written once more, plainly, in [src/schedule.stet](src/schedule.stet). The
+machine, down to its registers and bytes, and the reference are each proved to follow them, with the
+lemmas in src/proofs/. Those proofs need a [valid](src/validity.stet) board and
+[rightly linked](src/linkage.stet) tables, and the command is proved to print and run no others.
+
+### Where the proofs stop
+
+- They're about the simulated board. Its kernel takes no time, so nothing ever interrupts it, and
+  that the queue masks would be enough for a real one isn't proved. Its tasks lock shared data, but
+  don't read or write it, and they use just the `stack` that they declare.
+- A waiting task may never begin, if more urgent ones keep the board busy.
+- The stack's size is proved to be enough, and not to be reached.
+- Only the simulated board is proved never to crash or hang. For reading, planning, linking and the
+  reference scheduler, the proofs cover the calls that return.
+
+### Also checked on every `run`
+
+The two sides' events are compared, the stack can't leave its region, and the kernel checks its mask
+before it uses a queue.
+
+### Only tested
+
+- That the board which is read is the one that the file describes, and that no good file is refused.
+- That boots and firings come at the right ticks. Both schedulers get them from the same code, which is
+  compared with a loop over every tick.
+- That src/schedule.stet says what NOTES.md does. Runs that were worked out by hand, and an audit of
+  random boards' events, check that.
+- All that's printed, including the explanations of shortages and the counts of refused starts, and
+  the exit codes. On random boards, the tables' bytes and the costs are read back from the page.
