@@ -64,3 +64,8 @@ test with_board {
   "task a priority 1; unlock x"                 => "2: 'x' isn't the innermost lock that's held"
   "task a priority 1; lock x; work 1"           => "1: this task never unlocks 'x'"
 }
+
+test "a comment that ends in a lone CR doesn't swallow the next statement" {
+  expect complaint("lines 2\nlevels 1\n# the serial port\rperipheral uart line 0\n")
+    == "3: there's a stray line break (U+000D); lines have to end with LF or CR LF"
+}
