@@ -58,7 +58,8 @@ lost, and 4 if the two schedulers disagree.
 A task without `on` runs once for each `start`. `limit` is how many starts may wait (1 by default),
 `message` is the bytes that each carries, and `stack`, which a handler may have too, is the bytes that
 the task's own code needs. They go in that order. Every task needs some `work`, and locks have to
-nest. Indentation means nothing.
+nest. Indentation means nothing. The file is UTF-8, and its lines end with LF or CR LF. Any other line
+break inside a line is refused.
 
 ## The memory cost
 

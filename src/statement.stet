@@ -4,10 +4,21 @@ pub data Mistake { line_number: Int?, message: Text }
 
 pub type Statement { line_number: Int, words: List<Str>, next: Size = 1 }
 
+fn is_line_break(c: Char) -> Bool { c is '\n'..='\r' | '\u{85}' | '\u{2028}' | '\u{2029}' }
+
 // Splits a file into statements, leaving out comments and blank lines.
 pub fn statements(text: Str) -> List<Statement> {
   var found = List<Statement>()
   for index, line in text.trim_prefix("\u{feff}").lines() {
+    // Only some editors show a new line here, so there's no telling where a comment ends.
+    if line.trim().chars.first_where(is_line_break) is some(stray) {
+      code = Int(stray).hex(4).upper_ascii()
+      fail Mistake {
+        line_number: index + 1,
+        message: "there's a stray line break (U+{code}); lines have to end with LF or CR LF",
+      }
+    }
+
     words = line.cut('#').0.words().list()
     if not words.is_empty() { found.push(Statement { line_number: index + 1, words }) }
   }
