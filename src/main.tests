@@ -48,6 +48,22 @@ test "shortages of levels and of lines are explained together" with scenarios {
   })
 }
 
+test "a board with no spare line isn't told to merge its priorities" with scenarios {
+  with_tool(() => {
+    write_file("full", "lines 1\nlevels 1\nperipheral pin line 0\ntask a priority 1\nwork 1\n")
+    stderr = """
+      Too few spare lines: the tasks need 1, and the board has 0 spare out of 1.
+      Each priority with started tasks needs a line for its dispatcher:
+        priority 1: a
+      Lines that peripherals keep: 0 (pin).
+      Use a board with more spare lines.
+
+      """
+
+    expect run_command("plan full") == CommandResult { exit_code: 1, stderr }
+  })
+}
+
 test "a shortage of RAM shows where the bytes go" with scenarios {
   with_tool(() => {
     write_file("small", weather_text.replace("ram 160", "ram 90"))
