@@ -11,12 +11,18 @@ pub fn explain_shortage(board: Board, shortage: Shortage) -> Text {
   parts.join("\n\n")
 }
 
+// Even if all the priorities were equal, they'd need one level and one line.
+fn advice(available: Int, which: Str, resource: Str) -> Text {
+  if available == 0 { return "Use a board with more {resource}." }
+  "Make some of {which} equal, or use a board with more {resource}."
+}
+
 fn too_few_levels(board: Board) -> Text {
   """
     Too few priority levels: the tasks need {priorities(board.tasks).size}, and the board has {board.levels}.
     Each priority needs a level of its own:
     {by_priority(board.tasks)}
-    Priorities are never merged for you. Make some of them equal, or use a board with more levels.
+    Priorities are never merged for you. {advice(board.levels, "them", "levels")}
     """
 }
 
@@ -29,7 +35,7 @@ fn too_few_lines(board: Board) -> Text {
     Each priority with started tasks needs a line for its dispatcher:
     {by_priority(started)}
     Lines that peripherals keep: {if taken.is_empty() { "none" } else { taken.join(", ") }}.
-    Make some of those priorities equal, or use a board with more spare lines.
+    {advice(spare, "those priorities", "spare lines")}
     """
 }
 
@@ -45,7 +51,8 @@ pub fn explain_size(board: Board, too_large: TooLarge) -> Text {
   match too_large {
     :ram(layout) => "Too little RAM: the plan needs {layout.bytes} bytes, and the board has {board.ram} to spare.\n"
       + ram_table(board, layout)
-      + "Lower a limit, or the size of a message, a stack or some shared data."
+      + "Lower a limit, or the size of a message, a stack or some shared data.\n"
+      + "If that isn't enough, remove a task, or use a board with more RAM."
     :started_tasks(count) => "Too many started tasks: there are {count}, and a queue's one-byte numbers cover {max_started_tasks}."
     :code(count) =>
       "Too much code: the tasks need {count} addresses, and the board has {address_space}."
