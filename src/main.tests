@@ -90,6 +90,14 @@ test "a file that's missing or wrong is named" with scenarios {
   })
 }
 
+test "a mistake that quotes the file doesn't send its escape codes to the terminal" with scenarios {
+  with_tool(() => {
+    write_file("colored", "\u{1b}[8mlines 2\n")
+    stderr = "colored:1: unknown statement '\u{fffd}[8mlines'\n"
+    expect run_command("plan colored") == CommandResult { exit_code: 2, stderr }
+  })
+}
+
 test "a reader that goes away ends the tool with 141" with scenarios {
   with_tool(() => {
     process = start_command("plan weather")
