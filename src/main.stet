@@ -1,6 +1,7 @@
 // irqplan: the command line. Only this file does input and output.
 import cli
 import io
+import printf
 import ./board { Board, Tick }
 import ./compare { Divergence }
 import ./image { Image }
@@ -40,7 +41,8 @@ fn read_board(file: cli.File) -> Board {
 
   parse(text) catch mistake {
     place = if mistake.line_number is some(number) { ":{number}" } else { "" }
-    fail Failure { trouble: :bad_input, message: "{file.path()}{place}: {mistake.message}" }
+    message = printf.replace_control_chars("{file.path()}{place}: {mistake.message}")
+    fail Failure { trouble: :bad_input, message }
   }
 }
 
