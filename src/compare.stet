@@ -19,6 +19,10 @@ pub fn compare<E>(board: Board, image: Image, ticks: Tick, observe: fn(Pair, Mac
   // The tables and the reference give the same events, in the same order, on every board.
   claim never fails Divergence { .. }
 
+  // The run isn't cut short: it goes on until the clock reaches `ticks`.
+  claim before World.new(_, end) { end == ticks }
+  claim if succeeds { last World.next returned none }
+
   var world = World(board, ticks), machine = Machine(board, image), reference = Reference(board)
   while world.next() is some(input) {
     // Both sides stand for the same Schedule, so the rules give them the same event.

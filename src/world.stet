@@ -28,13 +28,15 @@ pub fn Event.ticks(self) -> Tick {
 
 pub type World {
   pub readonly board: read Board,
-  end: Tick,
+  pub readonly end: Tick,
   pub readonly now: Tick = 0,
   booted: Size = 0,
   due: Heap<(Tick, Size)>,  // when each of the board's firings comes next
 }
 
 pub fn World.new(board: Board, end: Tick) -> World {
+  claim result.now == 0 and result.end == end
+
   firsts = List.filled_by(board.firings.size, at => (board.firings[at].first, Size(at)))
   World { board, end, due: Heap.of(firsts, (a, b) => a < b) }
 }
@@ -42,6 +44,7 @@ pub fn World.new(board: Board, end: Tick) -> World {
 // Everything that's due at a tick fires before any task moves at that tick.
 pub fn World.next(edit self) -> Input? {
   claim if result is some(input) and is_valid(@board) { is_valid_input(@board, input) }
+  claim (result is none) == (@now >= @end) and @now == old @now and @end == old @end
 
   if @now >= @end { return none }
   if @board.boot.get(@booted) is some(start) {
