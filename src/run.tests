@@ -1,4 +1,5 @@
-import ./samples { board_of, link, weather }
+import ./board { Task }
+import ./samples { board_of, link, random_board, weather }
 
 fn report(board: Board, image: Image, ticks: Tick, traces: Bool) -> Text {
   var output = List<u8>()
@@ -81,4 +82,47 @@ test "a long run is compared to its end, but only its beginning is drawn" {
 test "events after the drawing ends are still counted" {
   output = report(overloaded(), link(overloaded()), 300, false)
   expect output.starts_with("The first 200 ticks") and output.contains("a          149    300")
+}
+
+// The words of each row that begins with this name, in the drawing and then in the totals.
+fn rows_named(page: Str, name: Str) -> List<List<Str>> {
+  page.lines().map(line => line.words().list()).filter(words => words.first() == name)
+}
+
+// One task's row of the drawing, with each mark counted afresh from all the events before it.
+fn plain_marks(events: [Event], id: Size, task: Task) -> Text {
+  var marks = ""
+  for at, event in events {
+    past = events[..at]
+    starts = past.count(e => e is :started(start) and start.task == id)
+    firings = past.count(e => e is :fired(peripheral) and task.trigger == :handler(peripheral))
+    locks = past.count(e => e is :locked(owner, _) and owner == id)
+    unlocks = past.count(e => e is :unlocked(owner, _) and owner == id)
+    mark = if event is :worked(running, _) and running == id {
+      if locks > unlocks { "L" } else { "#" }
+    } else {
+      if starts + firings > past.count(e => e == :ended(id)) { "-" } else { "." }
+    }
+
+    marks.add(mark.repeat(event.ticks()))
+  }
+
+  marks
+}
+
+test "the drawing and the totals tell of every event, on any board" (seed: u64) {
+  (board, ticks) = (random_board(seed), 40)
+  image = link(board)
+  var events = List<Event>()
+  compare(board, image, ticks, (pair, _) => events.push(pair.reference))
+  page = report(board, image, ticks, false)
+  for id, task in board.tasks {
+    marks = plain_marks(events, id, task)
+    finished = events.count(e => e == :ended(id))
+    worked = marks.count("#") + marks.count("L")
+    refused = events.count(e => e is :refused(start) and start.task == id)
+    missed = events.count(e => e is :missed(peripheral) and task.trigger == :handler(peripheral))
+    expect rows_named(page, task.name).map(words => words[1..].join(" "))
+      == ["{marks} {marks}", "{finished} {worked} {refused} {missed}"]
+  }
 }
