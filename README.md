@@ -58,8 +58,8 @@ lost, and 4 if the two schedulers disagree.
 A task without `on` runs once for each `start`. `limit` is how many starts may wait (1 by default),
 `message` is the bytes that each carries, and `stack`, which a handler may have too, is the bytes that
 the task's own code needs. They go in that order. Every task needs some `work`, and locks have to
-nest. Indentation means nothing. The file is UTF-8, and its lines end with LF or CR LF. Any other line
-break inside a line is refused.
+nest. Indentation means nothing. The file is UTF-8, and its lines end with LF or CR LF. Any other
+line break is refused, even in a comment, since it could hide a statement.
 
 ## The memory cost
 
@@ -89,10 +89,10 @@ step takes one. [NOTES.md](NOTES.md) has the reference scheduler's rules.
 
 | [Rule](NOTES.md) | What's proved | Where |
 |-|-|-|
-| 1. Same order | Given the same boots, firings and ticks, the tables on the simulated board and the reference scheduler give the same events, with the same messages and lengths, however long they run. | `compare` |
+| 1. Same order | Given the same boots, firings and ticks, the tables on the simulated board and the reference scheduler give the same events, with the same messages and lengths, however long they run. A run is compared until its clock reaches `--ticks`. | `compare` |
 | 2. Peripherals' lines | In the tables, a peripheral's line leads to its own handler, or has no row. Each dispatcher has a spare line to itself. | `Image.of` |
 | 3. Priorities | The tables give each task a level that the board has, and never merge or swap two priorities. | `Plan.of`, `Image.of` |
-| 4. Shortages | Too few levels or lines are reported exactly when there are too few. After that, tables are refused exactly when they need too much RAM, or too many started tasks or code addresses. | `Plan.of`, `Image.of` |
+| 4. Shortages | Too few levels or lines are reported exactly when there are too few. After that, tables are refused exactly when the cost that's given above is more than the RAM, or they need too many started tasks or code addresses. | `Plan.of`, `Image.of` |
 | 5. Shared data | No two tasks hold the same data at once. Its mask in the tables is the level of the most urgent task that locks it. A dispatcher's mask is the highest of its own level and its starters', and the kernel only enters the code that uses its queues with the mask at least that high. | `has_one_holder`, `Image.of`, `Machine.enqueue`, `Machine.dequeue` |
 | 6. Memory | Each region of RAM, and the flash, has exactly the size that's given above. The regions don't overlap, and add up to the total. The simulated board has just that RAM, and never faults: the stack and each queue stay inside their own regions. | `Layout.of`, `Image.of`, `Machine.apply` |
 | 7. Messages | A start is refused exactly when its task's limit is reached. Otherwise it waits until it begins, once, with its message, and never ahead of a more urgent task or an older start of its priority. The board never idles while one waits. | `Machine.apply`, `nobody_jumps_the_queue`, `idles_only_when_done` |
@@ -107,10 +107,12 @@ lemmas in src/proofs/. Those proofs need a [valid](src/validity.stet) board and
 - They're about the simulated board. Its kernel takes no time, so nothing ever interrupts it, and
   that the queue masks would be enough for a real one isn't proved. Its tasks lock shared data, but
   don't read or write it, and they use just the `stack` that they declare.
-- A waiting task may never begin, if more urgent ones keep the board busy.
-- The stack's size is proved to be enough, and not to be reached.
-- Only the simulated board is proved never to crash or hang. For reading, planning, linking and the
-  reference scheduler, the proofs cover the calls that return.
+- A waiting task may never begin, if more urgent tasks, or handlers of its own priority, keep the
+  board busy.
+- The stack is proved to be large enough. It may be larger than your tasks can ever use, so a board
+  can be refused for RAM that it wouldn't have needed.
+- Only each step of the simulated board is proved never to crash or hang. For reading, planning,
+  linking, the reference scheduler and the run as a whole, the proofs cover the calls that return.
 
 ### Also checked on every `run`
 
@@ -120,9 +122,11 @@ before it uses a queue.
 ### Only tested
 
 - That the board which is read is the one that the file describes, and that no good file is refused.
+  Random boards are written out and read back.
 - That boots and firings come at the right ticks. Both schedulers get them from the same code, which is
   compared with a loop over every tick.
 - That src/schedule.stet says what NOTES.md does. Runs that were worked out by hand, and an audit of
   random boards' events, check that.
 - All that's printed, including the explanations of shortages and the counts of refused starts, and
-  the exit codes. On random boards, the tables' bytes and the costs are read back from the page.
+  the exit codes. On random boards, the tables' bytes and the costs are read back from the page,
+  and the drawing and the totals are compared with the run's events.
