@@ -44,6 +44,7 @@ pub data Board {
   levels: Level,
   ram: RamSize,
   peripherals: List<Peripheral> = [],
+  alarm: PeripheralId? = none,  // The kernel has this one to itself, to time delayed starts.
   shared: List<Shared> = [],
   tasks: List<Task> = [],
   boot: List<Start> = [],

@@ -23,6 +23,14 @@ test "run draws both schedules, and gives its verdict" with scenarios {
   })
 }
 
+test "an alarm changes nothing on a board with no delayed start" with scenarios {
+  with_tool(() => {
+    write_file("named", weather_text + "alarm watchdog\n")
+    expect run_command("plan named") == CommandResult { stdout: weather_plan }
+    expect run_command("run named") == CommandResult { stdout: weather_run }
+  })
+}
+
 test "shortages of levels and of lines are explained together" with scenarios {
   with_tool(() => {
     write_file("small", weather_text.replace("lines 8", "lines 4").replace("levels 4", "levels 3"))

@@ -1,7 +1,7 @@
 // Reads a board file. Everything that the rest of the program assumes of a Board is checked here.
 import ./board {
-  Board, Firing, Inbox, Peripheral, Shared, SharedId, Start, Step, Task, TaskId, Trigger,
-  address_space,
+  Board, Firing, Inbox, Peripheral, PeripheralId, Shared, SharedId, Start, Step, Task, TaskId,
+  Trigger, address_space,
 }
 import ./controller { max_level, max_lines }
 import ./message { fits_below_limit }
@@ -13,6 +13,7 @@ table Keyword | is_step: Bool | form: Str {
   levels      | false         | "levels N"
   ram         | false         | "ram BYTES"
   peripheral  | false         | "peripheral NAME line N"
+  alarm       | false         | "alarm PERIPHERAL"
   shared      | false         | "shared NAME bytes N"
   task        | false         | "task NAME priority N [on PERIPHERAL | [limit N] [message BYTES]] [stack BYTES]"
   boot        | false         | "boot TASK [MESSAGE]"
@@ -115,6 +116,7 @@ pub fn parse(text: Str) -> Board {
   parser.board.levels = setting(all, :levels, max_level) else fail missing(:levels)
   if setting(all, :ram, address_space) is some(ram) { parser.board.ram = ram }
   parser.add_each(all, :peripheral)
+  parser.add_each(all, :alarm)
   parser.add_each(all, :shared)
   parser.add_each(all, :task)
   for id, block in all.filter(block => block.keyword is :task) {
@@ -132,6 +134,7 @@ fn Parser.add_each(edit self, all: [Block], keyword: Keyword) {
   read_each(all, keyword, (edit line) => {
     match keyword {
       :peripheral => @add_peripheral(edit line)
+      :alarm => @add_alarm(edit line)
       :shared => @add_shared(edit line)
       :task => @add_task(edit line)
       :boot => @add_boot(edit line)
@@ -152,6 +155,23 @@ fn Parser.add_peripheral(edit self, edit line: Statement) {
   @board.peripherals.push(Peripheral { name, line: number })
 }
 
+fn Parser.add_alarm(edit self, edit line: Statement) {
+  if @board.alarm is not none { fail line.mistake("'alarm' is given twice") }
+  @board.alarm = @peripherals.look_up(edit line)
+}
+
+// Reads the name of a peripheral that the kernel hasn't been given. `what` is what it's to have.
+fn Parser.free_peripheral(self, edit line: Statement, what: Str) -> PeripheralId {
+  claim if succeeds { result < @peripherals.ids.size and @board.alarm != result }
+
+  id = @peripherals.look_up(edit line)
+  if @board.alarm == id {
+    fail line.mistake("'{@board.peripherals[id].name}' is the alarm, so it can't have {what}")
+  }
+
+  id
+}
+
 fn Parser.add_shared(edit self, edit line: Statement) {
   name = @shared.declare(edit line)
   @board.shared.push(Shared { name, bytes: u16(line.labeled("bytes", 0, u16.max_value())) })
@@ -167,7 +187,7 @@ fn Parser.add_task(edit self, edit line: Statement) {
 
 fn Parser.trigger(self, edit line: Statement) -> Trigger {
   if line.accept("on") {
-    peripheral = @peripherals.look_up(edit line)
+    peripheral = @free_peripheral(edit line, "a handler")
     if @board.handler_of(peripheral) is some(other) {
       fail line.mistake("'{@board.tasks[other].name}' already handles that peripheral")
     }
@@ -188,7 +208,7 @@ fn Parser.add_boot(edit self, edit line: Statement) { @board.boot.push(@start(ed
 
 fn Parser.add_firing(edit self, edit line: Statement) {
   var firing = Firing {
-    peripheral: @peripherals.look_up(edit line),
+    peripheral: @free_peripheral(edit line, "a 'fire'"),
     first: line.labeled("at", 0),
     period: none,
   }

@@ -63,6 +63,11 @@ test with_board {
   "task a priority 1; lock x; lock y; unlock x" => "4: 'x' isn't the innermost lock that's held"
   "task a priority 1; unlock x"                 => "2: 'x' isn't the innermost lock that's held"
   "task a priority 1; lock x; work 1"           => "1: this task never unlocks 'x'"
+  "alarm pin"                                   => "accepted"
+  "alarm pan"                                   => "1: there's no peripheral named 'pan'"
+  "alarm pin; alarm pin"                        => "2: 'alarm' is given twice"
+  "alarm pin; task a priority 1 on pin; work 1" => "2: 'pin' is the alarm, so it can't have a handler"
+  "fire pin at 1; alarm pin"                    => "1: 'pin' is the alarm, so it can't have a 'fire'"
 }
 
 test "a comment that ends in a lone CR doesn't swallow the next statement" {

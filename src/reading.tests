@@ -56,6 +56,11 @@ fn any_board(edit rng: Rng) -> Board {
 
   for id, line in rng.sample(List.filled_by(board.lines, n => n), min(board.lines, 3)) {
     board.peripherals.push(Peripheral { name: "P{id}", line })
+    if board.alarm is none and rng.chance(0.3) {
+      board.alarm = id
+      continue
+    }
+
     if rng.chance(0.5) { board.tasks.push(any_task(edit rng, "P{id}", :handler(id))) }
     for _ in 0..rng.below(3) {
       var firing = Firing { peripheral: id, first: number(edit rng, 0), period: none }
@@ -115,6 +120,7 @@ fn file_lines(edit rng: Rng, board: Board) -> List<Text> {
   ]
 
   if board.ram != 65_536 { kinds.push(["ram {board.ram}"]) }
+  if board.alarm is some(id) { kinds.push(["alarm {board.peripherals[id].name}"]) }
   comments = ["", " ", "#", " # ram 1", "\t## 5 µs # work 1", " # \u{5d0}\u{200f}"]
   var lines = List<Text>()
   while kinds.any(kind => not kind.is_empty()) {

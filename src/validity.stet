@@ -46,9 +46,19 @@ pub spec fn has_separate_handlers(board: Board) -> Bool {
   }
 }
 
+// The alarm is a listed peripheral, which has no handler and no firings.
+pub spec fn has_alarm_to_itself(board: Board) -> Bool {
+  if board.alarm is some(alarm) {
+    alarm < board.peripherals.size
+      and (every task in board.tasks { task.trigger != :handler(alarm) })
+      and every firing in board.firings { firing.peripheral != alarm }
+  }
+}
+
 pub spec fn is_valid(board: Board) -> Bool {
   has_separate_lines(board)
     and has_separate_handlers(board)
+    and has_alarm_to_itself(board)
     and (every task in board.tasks {
       are_valid_steps(board, task.steps) and held_after(task.steps).is_empty()
     })
