@@ -16,6 +16,7 @@ pub type Ticks = Int where it >= 1
 pub type LineCount = Int where 0 <= it <= max_lines
 pub type RamSize = Int where 0 <= it <= address_space
 pub type Limit = u16 where it >= 1
+pub type Delay = u16 where it >= 1  // The alarm counts ticks in 16 bits.
 
 pub data Peripheral { name: Text, line: Line }
 pub data Shared { name: Text, bytes: u16 }

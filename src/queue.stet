@@ -5,7 +5,7 @@ import ./message { fits, store_message }
 
 pub data Queue { address: u16, slots: Limit, slot_bytes: u8 }
 
-fn counter_bytes(slots: Size) -> Int {
+pub fn counter_bytes(slots: Size) -> Int {
   if slots <= 255 { 1 } else { 2 }
 }
 
