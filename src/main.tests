@@ -56,6 +56,44 @@ test "shortages of levels and of lines are explained together" with scenarios {
   })
 }
 
+const delaying: Str = """
+  lines 4
+  levels 2
+  peripheral rtc line 0
+  alarm rtc
+  task a priority 2
+    work 1
+    start b after 5
+  task b priority 1
+    work 1
+  boot a
+  """
+
+test "a shortage of levels names the alarm" with scenarios {
+  with_tool(() => {
+    write_file("small", delaying)
+    stderr = """
+      Too few priority levels: the tasks need 3, and the board has 2.
+      Each priority needs a level of its own:
+        priority 2: a
+        priority 1: b
+      The alarm (rtc) needs one more above those, for delayed starts.
+      Priorities are never merged for you. Make some of them equal, or use a board with more levels.
+
+      """
+
+    expect run_command("plan small") == CommandResult { exit_code: 1, stderr }
+  })
+}
+
+test "a delay that the alarm can't count is a mistake" with scenarios {
+  with_tool(() => {
+    write_file("long", delaying.replace("after 5", "after 65536"))
+    stderr = "long:7: 'after' needs a number from 1 to 65535, not '65536'\n"
+    expect run_command("plan long") == CommandResult { exit_code: 2, stderr }
+  })
+}
+
 test "a board with no spare line isn't told to merge its priorities" with scenarios {
   with_tool(() => {
     write_file("full", "lines 1\nlevels 1\nperipheral pin line 0\ntask a priority 1\nwork 1\n")

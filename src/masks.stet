@@ -67,6 +67,10 @@ pub fn queue_mask(board: Board, plan: Plan, level: Level) -> Level {
 
   var mask = level
   for id, task in board.tasks {
+    if plan.alarm_level is some(alarm) and plan.delayed[id] and plan.levels[id] == level {
+      return alarm
+    }
+
     for step in task.steps {
       if step is :start(start) and plan.levels[start.task] == level {
         mask = max(mask, plan.levels[id])

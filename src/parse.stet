@@ -1,7 +1,7 @@
 // Reads a board file. Everything that the rest of the program assumes of a Board is checked here.
 import ./board {
-  Board, Firing, Inbox, Peripheral, PeripheralId, Shared, SharedId, Start, Step, Task, TaskId,
-  Trigger, address_space,
+  Board, Delay, Firing, Inbox, Peripheral, PeripheralId, Shared, SharedId, Start, Step, Task,
+  TaskId, Trigger, address_space,
 }
 import ./controller { max_level, max_lines }
 import ./message { fits_below_limit }
@@ -16,12 +16,12 @@ table Keyword | is_step: Bool | form: Str {
   alarm       | false         | "alarm PERIPHERAL"
   shared      | false         | "shared NAME bytes N"
   task        | false         | "task NAME priority N [on PERIPHERAL | [limit N] [message BYTES]] [stack BYTES]"
-  boot        | false         | "boot TASK [MESSAGE]"
+  boot        | false         | "boot TASK [MESSAGE] [after TICKS]"
   fire        | false         | "fire PERIPHERAL at TICK [every TICKS]"
   work        | true          | "work TICKS"
   lock        | true          | "lock SHARED"
   unlock      | true          | "unlock SHARED"
-  start       | true          | "start TASK [MESSAGE]"
+  start       | true          | "start TASK [MESSAGE] [after TICKS]"
 }
 
 // The names of one kind of thing, numbered in the order that they were declared.
@@ -225,13 +225,26 @@ fn Parser.start(self, edit line: Statement) -> Start {
     else fail line.mistake("only its peripheral can start '{@board.tasks[task].name}'")
 
   proof fits_below_limit(0, inbox.message_bytes)
-  if not line.has_more() { return Start { task, message: 0 } }
+  if not line.has_more() or line.is_at("after") {
+    return Start { task, message: 0, after: @delay(edit line) }
+  }
+
   if inbox.message_bytes == 0 {
     fail line.mistake("'{@board.tasks[task].name}' takes no message")
   }
 
   largest = u64.max_value() >> (64 - 8 * min(Int(inbox.message_bytes), 8))
-  Start { task, message: line.unsigned(0, largest) }
+  Start { task, message: line.unsigned(0, largest), after: @delay(edit line) }
+}
+
+fn Parser.delay(self, edit line: Statement) -> Delay? {
+  if not line.accept("after") { return none }
+  ticks = line.number(1, u16.max_value())
+  if @board.alarm is none {
+    fail line.mistake("'after' needs an alarm; add '{Keyword.alarm.form}'")
+  }
+
+  u16(ticks)
 }
 
 fn Parser.step(self, keyword: Keyword, take line: Statement) -> Step {

@@ -44,30 +44,37 @@ test complaint {
 }
 
 test with_board {
-  "sleep 1"                                     => "1: unknown statement 'sleep'"
-  "ram 9; work 1"                               => "2: 'work' belongs below a task"
-  "peripheral p line 4"                         => "1: 'line' needs a number from 0 to 3, not '4'"
-  "peripheral p line 1"                         => "4: line 1 already belongs to 'p'"
-  "shared x bytes 2"                            => "5: shared data 'x' is declared twice"
-  "task a.b"                                    => "1: 'task' needs a name made of letters, digits, _ and -, not 'a.b'"
-  "task a 1"                                    => "1: 'a' needs 'priority' after it, not '1'"
-  "task a priority 1"                           => "1: this task needs a 'work' step, since no code runs in no time"
-  "task a priority 1 limit 0"                   => "1: 'limit' needs a number from 1 to 65535, not '0'"
-  "task a priority 1 on pan"                    => "1: there's no peripheral named 'pan'"
+  "sleep 1"                                         => "1: unknown statement 'sleep'"
+  "ram 9; work 1"                                   => "2: 'work' belongs below a task"
+  "peripheral p line 4"                             => "1: 'line' needs a number from 0 to 3, not '4'"
+  "peripheral p line 1"                             => "4: line 1 already belongs to 'p'"
+  "shared x bytes 2"                                => "5: shared data 'x' is declared twice"
+  "task a.b"                                        => "1: 'task' needs a name made of letters, digits, _ and -, not 'a.b'"
+  "task a 1"                                        => "1: 'a' needs 'priority' after it, not '1'"
+  "task a priority 1"                               => "1: this task needs a 'work' step, since no code runs in no time"
+  "task a priority 1 limit 0"                       => "1: 'limit' needs a number from 1 to 65535, not '0'"
+  "task a priority 1 on pan"                        => "1: there's no peripheral named 'pan'"
   "task a priority 1 on pin; task b priority 2 on pin" => "2: 'a' already handles that peripheral"
-  "task a priority 1 on pin; start a"           => "2: only its peripheral can start 'a'"
-  "task a priority 1; start a 0"                => "2: 'a' takes no message"
-  "task a priority 1 message 1; start a 256"    => "2: 'a' needs a number from 0 to 255, not '256'"
+  "task a priority 1 on pin; start a"               => "2: only its peripheral can start 'a'"
+  "task a priority 1; start a 0"                    => "2: 'a' takes no message"
+  "task a priority 1 message 1; start a 256"        => "2: 'a' needs a number from 0 to 255, not '256'"
   "task a priority 1 message 9; start a 18446744073709551615; work 1" => "accepted"
-  "task a priority 1; lock x; lock x"           => "3: 'x' is already locked"
-  "task a priority 1; lock x; lock y; unlock x" => "4: 'x' isn't the innermost lock that's held"
-  "task a priority 1; unlock x"                 => "2: 'x' isn't the innermost lock that's held"
-  "task a priority 1; lock x; work 1"           => "1: this task never unlocks 'x'"
-  "alarm pin"                                   => "accepted"
-  "alarm pan"                                   => "1: there's no peripheral named 'pan'"
-  "alarm pin; alarm pin"                        => "2: 'alarm' is given twice"
-  "alarm pin; task a priority 1 on pin; work 1" => "2: 'pin' is the alarm, so it can't have a handler"
-  "fire pin at 1; alarm pin"                    => "1: 'pin' is the alarm, so it can't have a 'fire'"
+  "task a priority 1; lock x; lock x"               => "3: 'x' is already locked"
+  "task a priority 1; lock x; lock y; unlock x"     => "4: 'x' isn't the innermost lock that's held"
+  "task a priority 1; unlock x"                     => "2: 'x' isn't the innermost lock that's held"
+  "task a priority 1; lock x; work 1"               => "1: this task never unlocks 'x'"
+  "alarm pin"                                       => "accepted"
+  "alarm pan"                                       => "1: there's no peripheral named 'pan'"
+  "alarm pin; alarm pin"                            => "2: 'alarm' is given twice"
+  "alarm pin; task a priority 1 on pin; work 1"     => "2: 'pin' is the alarm, so it can't have a handler"
+  "fire pin at 1; alarm pin"                        => "1: 'pin' is the alarm, so it can't have a 'fire'"
+  "task a priority 1; work 1; start a after 1"      => "3: 'after' needs an alarm; add 'alarm PERIPHERAL'"
+  "boot a after 1; task a priority 1; work 1"       => "1: 'after' needs an alarm; add 'alarm PERIPHERAL'"
+  "alarm pin; task a priority 1; start a after 0"   => "3: 'after' needs a number from 1 to 65535, not '0'"
+  "alarm pin; task a priority 1; start a after"     => "3: 'after' needs a number from 1 to 65535"
+  "alarm pin; task a priority 1; start a 0 after 1" => "3: 'a' takes no message"
+  "alarm pin; task a priority 1 message 1; start a after 1 2" => "3: unexpected '2'; the form is: start TASK [MESSAGE] [after TICKS]"
+  "alarm pin; task after priority 1; work 1; start after; boot after after 65535" => "accepted"
 }
 
 test "a comment that ends in a lone CR doesn't swallow the next statement" {

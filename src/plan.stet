@@ -8,6 +8,8 @@ pub data Dispatcher { level: Level, line: Line }
 pub data Plan {
   levels: List<Level>,  // by task
   dispatchers: List<Dispatcher>,
+  delayed: List<Bool>,  // by task, whether any of its starts is delayed
+  alarm_level: Level?,  // It's none if no start is delayed.
 }
 
 pub data Shortage { of_levels: Bool, of_lines: Bool }
@@ -32,6 +34,22 @@ pub fn started_tasks(board: Board) -> List<Task> {
   claim result == board.tasks.filter(task => task.trigger is :started(_))
 
   board.tasks.filter(task => task.is_started())
+}
+
+// For each task, whether a boot or a step delays one of its starts.
+pub fn delayed_tasks(board: Board) -> List<Bool> {
+  var delayed = List.filled(board.tasks.size, false)
+  for start in board.boot {
+    if start.after is not none { delayed[start.task] = true }
+  }
+
+  for task in board.tasks {
+    for step in task.steps {
+      if step is :start(start) and start.after is not none { delayed[start.task] = true }
+    }
+  }
+
+  delayed
 }
 
 pub spec fn is_spare(board: Board, line: Int) -> Bool {
@@ -119,8 +137,10 @@ pub fn Plan.of(board: Board) -> Plan {
   ranked = priorities(board.tasks)
   dispatched = priorities(started_tasks(board))
   spare = spare_lines(board)
+  delayed = delayed_tasks(board)
+  needs_alarm = delayed.has(true)
   shortage = Shortage {
-    of_levels: ranked.size > board.levels,
+    of_levels: ranked.size + Int(needs_alarm) > board.levels,
     of_lines: dispatched.size > spare.size,
   }
 
@@ -131,5 +151,10 @@ pub fn Plan.of(board: Board) -> Plan {
     Dispatcher { level: level_of(ranked, dispatched[at]), line: spare[at] }
   })
 
-  Plan { levels, dispatchers }
+  Plan {
+    levels,
+    dispatchers,
+    delayed,
+    alarm_level: if needs_alarm { ranked.size + 1 } else { none },
+  }
 }

@@ -28,3 +28,19 @@ test "a board with no tasks needs nothing" {
   plan = Plan.of(board_of("lines 0; levels 0"))
   expect plan.levels.is_empty() and plan.dispatchers.is_empty()
 }
+
+test "the alarm takes the level above every task's, but only if a start is delayed" {
+  (levels, after) = (each(1..5), each("", " after 1"))
+  board = board_of("""
+    lines 3; levels {levels}; peripheral rtc line 0; alarm rtc; boot b{after}
+    task a priority 9; work 1; task b priority 5; work 1
+    """)
+
+  if levels < (if after == "" { 2 } else { 3 }) {
+    expect Plan.of(board) fails Shortage { of_levels: true, of_lines: false }
+  } else {
+    plan = Plan.of(board)
+    expect plan.levels == [2, 1] and plan.delayed == [false, after != ""]
+    expect plan.alarm_level == if after == "" { none } else { 3 }
+  }
+}

@@ -13,16 +13,18 @@ fn number(edit rng: Rng, low: Int, high: Int = Int.max_value()) -> Int {
   }
 }
 
-fn any_start(edit rng: Rng, tasks: [Task]) -> Start {
-  task = rng.below(tasks.count(task => task.is_started()))
-  bytes = min(Int(tasks[task].message_bytes()), 8)
-  Start { task, message: if bytes == 0 { 0 } else { rng.next() >> (64 - 8 * bytes) } }
+fn any_start(edit rng: Rng, board: Board) -> Start {
+  task = rng.below(board.tasks.count(task => task.is_started()))
+  bytes = min(Int(board.tasks[task].message_bytes()), 8)
+  var start = Start { task, message: if bytes == 0 { 0 } else { rng.next() >> (64 - 8 * bytes) } }
+  if board.alarm is not none and rng.chance(0.5) { start.after = u16(number(edit rng, 1, 65_535)) }
+  start
 }
 
 fn any_steps(edit rng: Rng, board: Board) -> List<Step> {
   var steps: List<Step> = [:work(number(edit rng, 1))]
   for shared in 0..board.shared.size {
-    steps.insert(rng.below(steps.size + 1), :start(any_start(edit rng, board.tasks)))
+    steps.insert(rng.below(steps.size + 1), :start(any_start(edit rng, board)))
     if rng.chance(0.5) {
       steps.insert(0, :lock(shared))
       steps.push(:unlock(shared))
@@ -70,13 +72,14 @@ fn any_board(edit rng: Rng) -> Board {
   }
 
   for id in 0..board.tasks.size { board.tasks[id].steps = any_steps(edit rng, board) }
-  for _ in 0..rng.below(3) { board.boot.push(any_start(edit rng, board.tasks)) }
+  for _ in 0..rng.below(3) { board.boot.push(any_start(edit rng, board)) }
   board
 }
 
 fn start_text(board: Board, start: Start) -> Text {
   name = board.tasks[start.task].name
-  if start.message == 0 { name } else { "{name} {start.message}" }
+  after = if start.after is some(ticks) { " after {ticks}" } else { "" }
+  if start.message == 0 { "{name}{after}" } else { "{name} {start.message}{after}" }
 }
 
 fn task_text(board: Board, task: Task) -> Text {

@@ -2,7 +2,7 @@
 import ./board { Board, Task, address_space }
 import ./image { TooLarge, max_started_tasks }
 import ./listing { ram_table }
-import ./plan { Shortage, priorities, spare_lines, started_tasks }
+import ./plan { Shortage, delayed_tasks, priorities, spare_lines, started_tasks }
 
 pub fn explain_shortage(board: Board, shortage: Shortage) -> Text {
   var parts = List<Text>()
@@ -13,16 +13,23 @@ pub fn explain_shortage(board: Board, shortage: Shortage) -> Text {
 
 // Even if all the priorities were equal, they'd need one level and one line.
 fn advice(available: Int, which: Str, resource: Str) -> Text {
-  if available == 0 { return "Use a board with more {resource}." }
+  if available <= 0 { return "Use a board with more {resource}." }
   "Make some of {which} equal, or use a board with more {resource}."
 }
 
 fn too_few_levels(board: Board) -> Text {
+  var alarm = "", alarm_levels = 0
+  if board.alarm is some(id) and delayed_tasks(board).has(true) {
+    alarm =
+      "\nThe alarm ({board.peripherals[id].name}) needs one more above those, for delayed starts."
+    alarm_levels = 1
+  }
+
   """
-    Too few priority levels: the tasks need {priorities(board.tasks).size}, and the board has {board.levels}.
+    Too few priority levels: the tasks need {priorities(board.tasks).size + alarm_levels}, and the board has {board.levels}.
     Each priority needs a level of its own:
-    {by_priority(board.tasks)}
-    Priorities are never merged for you. {advice(board.levels, "them", "levels")}
+    {by_priority(board.tasks)}{alarm}
+    Priorities are never merged for you. {advice(board.levels - alarm_levels, "them", "levels")}
     """
 }
 

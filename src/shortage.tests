@@ -7,15 +7,20 @@ fn shortage_of(board: Board) -> Shortage {
   Shortage { of_levels: false, of_lines: false }
 }
 
-fn small_board(lines: Int, levels: Int) -> Board {
+fn small_board(lines: Int, levels: Int, more: Str = "") -> Board {
   board_of("""
     lines {lines}; levels {levels}; peripheral pin line 0; task h priority 3 on pin; work 1
-    task a priority 2; work 1; task b priority 1; work 1
+    task a priority 2; work 1; task b priority 1; work 1{more}
     """)
 }
 
 test "making priorities equal is advised just when it can help" {
-  board = small_board(each(1..=3), each(0..=3))
+  board = if each(false, true) {
+    small_board(each(2..=4), each(0..=4), "; peripheral rtc line 1; alarm rtc; boot a after 1")
+  } else {
+    small_board(each(1..=3), each(0..=3))
+  }
+
   var merged = copy board
   for edit task in merged.tasks { task.priority = 0 }
   (before, after) = (shortage_of(board), shortage_of(merged))

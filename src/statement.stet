@@ -62,9 +62,11 @@ pub fn Statement.number(edit self, low: Int, high: Int = Int.max_value()) -> Int
   Int(@unsigned(u64(low), u64(high)))
 }
 
+pub fn Statement.is_at(self, word: Str) -> Bool { @has_more() and @words[@next] == word }
+
 // Reads the next word, if it's this one.
 pub fn Statement.accept(edit self, word: Str) -> Bool {
-  is_next = @has_more() and @words[@next] == word
+  is_next = @is_at(word)
   if is_next { @next += 1 }
   is_next
 }

@@ -70,7 +70,7 @@ spec fn Machine.has_accepted(self, task: TaskId) -> Bool {
 // It's at the entry of the task that's due, with that task's message on the stack.
 spec fn Machine.is_beginning(self) -> Bool {
   at = @schedule.due(@board) else return false
-  Start { task, message } = @schedule.waiting[at]
+  Start { task, message, after: _ } = @schedule.waiting[at]
   bytes = @board.tasks.get(task)?.message_bytes() else return false
   @has_waiting(@schedule.waiting.without(at))
     and @program_counter == entry_of(@board, @image.plan, task)
