@@ -64,3 +64,5 @@ pub fn Task.message_bytes(self) -> u8 {
 pub fn Board.handler_of(self, peripheral: PeripheralId) -> TaskId? {
   @tasks.find_where(task => task.trigger == :handler(peripheral))
 }
+
+pub fn Board.alarm_line(self) -> Line? { @peripherals.get(try @alarm)?.line }

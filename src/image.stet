@@ -1,7 +1,7 @@
 // Links a plan into what goes on the board: the tables, the tasks' code and the layout of RAM.
 import ./board { Board, Step, Task, TaskId, address_space }
-import ./controller { priority_register }
-import ./layout { Layout, Purpose, ready_slots }
+import ./controller { Level, priority_register }
+import ./layout { Layout, Purpose, alarm_slots, ready_slots }
 import ./linkage {
   are_line_rows, has_dispatchers, has_tasks, is_dispatcher_line, is_linked, has_code, entry_of,
   number_of,
@@ -9,14 +9,21 @@ import ./linkage {
 import ./masks { queue_mask, shared_masks }
 import ./plan { Plan }
 import ./queue { Queue }
-import ./tables { DispatcherRow, LineRow, Tables, TaskRow }
+import ./tables { AlarmRow, DelayRow, DispatcherRow, LineRow, Tables, TaskRow }
+import ./timers { Timers }
 import ./validity { has_separate_lines }
 
 // A ready queue has one byte for a task's number.
 pub const max_started_tasks = 256
 
 // The simulated processor's instructions. Each takes one address.
-pub type Instruction = idle | dispatch(u8) | begin(TaskId) | step(TaskId, Step) | end(TaskId)
+pub type Instruction =
+  | idle
+  | dispatch(u8)
+  | release
+  | begin(TaskId)
+  | step(TaskId, Step)
+  | end(TaskId)
 
 pub data Image {
   tables: Tables = Tables {},
@@ -33,7 +40,8 @@ fn check_fit(board: Board, plan: Plan, layout: Layout) {
   if layout.bytes > board.ram { fail TooLarge.ram(layout) }
   started = board.tasks.count(task => task.is_started())
   if started > max_started_tasks { fail TooLarge.started_tasks(started) }
-  instructions = 1 + plan.dispatchers.size + board.tasks.sum(task => task.steps.size + 2)
+  kernel = 1 + plan.dispatchers.size + Int(plan.alarm_level is not none)
+  instructions = kernel + board.tasks.sum(task => task.steps.size + 2)
   if instructions > address_space { fail TooLarge.code(instructions) }
 }
 
@@ -77,6 +85,7 @@ pub fn Image.of(board: Board, plan: Plan) -> Image {
   addresses = addresses_in(layout)
   var image = Image { layout, plan: proof_only(plan) }
   image.add_dispatchers(board, plan, addresses)
+  if plan.alarm_level is some(level) { image.add_alarm(board, plan, level, addresses) }
   image.add_tasks(board, plan, addresses)
   image.tables.lines.sort_by(row => row[0])
   image.tables.masks = shared_masks(board, plan).map(mask => u8(mask))
@@ -121,6 +130,28 @@ fn Image.add_dispatchers(edit self, board: Board, plan: Plan, addresses: Map<Pur
     mask = queue_mask(board, plan, level)
     @tables.dispatchers.push(DispatcherRow { line, mask, ready }.encode())
     @code.push(:dispatch(u8(number)))
+  }
+}
+
+fn Image.add_alarm(
+  edit self,
+  board: Board,
+  plan: Plan,
+  level: Level,
+  addresses: Map<Purpose, Size>,
+) {
+  line = board.alarm_line() else panic("a board that delays a start has an alarm")
+  priority = priority_register(level, wins_ties: false)
+  @tables.lines.push(LineRow { line, priority, vector: u16(@code.size) }.encode())
+  @code.push(:release)
+
+  (address, slots) = (u16(addresses[:alarm]), u16(alarm_slots(board, plan)))
+  @tables.alarm = AlarmRow { timers: Timers { address, slots, number_bytes: 1 } }.encode()
+  for id, task in board.tasks {
+    if task.is_started() {
+      own = if plan.delayed[id] { u16(addresses[:delayed(id)]) } else { 0 }
+      @tables.delays.push(DelayRow { address: own }.encode())
+    }
   }
 }
 

@@ -1,4 +1,4 @@
-import ./samples { board_of, link, random_board, weather }
+import ./samples { board_of, link, random_board, robot, weather }
 
 test "the weather station's tables, worked out by hand" {
   tables = link(weather()).tables
@@ -11,9 +11,19 @@ test "the weather station's tables, worked out by hand" {
   expect tables.bytes() == 54
 }
 
+test "the robot's tables, worked out by hand" {
+  tables = link(robot()).tables
+  expect tables.lines == [[0, 7, 4, 0], [1, 8, 3, 0], [2, 2, 1, 0], [3, 4, 2, 0]]
+  expect tables.dispatchers == [[2, 1, 17, 0, 1, 0], [3, 4, 20, 0, 3, 0]]
+  expect tables.alarm == [33, 0, 3, 0] and tables.delays == [[43, 0], [46, 0], [0, 0]]
+  expect tables.bytes() == 4 * 4 + 2 * 6 + 3 * 8 + 4 + 3 * 2
+}
+
 test "an image fits in exactly its RAM, and not in a byte less" {
   expect link(Board { ..weather(), ram: 91 }) succeeds
   expect link(Board { ..weather(), ram: 90 }) fails TooLarge.ram(_)
+  expect link(Board { ..robot(), ram: 53 }) succeeds
+  expect link(Board { ..robot(), ram: 52 }) fails TooLarge.ram(_)
 }
 
 test "a task's number has to fit in a byte" {
@@ -26,6 +36,16 @@ test "a task's number has to fit in a byte" {
 test "the code has to fit in 16-bit addresses" {
   var board = board_of("lines 1; levels 1; task a priority 1; work 1")
   board.tasks[0].steps.grow_to(65_532, :work(1))
+  expect link(board).code.size == 65_536
+  board.tasks[0].steps.push(:work(1))
+  expect link(board) fails TooLarge.code(65_537)
+}
+
+test "the alarm's code takes an address" {
+  var board = board_of(
+    "lines 2; levels 2; peripheral p line 0; alarm p; task a priority 1; work 1; boot a after 1"
+  )
+  board.tasks[0].steps.grow_to(65_531, :work(1))
   expect link(board).code.size == 65_536
   board.tasks[0].steps.push(:work(1))
   expect link(board) fails TooLarge.code(65_537)

@@ -3,11 +3,19 @@ import ./board { Board, SharedId, Step, Task, TaskId }
 import ./controller { Level, max_level }
 import ./plan { Plan }
 import ./queue { queue_bytes, queue_size }
+import ./timers { timers_bytes, timers_size }
 
 // Entering an interrupt pushes a return address and the old mask.
 pub const frame_bytes = 3
 
-pub type Purpose = stack | ready(Level) | inbox(TaskId) | shared(SharedId)
+pub type Purpose =
+  | stack
+  | ready(Level)
+  | inbox(TaskId)
+  | shared(SharedId)
+  | alarm            // a timer for each delayed start, with its task's number
+  | delayed(TaskId)  // the timers of one task, with their messages
+
 pub data Region { purpose: Purpose, address: Size, bytes: Size }
 
 pub type Layout { pub readonly regions: List<Region> = [], pub readonly bytes: Size = 0 }
@@ -26,7 +34,7 @@ fn Layout.add(edit self, purpose: Purpose, bytes: Size) {
 // README.md's table of costs. It's none for a region that the board has no use for.
 pub spec fn cost(board: Board, plan: Plan, purpose: Purpose) -> Int? {
   match purpose {
-    :stack => stack_size(board, plan, max_level)
+    :stack => stack_size(board, plan, max_level) + if plan.alarm_level is none { 0 } else { 3 }
     :ready(level) => if any dispatcher in plan.dispatchers { dispatcher.level == level } {
       queue_size(total_limit(board, plan, level, board.tasks.size), 1)
     } else {
@@ -38,6 +46,17 @@ pub spec fn cost(board: Board, plan: Plan, purpose: Purpose) -> Int? {
       none
     }
     :shared(id) => if id < board.shared.size { Int(board.shared[id].bytes) } else { none }
+    :alarm => if plan.alarm_level is none {
+      none
+    } else {
+      timers_size(delayed_limit(board, plan, board.tasks.size), 1)
+    }
+    :delayed(id) => if plan.delayed.get(id) == true
+        and board.tasks.get(id)?.trigger is some(:started(inbox)) {
+      timers_size(inbox.limit, inbox.message_bytes)
+    } else {
+      none
+    }
   }
 }
 
@@ -72,7 +91,8 @@ pub fn Layout.of(board: Board, plan: Plan) -> Layout {
   var layout = Layout {}
 
   // The stack comes first and grows down, so that it would overflow into a fault and not into data.
-  layout.add(:stack, stack_bytes(board, plan))
+  alarm_frame = if plan.alarm_level is none { 0 } else { frame_bytes }
+  layout.add(:stack, stack_bytes(board, plan) + alarm_frame)
   for done, dispatcher in plan.dispatchers {
     invariant every region in layout.regions {
       region.purpose is :stack
@@ -109,6 +129,16 @@ pub fn Layout.of(board: Board, plan: Plan) -> Layout {
     layout.add(:shared(id), shared.bytes)
   }
 
+  if plan.alarm_level is not none {
+    layout.add(:alarm, timers_bytes(alarm_slots(board, plan), 1))
+  }
+
+  for id, task in board.tasks {
+    if plan.delayed[id] and task.trigger is :started(inbox) {
+      layout.add(:delayed(id), timers_bytes(inbox.limit, inbox.message_bytes))
+    }
+  }
+
   layout
 }
 
@@ -134,6 +164,31 @@ pub fn ready_slots(board: Board, plan: Plan, level: Level) -> Size {
   var slots = 0
   for id, task in board.tasks {
     if plan.levels[id] == level and task.trigger is :started(inbox) { slots += inbox.limit }
+  }
+
+  slots
+}
+
+// The limits of the tasks that are ever delayed, among the first `count` tasks.
+pub spec fn delayed_limit(board: Board, plan: Plan, count: Int) -> Int {
+  decreases count
+
+  if not 0 < count <= min(board.tasks.size, plan.delayed.size) { return 0 }
+  rest = delayed_limit(board, plan, count - 1)
+  if plan.delayed[count - 1] and board.tasks[count - 1].trigger is :started(inbox) {
+    rest + inbox.limit
+  } else {
+    rest
+  }
+}
+
+// The alarm has a slot for every start that can be delayed at once, so it never overflows.
+pub fn alarm_slots(board: Board, plan: Plan) -> Size {
+  claim result == delayed_limit(board, plan, board.tasks.size)
+
+  var slots = 0
+  for id, task in board.tasks {
+    if plan.delayed[id] and task.trigger is :started(inbox) { slots += inbox.limit }
   }
 
   slots

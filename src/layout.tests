@@ -1,4 +1,4 @@
-import ./samples { board_of, weather }
+import ./samples { board_of, robot, weather }
 
 test "the weather station's RAM, worked out by hand" {
   layout = Layout.of(weather(), Plan.of(weather()))
@@ -23,4 +23,32 @@ test "handlers of one priority need just one frame between them" {
     """)
 
   expect Layout.of(board, Plan.of(board)).bytes == 3
+}
+
+test "the robot's RAM, worked out by hand" {
+  layout = Layout.of(robot(), Plan.of(robot()))
+  expect layout.regions.map(region => (region.purpose, region.address, region.bytes)) == [
+    (:stack, 0, 3 + 4 + 7 + 3),
+    (:ready(1), 17, 2 + 1),
+    (:ready(2), 20, 2 + 3),
+    (:inbox(1), 25, 2),
+    (:inbox(2), 27, 2 + 2),
+    (:inbox(3), 31, 2),
+    (:alarm, 33, 1 + 3 * 3),
+    (:delayed(1), 43, 1 + 2),
+    (:delayed(2), 46, 1 + 2 * 3),
+  ]
+}
+
+test "delays add 3 bytes of stack, and at most 8 and limit * (message + 6) for each task" {
+  (count, limit, message) = (each(1, 20), each(1, 2, 255, 256, 65_535), each(0, 1, 255))
+  var text = "lines 2; levels 2; peripheral rtc line 0; alarm rtc"
+  for n in 0..count {
+    text.add("; task t{n} priority 1 limit {limit} message {message}; work 1; start t{n} after 1")
+  }
+
+  (delaying, plain) = (board_of(text), board_of(text.replace(" after 1", "")))
+  (more, less) = (Layout.of(delaying, Plan.of(delaying)), Layout.of(plain, Plan.of(plain)))
+  expect more.stack_top() == less.stack_top() + 3
+  expect more.bytes - less.bytes - 3 <= 8 + count * limit * (message + 6)
 }

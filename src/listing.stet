@@ -7,7 +7,7 @@ import ./image { Image }
 import ./layout { Layout, task_stack_bytes }
 import ./linkage { is_runnable }
 import ./plan { Plan }
-import ./tables { DispatcherRow, LineRow, TaskRow }
+import ./tables { AlarmRow, DelayRow, DispatcherRow, LineRow, TaskRow }
 
 pub fn listing(board: Board, plan: Plan, image: Image) -> Text {
   // No tables are printed but those that the proofs are about.
@@ -25,7 +25,7 @@ pub fn listing(board: Board, plan: Plan, image: Image) -> Text {
     {dispatcher_table(board, image)}
     Started tasks
     {started_table(board, image)}
-    Masking levels
+    {delay_tables(board, image)}Masking levels
     {mask_table(board, image)}
     RAM
     {ram_table(board, image.layout)}
@@ -41,6 +41,7 @@ fn hex(row: [u8]) -> Text { row.map(byte => codec.hex([byte])).join(" ") }
 fn name_at(board: Board, image: Image, entry: u16) -> Text {
   match image.code[entry] {
     :dispatch(number) => "dispatcher {number}"
+    :release => "alarm"
     :begin(task) => board.tasks[task].name
     else => panic("a table only points at the beginning of some code")
   }
@@ -93,6 +94,26 @@ fn started_table(board: Board, image: Image) -> Text {
   columns(">number|task|>dispatcher|>limit|>message|flash", rows)
 }
 
+// These have their own titles, since a board with no delayed start doesn't show them.
+fn delay_tables(board: Board, image: Image) -> Text {
+  alarm = image.tables.alarm else return ""
+  timers = AlarmRow.decode(alarm).timers
+  var rows = List<List<Text>>()
+  for number, bytes in image.tables.delays {
+    task = TaskRow.decode(image.tables.tasks[number])
+    address = DelayRow.decode(bytes).timers(task).map(own => "{own.address}") else "(none)"
+    rows.push(["{number}", name_at(board, image, task.entry), address, hex(bytes)])
+  }
+
+  """
+    Alarm
+    {columns(">timers at|>slots|flash", [["{timers.address}", "{timers.slots}", hex(alarm)]])}
+    Delayed starts
+    {columns(">number|task|>timers at|flash", rows)}
+
+    """
+}
+
 fn mask_table(board: Board, image: Image) -> Text {
   var users = List.filled(board.shared.size, List<Text>())
   for task in board.tasks {
@@ -117,6 +138,8 @@ pub fn ram_table(board: Board, layout: Layout) -> Text {
       :ready(level) => "ready queue of level {level}"
       :inbox(task) => "inbox of {board.tasks[task].name}"
       :shared(id) => "shared {board.shared[id].name}"
+      :alarm => "order of all delayed starts"
+      :delayed(task) => "delayed starts of {board.tasks[task].name}"
     }
 
     rows.push(["{region.address}", "{region.bytes}", purpose])

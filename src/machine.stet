@@ -306,6 +306,7 @@ fn Machine.run(edit self, most: Ticks) -> Event {
         @dispatch(number)
         proof begins_undisturbed(self)
       }
+      :release => panic("only the alarm's interrupt leads to its code")
       :idle => return :idled(most)
       :begin(task) => return @begin(task)
       :step(task, step) => return @step(task, step, most)

@@ -1,17 +1,24 @@
 // These tests run the real main on a simulated machine.
 import server/scenarios { CommandResult, run_command, start_command, write_file }
-import ./samples { link, weather, weather_text }
+import ./samples { link, robot_text, weather, weather_text }
 
 const weather_plan: Str = embed "../test/weather.plan"
+const robot_plan: Str = embed "../test/robot.plan"
 const weather_run: Str = embed "../test/weather.run"
 
 fn with_tool(scene: fn()) {
-  scenarios.run(main, autostart: false, files: [("weather", weather_text)], scene)
+  scenarios.run(
+    main,
+    autostart: false,
+    files: [("weather", weather_text), ("robot", robot_text)],
+    scene,
+  )
 }
 
 test "plan prints the tables and their cost" with scenarios {
   with_tool(() => {
     expect run_command("plan weather") == CommandResult { stdout: weather_plan }
+    expect run_command("plan robot") == CommandResult { stdout: robot_plan }
   })
 }
 

@@ -9,6 +9,10 @@ pub const weather_text: Str = embed "../examples/weather.board"
 
 pub fn weather() -> Board { parse(weather_text) }
 
+pub const robot_text: Str = embed "../examples/robot.board"
+
+pub fn robot() -> Board { parse(robot_text) }
+
 // Reads a board whose statements are separated by "; ".
 pub fn board_of(statements: Str) -> Board { parse(statements.replace("; ", "\n")) }
 

@@ -1,10 +1,13 @@
 // The kernel's tables, byte for byte as they go in flash. Numbers are little-endian.
 import ./controller { Level, Line, max_level, max_lines }
 import ./queue { Queue }
+import ./timers { Timers }
 
 pub const line_row_bytes = 4
 pub const dispatcher_row_bytes = 6
 pub const task_row_bytes = 8
+pub const alarm_row_bytes = 4
+pub const delay_row_bytes = 2
 
 // What boot writes to the controller. A line that has no row is never touched.
 pub data LineRow { line: Line, priority: u8, vector: u16 }
@@ -15,11 +18,22 @@ pub data DispatcherRow { line: Line, mask: Level, ready: Queue } where ready.slo
 // Only a task that can be started has a row. A handler's vector points straight at its code.
 pub data TaskRow { entry: u16, dispatcher: u8, inbox: Queue }
 
+// `timers` holds the numbers of the tasks whose starts are delayed, in the order that they fall
+// due.
+pub data AlarmRow { timers: Timers } where timers.number_bytes == 1
+
+// Where a started task's own timers are. It's 0, the stack's address, if the task is never delayed.
+pub data DelayRow { address: u16 }
+
 pub data Tables {
   lines: List<[u8; line_row_bytes]> = [],
   dispatchers: List<[u8; dispatcher_row_bytes]> = [],
   tasks: List<[u8; task_row_bytes]> = [],
   masks: List<u8> = [],
+
+  // A board with no delayed start has neither of these. Otherwise each started task has a row.
+  alarm: [u8; alarm_row_bytes]? = none,
+  delays: List<[u8; delay_row_bytes]> = [],
 }
 
 pub fn Tables.bytes(self) -> Int {
@@ -27,6 +41,8 @@ pub fn Tables.bytes(self) -> Int {
     + @dispatchers.size * dispatcher_row_bytes
     + @tasks.size * task_row_bytes
     + @masks.size
+    + (if @alarm is none { 0 } else { alarm_row_bytes })
+    + @delays.size * delay_row_bytes
 }
 
 fn low(word: u16) -> u8 { u8(word % 256) }
@@ -90,4 +106,26 @@ pub fn TaskRow.decode(row: [u8; task_row_bytes]) -> TaskRow {
 
   inbox = Queue { address: row.load_le16(3), slots: row.load_le16(5), slot_bytes: row[7] }
   TaskRow { entry: row.load_le16(0), dispatcher: row[2], inbox }
+}
+
+pub fn AlarmRow.encode(self) -> [u8; alarm_row_bytes] {
+  [low(@timers.address), high(@timers.address), low(@timers.slots), high(@timers.slots)]
+}
+
+pub fn AlarmRow.decode(row: [u8; alarm_row_bytes]) -> AlarmRow {
+  AlarmRow {
+    timers: Timers { address: row.load_le16(0), slots: row.load_le16(2), number_bytes: 1 },
+  }
+}
+
+pub fn DelayRow.encode(self) -> [u8; delay_row_bytes] { [low(@address), high(@address)] }
+
+pub fn DelayRow.decode(row: [u8; delay_row_bytes]) -> DelayRow {
+  DelayRow { address: row.load_le16(0) }
+}
+
+// A task's timers have the shape of its inbox.
+pub fn DelayRow.timers(self, task: TaskRow) -> Timers? {
+  if @address == 0 { return none }
+  Timers { address: @address, slots: task.inbox.slots, number_bytes: task.inbox.slot_bytes }
 }
