@@ -33,3 +33,16 @@ test "the stack is used to its last byte when every level is nested" {
   compare(board, image, 10, (_, machine) => { most = machine.most_stack_used() })
   expect most == 10 + 5 + 15 and most == image.layout.stack_top()
 }
+
+test "the alarm's three bytes are the stack's last when it interrupts the deepest nesting" {
+  board = board_of("""
+    lines 3; levels 3; peripheral rtc line 0; alarm rtc; shared x bytes 1; boot a
+    task a priority 1 stack 5; start b; work 1
+    task b priority 2; start a after 1; lock x; work 2; unlock x
+    """)
+
+  image = link(board)
+  var most = 0
+  compare(board, image, 2, (_, machine) => { most = machine.most_stack_used() })
+  expect most == 8 + 4 + 3 and most == image.layout.stack_top()
+}

@@ -51,6 +51,12 @@ test "the alarm's code takes an address" {
   expect link(board) fails TooLarge.code(65_537)
 }
 
+fn delays_a_start(board: Board) -> Bool {
+  board.boot.any(start => start.after is not none) or board.tasks.any(task => {
+    task.steps.any(step => step is :start(start) and start.after is not none)
+  })
+}
+
 test "a peripheral's line leads to its own handler, or has no row" (seed: u64) {
   board = random_board(seed)
   image = link(board)
@@ -59,6 +65,7 @@ test "a peripheral's line leads to its own handler, or has no row" (seed: u64) {
     targets = rows.filter(row => row.line == peripheral.line).map(row => image.code[row.vector])
     match board.handler_of(id) {
       some(task) => expect targets == [:begin(task)]
+      none if board.alarm == id and delays_a_start(board) => expect targets == [:release]
       none => expect targets.is_empty()
     }
   }

@@ -27,11 +27,20 @@ test "the bytes and the costs that are printed are the image's" (seed: u64) {
   for row in image.tables.lines { bytes.extend(row) }
   for row in image.tables.dispatchers { bytes.extend(row) }
   for row in image.tables.tasks { bytes.extend(row) }
+  if image.tables.alarm is some(row) { bytes.extend(row) }
+  for row in image.tables.delays { bytes.extend(row) }
   bytes.extend(image.tables.masks)
+  delays = if plan.delayed.has(true) {
+    flash(page, "Alarm", 2) + flash(page, "Delayed starts", 3)
+  } else {
+    []
+  }
+
   expect bytes
     == flash(page, "Interrupt lines", 4)
       + flash(page, "Dispatchers", 4)
       + flash(page, "Started tasks", 5)
+      + delays
       + flash(page, "Masking levels", 2)
   expect page.contains("Flash: {bytes.size.with_commas()} bytes")
 

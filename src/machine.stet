@@ -1,9 +1,10 @@
 // The simulated board: a processor, the interrupt controller, and exactly the RAM that was costed.
-// It has no scheduler. The whole kernel is `start`, `dispatch` and their three helpers, and all
-// that those know comes from the bytes of the tables.
+// It has no scheduler. The whole kernel is `start`, `dispatch`, `release` and their helpers, and
+// all that those know comes from the bytes of the tables.
 part proofs/machine
 
-import ./board { Board, PeripheralId, Start, Step, TaskId, Tick, Ticks }
+import ./alarm { Alarm }
+import ./board { Board, Delay, PeripheralId, Start, Step, TaskId, Tick, Ticks }
 import ./controller { Controller, Interrupt, Level }
 import ./image { Image, Instruction }
 import ./linkage { entry_of, is_runnable, number_of }
@@ -24,7 +25,8 @@ import ./queue { Queue, queue_is_kept, same_outside }
 import ./schedule {
   Frame, Move, Schedule, count_of, first_in_line, is_valid_input, stays_sound, steps_of,
 }
-import ./tables { DispatcherRow, LineRow, TaskRow, line_row_bytes }
+import ./tables { AlarmRow, DelayRow, DispatcherRow, LineRow, TaskRow, line_row_bytes }
+import ./timers { Timers }
 import ./validity { can_start }
 import ./world { Event, Input }
 
@@ -32,6 +34,7 @@ pub type Machine {
   pub readonly board: read Board,
   image: read Image,
   pub readonly controller: Controller,
+  alarm: Alarm = Alarm {},
   ram: List<u8>,
   program_counter: u16 = 0,
   stack_pointer: Size,
@@ -88,15 +91,16 @@ pub fn Machine.apply(edit self, input: Input) -> Event {
 
   claim never uses Queue.push except [Machine.enqueue]
   claim never uses Queue.pop except [Machine.dequeue]
-  claim never uses Queue.count except [Machine.enqueue, Machine.dequeue]
+  claim never uses Queue.count except [Machine.is_full, Machine.enqueue, Machine.dequeue]
 
   proof stays_sound(@board, @schedule, input)
   event = match input {
     :boot(start) => @start(start)
     :fire(peripheral) => @fire(peripheral)
-    :run(ticks) => @run(ticks)
+    :run(ticks) => if @alarm.is_ringing() { @ring() } else { @run(@alarm.quiet_ticks(ticks)) }
   }
 
+  @alarm.advance(event.ticks())
   @schedule = proof_only(move.next)
   event
 }
@@ -122,9 +126,16 @@ fn Machine.start(edit self, start: Start) -> Event {
   task = TaskRow.decode(@image.tables.tasks[number])
   dispatcher = DispatcherRow.decode(@image.tables.dispatchers[task.dispatcher])
   old_mask = @raise_mask(dispatcher.mask)
-  is_queued = @enqueue(dispatcher, task, number, start)
+  is_refused = @is_full(dispatcher, task, number)
+  if not is_refused {
+    match start.after {
+      some(delay) => @postpone(dispatcher, task, number, start.message, delay)
+      none => @enqueue(dispatcher, task, number, start)
+    }
+  }
+
   @controller.mask = old_mask
-  if is_queued { :started(start) } else { :refused(start) }
+  if is_refused { :refused(start) } else { :started(start) }
 }
 
 fn Machine.dispatch(edit self, number: u8) {
@@ -140,30 +151,74 @@ fn Machine.dispatch(edit self, number: u8) {
   @controller.mask = old_mask
 }
 
-// The next two are the kernel's critical sections. The simulated kernel takes no time, so nothing
+// The alarm's code. It puts one delayed start in line, and the alarm rings again if another is due.
+fn Machine.release(edit self) -> Event {
+  number = u8(@alarm_timers().pop(edit @ram))
+  task = TaskRow.decode(@image.tables.tasks[number])
+  dispatcher = DispatcherRow.decode(@image.tables.dispatchers[task.dispatcher])
+  own = @own_timers(task, number) else panic("a task that's delayed has timers")
+  :begin(id) = @image.code[task.entry] else panic("a task's row points at its code")
+  start = Start { task: id, message: own.pop(edit @ram) }
+  @set_alarm()
+  @enqueue(dispatcher, task, number, start)
+  @leave_interrupt()
+  :due(start)
+}
+
+fn Machine.alarm_timers(self) -> Timers {
+  AlarmRow.decode(@image.tables.alarm else panic("no start is delayed without an alarm")).timers
+}
+
+// It's none for a task that's never delayed.
+fn Machine.own_timers(self, task: TaskRow, number: u8) -> Timers? {
+  DelayRow.decode(try @image.tables.delays.get(number)).timers(task)
+}
+
+fn Machine.set_alarm(edit self) { @alarm.setting = @alarm_timers().first_due(@ram) }
+
+// The rest are the kernel's critical sections. The simulated kernel takes no time, so nothing
 // would interrupt them even with no mask. A real one's would be, and so they insist on it.
 
-// Queues the message if there's room, and sets the dispatcher's pending bit.
-fn Machine.enqueue(
+// A task's delayed starts count against its limit, so its inbox has room when they fall due.
+fn Machine.is_full(self, dispatcher: DispatcherRow, task: TaskRow, number: u8) -> Bool {
+  require @controller.mask >= dispatcher.mask
+  proved require @controller.mask >= dispatcher.mask
+
+  delayed = if @own_timers(task, number) is some(own) { own.count(@ram) } else { 0 }
+  Int(task.inbox.count(@ram)) + delayed >= task.inbox.slots
+}
+
+// Keeps the message in the task's own timers, and its turn in the alarm's.
+fn Machine.postpone(
   edit self,
   dispatcher: DispatcherRow,
   task: TaskRow,
   number: u8,
-  start: Start,
-) -> Bool {
+  message: u64,
+  delay: Delay,
+) {
+  require @controller.mask >= dispatcher.mask
+  proved require @controller.mask >= dispatcher.mask
+
+  own = @own_timers(task, number) else panic("a task that's delayed has timers")
+  own.add(edit @ram, @alarm.count, delay, message)
+  @alarm_timers().add(edit @ram, @alarm.count, delay, number)
+  @set_alarm()
+}
+
+// Queues the message, and sets the dispatcher's pending bit.
+fn Machine.enqueue(edit self, dispatcher: DispatcherRow, task: TaskRow, number: u8, start: Start) {
   require @controller.mask >= dispatcher.mask
   proved require @controller.mask >= dispatcher.mask
   proved require @has_waiting(@schedule.waiting) and can_start(@board.tasks, start)
   proved require rows_of(@board, @image, start.task) == Rows { task, dispatcher }
     and number == number_of(@board, start.task)
   spec move = (old @schedule).start(old @board, start)
-  claim result == (move.event is :started(_))
-    and @has_waiting(move.next.waiting)
-    and @stack() == (old self).stack()
+  claim @has_waiting(move.next.waiting) and @stack() == (old self).stack()
   claim never panics
 
   proof looks_up(@board, @image, start.task)
-  if not task.inbox.push(edit @ram, start.message) { return false }
+  if not task.inbox.push(edit @ram, start.message) { panic("an accepted start has a slot") }
   spec halfway = @ram
   proof {
     queue_is_kept(dispatcher.ready, old @ram, halfway)
@@ -186,7 +241,6 @@ fn Machine.enqueue(
     move.next.waiting,
   )
   @controller.pend(dispatcher.line)
-  true
 }
 
 // Moves the oldest waiting task's message to the stack, and jumps to that task. If more are waiting
@@ -242,6 +296,14 @@ fn Machine.fire(edit self, peripheral: PeripheralId) -> Event {
   :fired(peripheral)
 }
 
+// The alarm's level is above every mask, so its interrupt is taken at once.
+fn Machine.ring(edit self) -> Event {
+  @controller.pend(@board.alarm_line() else panic("only a board that has an alarm sets it"))
+  @enter_interrupt(@controller.winner() else panic("nothing masks the alarm"))
+  :release = @image.code[@program_counter] else panic("nothing outranks the alarm")
+  @release()
+}
+
 fn Machine.grow_stack(edit self, bytes: Size) {
   @stack_pointer = Size.of(@stack_pointer - bytes) else panic("the stack outgrew its costed size")
   @lowest_stack_pointer = min(@lowest_stack_pointer, @stack_pointer)
@@ -287,7 +349,7 @@ fn Machine.leave_interrupt(edit self) {
 
 fn Machine.run(edit self, most: Ticks) -> Event {
   proved require @is_in_step()
-  claim @has_made(@schedule.apply(@board, :run(most)), result)
+  claim @has_made(@schedule.run(@board, most), result)
   claim never panics
   claim terminates
 

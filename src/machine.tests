@@ -8,12 +8,14 @@ type Audit {
   waiting: List<Start> = [],  // oldest first
   unfinished: List<TaskId> = [],
   held: List<SharedId> = [],
+  delayed: List<(i128, Start)> = [],  // oldest first, each with the tick at which it's due
 }
 
 fn Audit.count(self, task: TaskId?) -> Int { @waiting.count(start => start.task == task) }
 
 fn Audit.is_full(self, board: Board, task: TaskId) -> Bool {
-  board.tasks[task].trigger is :started(inbox) and @count(task) >= inbox.limit
+  delayed = @delayed.count(((_, start)) => start.task == task)
+  board.tasks[task].trigger is :started(inbox) and @count(task) + delayed >= inbox.limit
 }
 
 // A task may wait for a less urgent one only while data is held that it, or a task at least as
@@ -39,7 +41,12 @@ fn Audit.begin(edit self, board: Board, start: Start) {
   @unfinished.push(start.task)
 }
 
-fn Audit.add(edit self, board: Board, event: Event) {
+fn Audit.add(edit self, board: Board, tick: i128, event: Event) {
+  // No task moves while a start is due, and no stretch of time goes past one.
+  if event is not :fired(_) | :missed(_) | :ignored(_) | :due(_) {
+    expect @delayed.all(((due, _)) => due >= tick + max(event.ticks(), 1))
+  }
+
   match event {
     :fired(peripheral) => {
       task = board.handler_of(peripheral) else panic("a peripheral with no handler interrupted")
@@ -50,6 +57,14 @@ fn Audit.add(edit self, board: Board, event: Event) {
     :ignored(peripheral) => expect board.handler_of(peripheral) is none
     :started(start) => {
       expect not @is_full(board, start.task)
+      match start.after {
+        some(ticks) => @delayed.push((tick + ticks, Start { ..start, after: none }))
+        none => @waiting.push(start)
+      }
+    }
+    :due(start) => {
+      oldest = @delayed.find_where(((due, _)) => due == tick)
+      expect oldest is some(at) and @delayed.remove(at).1 == start
       @waiting.push(start)
     }
     :refused(start) => expect @is_full(board, start.task)
@@ -68,13 +83,24 @@ fn Audit.add(edit self, board: Board, event: Event) {
   }
 }
 
-test "any board runs in the reference's order, in its costed RAM, and by the rules" (seed: u64) {
-  board = random_board(seed)
+fn audit_run(board: Board, ticks: Tick) {
   var audit = Audit {}
-  compare(board, link(board), 300, (pair, machine) => {
-    audit.add(board, pair.controller)
+  compare(board, link(board), ticks, (pair, machine) => {
+    audit.add(board, pair.tick, pair.controller)
     if audit.unfinished.is_empty() {
       expect machine.stack_used() == 0 and machine.controller.mask == 0
     }
   })
+}
+
+test "any board runs in the reference's order, in its costed RAM, and by the rules" (seed: u64) {
+  audit_run(random_board(seed), 300)
+}
+
+test "it does so too while the alarm's count wraps, even at the end of time" (seed: u64) {
+  from = each(65_536 - 100, Int.max_value() - 200)
+  var board = random_board(seed)
+  board.boot.clear()
+  for edit firing in board.firings { firing.first += from }
+  audit_run(board, from + 200)
 }

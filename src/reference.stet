@@ -24,15 +24,21 @@ type Job {
   priorities_before_locks: List<Priority> = [],
 }
 
+// The clock can reach the largest Int, so a start can be due later than that.
+type Timer { start: Start, due: u64 }
+
 fn goes_before(a: Job, b: Job) -> Bool {
   (-a.priority, Int(a.standing), a.turn) < (-b.priority, Int(b.standing), b.turn)
 }
 
 pub type Reference {
   pub readonly board: read Board,
-  ceilings: List<Priority>,  // by shared data
-  handlers: List<TaskId?>,   // by peripheral
-  waiting: List<Int>,        // by task, its jobs that haven't begun
+  ceilings: List<Priority>,        // by shared data
+  handlers: List<TaskId?>,         // by peripheral
+  waiting: List<Int>,              // by task, its jobs that haven't begun
+  delayed: List<Int>,              // by task, its timers
+  timers: Deque<Timer> = Deque(),  // soonest first
+  now: u64 = 0,
   ready: Heap<Job> = Heap(),
   running: Job? = none,
   starts: Int = 0,
@@ -55,7 +61,8 @@ pub fn Reference.new(board: Board) -> Reference {
   }
 
   handlers = List.filled_by(board.peripherals.size, peripheral => board.handler_of(peripheral))
-  Reference { board, ceilings, handlers, waiting: List.filled(board.tasks.size, 0) }
+  none_yet = List.filled(board.tasks.size, 0)
+  Reference { board, ceilings, handlers, waiting: none_yet, delayed: none_yet }
 }
 
 pub fn Reference.apply(edit self, input: Input) -> Event {
@@ -67,9 +74,10 @@ pub fn Reference.apply(edit self, input: Input) -> Event {
   event = match input {
     :boot(start) => @start(start)
     :fire(peripheral) => @fire(peripheral)
-    :run(ticks) => @reschedule() else @run(ticks)
+    :run(ticks) => @release() else @reschedule() else @run(@quiet_ticks(ticks))
   }
 
+  @now += u64(event.ticks())
   @schedule = proof_only(move.next)
   event
 }
@@ -87,10 +95,39 @@ fn Reference.start(edit self, start: Start) -> Event {
   claim result == move.event and @has_waiting(move.next.waiting)
 
   :started(inbox) = @board.tasks[start.task].trigger else panic("a handler can't be started")
-  if @waiting[start.task] == inbox.limit { return :refused(start) }
+  if @waiting[start.task] + @delayed[start.task] == inbox.limit { return :refused(start) }
+  match start.after {
+    some(ticks) => @set_timer(Timer { start: Start { ..start, after: none }, due: @now + ticks })
+    none => @join_line(start)
+  }
+
+  :started(start)
+}
+
+fn Reference.join_line(edit self, start: Start) {
   @starts += 1
   @make_ready(start, :started, @starts)
-  :started(start)
+}
+
+fn Reference.set_timer(edit self, timer: Timer) {
+  var at = @timers.size
+  while at > 0 and @timers[at - 1].due > timer.due { at -= 1 }
+  @timers.insert(at, timer)
+  @delayed[timer.start.task] += 1
+}
+
+// Puts the first delayed start in line, if it's due.
+fn Reference.release(edit self) -> Event? {
+  Timer { start, due } = try @timers.first()
+  if due > @now { return none }
+  @timers.pop_front()
+  @delayed[start.task] -= 1
+  @join_line(start)
+  :due(start)
+}
+
+fn Reference.quiet_ticks(self, most: Ticks) -> Ticks {
+  if @timers.first() is some(timer) { min(most, Int(timer.due - @now)) } else { most }
 }
 
 fn Reference.fire(edit self, peripheral: PeripheralId) -> Event {

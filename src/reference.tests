@@ -57,3 +57,24 @@ test "a period that runs past the end of time fires once" {
   expect story("fire p at 9 every 9223372036854775807; fire q at 10")
     == "idle 9, p fires: no handler, idle 1"
 }
+
+test "starts fall due after the firings and before any task moves, in the order they were made" {
+  expect story("""
+    alarm q; boot b 1 after 3; boot a; fire p at 3
+    task a priority 2; work 1; start b 2 after 2; work 2; start b 3
+    task b priority 1 limit 3 message 1; work 3
+    """)
+    == "start b(1) after 3, start a, a begins, a works 1, start b(2) after 2, a works 2, "
+      + "p fires: no handler, b(1) is due, b(2) is due, start b(3), a ends, b(1) begins, "
+      + "b works 3, b ends, b(2) begins, b works 3, b ends, b(3) begins, b works 1"
+}
+
+test "a delayed start counts against the limit until it begins" {
+  expect story("""
+    alarm q; task b priority 1 message 1; start b 4 after 5; work 4
+    boot b 1 after 2; boot b 2; boot b 3 after 1
+    """)
+    == "start b(1) after 2, start b(2): refused, start b(3) after 1: refused, idle 2, b(1) is due, "
+      + "b(1) begins, start b(4) after 5, b works 4, b ends, idle 1, b(4) is due, b(4) begins, "
+      + "start b(4) after 5, b works 3"
+}

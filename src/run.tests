@@ -94,7 +94,8 @@ fn plain_marks(events: [Event], id: Size, task: Task) -> Text {
   var marks = ""
   for at, event in events {
     past = events[..at]
-    starts = past.count(e => e is :started(start) and start.task == id)
+    starts = past.count(e => e is :started(start) and start.task == id and start.after is none)
+      + past.count(e => e is :due(start) and start.task == id)
     firings = past.count(e => e is :fired(peripheral) and task.trigger == :handler(peripheral))
     locks = past.count(e => e is :locked(owner, _) and owner == id)
     unlocks = past.count(e => e is :unlocked(owner, _) and owner == id)
@@ -125,4 +126,130 @@ test "the drawing and the totals tell of every event, on any board" (seed: u64) 
     expect rows_named(page, task.name).map(words => words[1..].join(" "))
       == ["{marks} {marks}", "{finished} {worked} {refused} {missed}"]
   }
+}
+
+fn with_alarm(ticks: Tick, statements: Str, traces: Bool = false) -> Text {
+  board = board_of("lines 6; levels 4; peripheral rtc line 1; alarm rtc; {statements}")
+  report(board, link(board), ticks, traces)
+}
+
+test "a delay leaves the board free, and is drawn as waiting only once it's due" {
+  output = with_alarm(30, """
+    task blink priority 2; work 1; start blink after 6
+    task crunch priority 1 stack 4; work 20
+    boot blink after 3; boot crunch
+    """)
+
+  expect output == """
+    The first 30 ticks (# runs, L runs with a lock, - waits)
+              controller                      reference
+              0         10        20          0         10        20
+      blink   ...#......#......#......#.....  ...#......#......#......#.....
+      crunch  ###-######-######-#####.......  ###-######-######-#####.......
+
+    Totals
+      task    finished  ticks  starts refused  firings missed
+      blink          4      4               0               0
+      crunch         1     20               0               0
+
+    Deepest stack: 10 of 13 bytes.
+    Same order: the controller and the reference agree on 30 events in 30 ticks.
+
+    """
+}
+
+test "no lock holds the alarm back, and starts that are due together keep their order" {
+  output = with_alarm(14, """
+    shared bus bytes 2
+    task boss priority 2; start a after 5; start b 7 after 3; work 1; start c after 2
+    lock bus; work 4; start d; work 1; unlock bus
+    task d priority 1; work 1
+    task c priority 1; work 1
+    task b priority 1 message 1; work 1
+    task a priority 1; lock bus; work 1; unlock bus
+    boot boss
+    """)
+
+  expect output == """
+    The first 14 ticks (# runs, L runs with a lock, - waits)
+            controller      reference
+            0         10    0         10
+      boss  #LLLLL........  #LLLLL........
+      d     .....----#....  .....----#....
+      c     ...----#......  ...----#......
+      b     ...---#.......  ...---#.......
+      a     .....---L.....  .....---L.....
+
+    Totals
+      task  finished  ticks  starts refused  firings missed
+      boss         1      6               0               0
+      d            1      1               0               0
+      c            1      1               0               0
+      b            1      1               0               0
+      a            1      1               0               0
+
+    Deepest stack: 7 of 11 bytes.
+    Same order: the controller and the reference agree on 31 events in 14 ticks.
+
+    """
+}
+
+test "delayed starts count against the limit, and may overtake each other" {
+  output = with_alarm(16, """
+    task send priority 1; start beep 1 after 10; start beep 2 after 4; start beep 3 after 1
+    start beep 4; work 5; start beep 5; work 1
+    task beep priority 2 limit 2 message 1; work 2
+    boot send
+    """)
+
+  expect output == """
+    The first 16 ticks (# runs, L runs with a lock, - waits)
+            controller        reference
+            0         10      0         10
+      send  ####--#--#--....  ####--#--#--....
+      beep  ....##.##.##....  ....##.##.##....
+
+    Totals
+      task  finished  ticks  starts refused  firings missed
+      send         1      6               0               0
+      beep         3      6               2               0
+
+    Deepest stack: 7 of 10 bytes.
+    Same order: the controller and the reference agree on 23 events in 16 ticks.
+
+    """
+}
+
+test "the longest delay is exact while the alarm's count wraps" {
+  output = with_alarm(196_606, """
+    task slow priority 2; start slow after 65535; work 1
+    task quick priority 1; start quick after 1000; work 2
+    boot slow after 65535; boot quick
+    """)
+
+  expect output.ends_with("""
+    Totals
+      task   finished  ticks  starts refused  firings missed
+      slow          2      3               0               0
+      quick       197    394               0               0
+
+    Deepest stack: 3 of 9 bytes.
+    Same order: the controller and the reference agree on 1,199 events in 196,606 ticks.
+
+    """)
+}
+
+test "a trace shows each delayed start, and the pending bit that it sets when it's due" {
+  output =
+    with_alarm(3, "task a priority 1 message 1; work 1; boot a 1 after 2; boot a 3 after 1", true)
+  expect output.starts_with("""
+    Trace
+      tick  mask  pending   controller                    reference
+         0     0  -         start a(1) after 2            start a(1) after 2
+         0     0  -         start a(3) after 1: refused   start a(3) after 1: refused
+         0     0  -         idle 2                        idle 2
+         2     0  0         a(1) is due                   a(1) is due
+         2     1  -         a(1) begins                   a(1) begins
+
+    """)
 }

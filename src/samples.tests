@@ -19,20 +19,26 @@ pub fn board_of(statements: Str) -> Board { parse(statements.replace("; ", "\n")
 pub fn link(board: Board) -> Image { Image.of(board, Plan.of(board)) }
 
 // A board that always has a plan. Priorities often tie, peripherals sit on any line, and the load
-// runs from idle to hopeless.
+// runs from idle to hopeless. Half of them have an alarm, and delays that often end together.
 pub fn random_board(seed: u64) -> Board {
   var rng = random.new(seed)
   priorities = if rng.chance(0.2) { 40 } else { rng.between(1, 4) }
   (peripherals, started) = (rng.between(1, 5), rng.between(1, 2 * priorities))
-  var lines = List.filled_by(if rng.chance(0.5) { 64 } else { peripherals + priorities }, n => n)
+  has_alarm = rng.chance(0.5)
+  fewest = peripherals + priorities + Int(has_alarm)
+  var lines = List.filled_by(if rng.chance(0.5) { 64 } else { fewest }, n => n)
   rng.shuffle(edit lines)
 
-  var text = "lines {lines.size}; levels {priorities}"
+  var text = "lines {lines.size}; levels {priorities + Int(has_alarm)}"
+  if has_alarm {
+    text.add("; peripheral rtc line {lines[peripherals]}; alarm rtc")
+  }
+
   for n in 0..3 { text.add("; shared x{n} bytes {n}") }
   sizes = List.filled_by(started, _ => [0, 1, 2, 9][rng.below(4)])
   for n, size in sizes {
     text.add("; task t{n} priority {7 * rng.below(priorities)} limit {rng.between(1, 3)}")
-    text.add(" message {size} stack {rng.below(3)}{random_steps(edit rng, sizes)}")
+    text.add(" message {size} stack {rng.below(3)}{random_steps(edit rng, sizes, has_alarm)}")
   }
 
   for n in 0..peripherals {
@@ -40,25 +46,30 @@ pub fn random_board(seed: u64) -> Board {
     text.add("; fire p{n} at {rng.below(10)} every {rng.between(1, 60)}")
     if rng.chance(0.2) { continue }
     text.add("; task h{n} priority {7 * rng.below(priorities)} on p{n}")
-    text.add(random_steps(edit rng, sizes))
+    text.add(random_steps(edit rng, sizes, has_alarm))
   }
 
-  for _ in 0..rng.below(4) { text.add("; boot {random_start(edit rng, sizes)}") }
+  for _ in 0..rng.below(4) {
+    text.add("; boot {random_start(edit rng, sizes, has_alarm)}")
+  }
+
   board_of(text)
 }
 
-fn random_start(edit rng: random.Rng, sizes: [Int]) -> Text {
+fn random_start(edit rng: random.Rng, sizes: [Int], has_alarm: Bool) -> Text {
   task = rng.below(sizes.size)
-  if sizes[task] == 0 { return "t{task}" }
-  "t{task} {rng.next() >> (64 - 8 * min(sizes[task], 8))}"
+  longest = [3, 12, 60, 65_535][rng.below(4)]
+  after = if has_alarm and rng.chance(0.6) { " after {rng.between(1, longest)}" } else { "" }
+  if sizes[task] == 0 { return "t{task}{after}" }
+  "t{task} {rng.next() >> (64 - 8 * min(sizes[task], 8))}{after}"
 }
 
-fn random_steps(edit rng: random.Rng, sizes: [Int]) -> Text {
+fn random_steps(edit rng: random.Rng, sizes: [Int], has_alarm: Bool) -> Text {
   var text = "", held = List<Int>()
   for _ in 0..rng.below(9) {
     shared = rng.below(3)
     match rng.below(4) {
-      0 => text.add("; start {random_start(edit rng, sizes)}")
+      0 => text.add("; start {random_start(edit rng, sizes, has_alarm)}")
       1 if not held.has(shared) => {
         held.push(shared)
         text.add("; lock x{shared}")

@@ -8,9 +8,14 @@ import ./world { Event, Input }
 // A task that has begun and not ended.
 pub spec data Frame { task: TaskId, next_step: Int = 0, worked: Int = 0 }
 
+// A delayed start that isn't in line yet, as it will be then, and the tick at which it falls due.
+pub spec data Delayed { start: Start, due: Int }
+
 pub spec data Schedule {
-  waiting: List<Start> = [],  // starts and firings, oldest first
-  frames: List<Frame> = [],   // The last one is running, and has preempted the others.
+  waiting: List<Start> = [],    // starts and firings, oldest first
+  frames: List<Frame> = [],     // The last one is running, and has preempted the others.
+  delayed: List<Delayed> = [],  // in the order that they fall due
+  now: Int = 0,                 // This clock never wraps.
 }
 
 pub spec data Move { event: Event, next: Schedule }
@@ -34,6 +39,17 @@ pub spec fn limit_of(board: Board, task: TaskId) -> Int {
 
 pub spec fn count_of(waiting: [Start], task: Int) -> Int {
   waiting.count(start => start.task == task)
+}
+
+pub spec fn delayed_for(delayed: [Delayed], task: Int) -> [Delayed] {
+  delayed.filter(each => each.start.task == task)
+}
+
+// Those that are due together go in the order that they were made.
+pub spec fn with_delayed(delayed: [Delayed], new: Delayed) -> [Delayed] {
+  delayed.filter(other => other.due <= new.due)
+    + [new]
+    + delayed.filter(other => other.due > new.due)
 }
 
 // The priority of the most urgent task that locks the data, among the first `count`.
@@ -111,20 +127,53 @@ pub spec fn Schedule.due(self, board: Board) -> Int? {
   }
 }
 
-pub spec fn Schedule.apply(self, board: Board, input: Input) -> Move {
-  match input {
-    :boot(start) => @start(board, start)
-    :fire(peripheral) => @fire(board, peripheral)
-    :run(most) => if @due(board) is some(at) { @begin(at) } else { @advance(board, most) }
+pub spec fn Schedule.must_release(self) -> Bool { @delayed.size > 0 and @delayed[0].due <= @now }
+
+// How many of these ticks pass before a delayed start falls due.
+pub spec fn Schedule.quiet_ticks(self, most: Ticks) -> Ticks {
+  if @delayed.size > 0 and 0 < @delayed[0].due - @now < most {
+    @delayed[0].due - @now
+  } else {
+    most
   }
 }
 
+pub spec fn Schedule.apply(self, board: Board, input: Input) -> Move {
+  move = match input {
+    :boot(start) => @start(board, start)
+    :fire(peripheral) => @fire(board, peripheral)
+    :run(most) => if @must_release() { @release() } else { @run(board, @quiet_ticks(most)) }
+  }
+
+  Move { ..move, next: Schedule { ..move.next, now: @now + move.event.ticks() } }
+}
+
+pub spec fn Schedule.run(self, board: Board, most: Ticks) -> Move {
+  if @due(board) is some(at) { @begin(at) } else { @advance(board, most) }
+}
+
+pub spec fn Schedule.is_full(self, board: Board, task: TaskId) -> Bool {
+  count_of(@waiting, task) + delayed_for(@delayed, task).size >= limit_of(board, task)
+}
+
 pub spec fn Schedule.start(self, board: Board, start: Start) -> Move {
-  if count_of(@waiting, start.task) >= limit_of(board, start.task) {
-    return Move { event: :refused(start), next: self }
+  if @is_full(board, start.task) { return Move { event: :refused(start), next: self } }
+  if start.after is some(ticks) {
+    new = Delayed { start: Start { ..start, after: none }, due: @now + ticks }
+    next = Schedule { ..self, delayed: with_delayed(@delayed, new) }
+    return Move { event: :started(start), next }
   }
 
   Move { event: :started(start), next: Schedule { ..self, waiting: @waiting + [start] } }
+}
+
+// The first delayed start falls due, and takes its place in line.
+pub spec fn Schedule.release(self) -> Move {
+  require @delayed.size > 0
+
+  start = @delayed[0].start
+  next = Schedule { ..self, waiting: @waiting + [start], delayed: @delayed[1..] }
+  Move { event: :due(start), next }
 }
 
 pub spec fn Schedule.fire(self, board: Board, peripheral: PeripheralId) -> Move {
@@ -140,7 +189,8 @@ pub spec fn Schedule.begin(self, at: Int) -> Move {
   require 0 <= at < @waiting.size
 
   frames = @frames + [Frame { task: @waiting[at].task }]
-  Move { event: :began(@waiting[at]), next: Schedule { waiting: @waiting.without(at), frames } }
+  next = Schedule { ..self, waiting: @waiting.without(at), frames }
+  Move { event: :began(@waiting[at]), next }
 }
 
 // The running task takes its next step.

@@ -30,7 +30,7 @@ pub fn Timeline.add(edit self, board: Board, event: Event) {
       task = board.handler_of(peripheral) else panic("a firing with no handler is ignored")
       @rows[task].unfinished += 1
     }
-    :started(start) => @rows[start.task].unfinished += 1
+    :started(start) | :due(start) => if start.after is none { @rows[start.task].unfinished += 1 }
     :ended(task) => @rows[task].unfinished -= 1
     :locked(task, _) => @rows[task].locks += 1
     :unlocked(task, _) => @rows[task].locks -= 1

@@ -13,7 +13,8 @@ pub type Event =
   | missed(PeripheralId)   // Its handler was already waiting, and will run only once.
   | ignored(PeripheralId)  // It has no handler.
   | started(Start)
-  | refused(Start)  // The task's inbox was full.
+  | refused(Start)  // The task's limit was reached.
+  | due(Start)      // A delayed start has taken its place in line.
   | began(Start)
   | locked(TaskId, SharedId)
   | unlocked(TaskId, SharedId)
@@ -71,8 +72,9 @@ pub fn Event.describe(self, board: Board) -> Text {
     :fired(peripheral) => "{board.peripherals[peripheral].name} fires"
     :missed(peripheral) => "{board.peripherals[peripheral].name} fires: missed"
     :ignored(peripheral) => "{board.peripherals[peripheral].name} fires: no handler"
-    :started(start) => "start {with_message(board, start)}"
-    :refused(start) => "start {with_message(board, start)}: refused"
+    :started(start) => "start {with_message(board, start)}{delay_of(start)}"
+    :refused(start) => "start {with_message(board, start)}{delay_of(start)}: refused"
+    :due(start) => "{with_message(board, start)} is due"
     :began(start) => "{with_message(board, start)} begins"
     :locked(task, shared) => "{board.tasks[task].name} locks {board.shared[shared].name}"
     :unlocked(task, shared) => "{board.tasks[task].name} unlocks {board.shared[shared].name}"
@@ -85,4 +87,8 @@ pub fn Event.describe(self, board: Board) -> Text {
 fn with_message(board: Board, start: Start) -> Text {
   task = board.tasks[start.task]
   if task.message_bytes() == 0 { task.name } else { "{task.name}({start.message})" }
+}
+
+fn delay_of(start: Start) -> Text {
+  if start.after is some(ticks) { " after {ticks}" } else { "" }
 }
