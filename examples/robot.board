@@ -8,6 +8,7 @@ peripheral rtc    line 1
 alarm rtc
 
 task press priority 3 on button
+  cancel settle   # Each bounce begins the wait again.
   start settle after 5
   work 1
 

@@ -21,7 +21,7 @@ pub type Delay = u16 where it >= 1  // The alarm counts ticks in 16 bits.
 pub data Peripheral { name: Text, line: Line }
 pub data Shared { name: Text, bytes: u16 }
 pub data Start { task: TaskId, message: u64, after: Delay? = none }
-pub type Step = work(Ticks) | lock(SharedId) | unlock(SharedId) | start(Start)
+pub type Step = work(Ticks) | lock(SharedId) | unlock(SharedId) | start(Start) | cancel(TaskId)
 
 pub type Trigger =
   | handler(PeripheralId)  // The task runs when the peripheral fires.

@@ -1,6 +1,6 @@
 // The simulated board: a processor, the interrupt controller, and exactly the RAM that was costed.
-// It has no scheduler. The whole kernel is `start`, `dispatch`, `release` and their helpers, and
-// all that those know comes from the bytes of the tables.
+// It has no scheduler. The whole kernel is `start`, `cancel`, `dispatch`, `release` and their
+// helpers, and all that those know comes from the bytes of the tables.
 part proofs/machine
 
 import ./alarm { Alarm }
@@ -138,6 +138,16 @@ fn Machine.start(edit self, start: Start) -> Event {
   if is_refused { :refused(start) } else { :started(start) }
 }
 
+fn Machine.cancel(edit self, id: TaskId) -> Event {
+  number = @image.numbers[id] else panic("a handler can't be cancelled")
+  task = TaskRow.decode(@image.tables.tasks[number])
+  dispatcher = DispatcherRow.decode(@image.tables.dispatchers[task.dispatcher])
+  old_mask = @raise_mask(dispatcher.mask)
+  dropped = @drop_timers(dispatcher, task, number)
+  @controller.mask = old_mask
+  :cancelled(id, dropped)
+}
+
 fn Machine.dispatch(edit self, number: u8) {
   proved require @is_dispatching() and number == dispatcher_of(@board, @image, @first_task())
   claim @is_beginning()
@@ -204,6 +214,20 @@ fn Machine.postpone(
   own.add(edit @ram, @alarm.count, delay, message)
   @alarm_timers().add(edit @ram, @alarm.count, delay, number)
   @set_alarm()
+}
+
+// Returns how many there were. The alarm is set afresh, so that it never rings for one of them.
+fn Machine.drop_timers(edit self, dispatcher: DispatcherRow, task: TaskRow, number: u8) -> u16 {
+  require @controller.mask >= dispatcher.mask
+  proved require @controller.mask >= dispatcher.mask
+
+  own = @own_timers(task, number) else panic("a task that's cancelled has timers")
+  dropped = own.count(@ram)
+  if dropped == 0 { return 0 }
+  own.clear(edit @ram)
+  @alarm_timers().remove_all(edit @ram, number)
+  @set_alarm()
+  dropped
 }
 
 // Queues the message, and sets the dispatcher's pending bit.
@@ -430,6 +454,7 @@ fn Machine.step(edit self, task: TaskId, step: Step, most: Ticks) -> Event {
       :unlocked(task, shared)
     }
     :start(start) => @start(start)
+    :cancel(other) => @cancel(other)
   }
 
   @program_counter += 1

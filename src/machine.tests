@@ -67,6 +67,10 @@ fn Audit.add(edit self, board: Board, tick: i128, event: Event) {
       expect oldest is some(at) and @delayed.remove(at).1 == start
       @waiting.push(start)
     }
+    :cancelled(task, dropped) => {
+      expect dropped == @delayed.count(((_, start)) => start.task == task)
+      @delayed.retain(((_, start)) => start.task != task)
+    }
     :refused(start) => expect @is_full(board, start.task)
     :began(start) => @begin(board, start)
     :locked(_, shared) => {
@@ -100,7 +104,9 @@ test "any board runs in the reference's order, in its costed RAM, and by the rul
 test "it does so too while the alarm's count wraps, even at the end of time" (seed: u64) {
   from = each(65_536 - 100, Int.max_value() - 200)
   var board = random_board(seed)
-  board.boot.clear()
+
+  // The board idles until then. Its boots become steps, as a `cancel` may rely on their delays.
+  while board.boot.pop() is some(start) { board.tasks[0].steps.push(:start(start)) }
   for edit firing in board.firings { firing.first += from }
   audit_run(board, from + 200)
 }

@@ -5,6 +5,7 @@ import ./board {
 }
 import ./controller { max_level, max_lines }
 import ./message { fits_below_limit }
+import ./plan { delayed_tasks }
 import ./statement { Mistake, Statement, statements }
 import ./validity { are_valid_steps, can_start, held_after, is_valid }
 
@@ -22,6 +23,7 @@ table Keyword | is_step: Bool | form: Str {
   lock        | true          | "lock SHARED"
   unlock      | true          | "unlock SHARED"
   start       | true          | "start TASK [MESSAGE] [after TICKS]"
+  cancel      | true          | "cancel TASK"
 }
 
 // The names of one kind of thing, numbered in the order that they were declared.
@@ -119,7 +121,8 @@ pub fn parse(text: Str) -> Board {
   parser.add_each(all, :alarm)
   parser.add_each(all, :shared)
   parser.add_each(all, :task)
-  for id, block in all.filter(block => block.keyword is :task) {
+  tasks = all.filter(block => block.keyword is :task)
+  for id, block in tasks {
     invariant parser.is_sound()
 
     parser.add_steps(id, block)
@@ -127,7 +130,23 @@ pub fn parse(text: Str) -> Board {
 
   parser.add_each(all, :boot)
   parser.add_each(all, :fire)
+  check_cancels(parser.board, tasks)
   parser.board
+}
+
+// What delays a task may come after its `cancel`, so this waits until all has been read.
+fn check_cancels(board: Board, tasks: [Block]) {
+  delayed = delayed_tasks(board)
+  for id, task in board.tasks {
+    for at, step in task.steps {
+      if step is :cancel(other) and not delayed[other] {
+        (_, line) = tasks[id].body[at]
+        fail line.mistake(
+          "nothing delays '{board.tasks[other].name}', so there's nothing to cancel"
+        )
+      }
+    }
+  }
 }
 
 fn Parser.add_each(edit self, all: [Block], keyword: Keyword) {
@@ -256,6 +275,7 @@ fn Parser.step(self, keyword: Keyword, take line: Statement) -> Step {
     :lock => :lock(@shared.look_up(edit line))
     :unlock => :unlock(@shared.look_up(edit line))
     :start => :start(@start(edit line))
+    :cancel => :cancel(@tasks.look_up(edit line))
     else => panic("a task's body holds only steps")
   }
 
@@ -285,7 +305,7 @@ fn Parser.steps(self, task: Block) -> List<Step> {
       :unlock(id) => if held.pop() != id {
         fail line.mistake("'{@board.shared[id].name}' isn't the innermost lock that's held")
       }
-      :work(_) | :start(_) => {}
+      :work(_) | :start(_) | :cancel(_) => {}
     }
 
     steps.push(step)

@@ -75,6 +75,10 @@ test with_board {
   "alarm pin; task a priority 1; start a 0 after 1" => "3: 'a' takes no message"
   "alarm pin; task a priority 1 message 1; start a after 1 2" => "3: unexpected '2'; the form is: start TASK [MESSAGE] [after TICKS]"
   "alarm pin; task after priority 1; work 1; start after; boot after after 65535" => "accepted"
+  "task a priority 1; work 1; cancel b"             => "3: there's no task named 'b'"
+  "alarm pin; task a priority 1; start a; cancel a; work 1" => "4: nothing delays 'a', so there's nothing to cancel"
+  "task a priority 1 on pin; work 1; cancel a"      => "3: nothing delays 'a', so there's nothing to cancel"
+  "task a priority 1; cancel a; work 1; boot a after 1; alarm pin" => "accepted"
 }
 
 test "a comment that ends in a lone CR doesn't swallow the next statement" {

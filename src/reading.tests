@@ -3,6 +3,7 @@
 import random { Rng }
 import ./board { Board, Firing, Inbox, Peripheral, Shared, Start, Step, Task, Trigger }
 import ./parse { parse }
+import ./samples { add_cancels }
 
 // The ends of a range are as likely as the rest of it.
 fn number(edit rng: Rng, low: Int, high: Int = Int.max_value()) -> Int {
@@ -73,6 +74,7 @@ fn any_board(edit rng: Rng) -> Board {
 
   for id in 0..board.tasks.size { board.tasks[id].steps = any_steps(edit rng, board) }
   for _ in 0..rng.below(3) { board.boot.push(any_start(edit rng, board)) }
+  add_cancels(edit rng, edit board)
   board
 }
 
@@ -99,6 +101,7 @@ fn task_text(board: Board, task: Task) -> Text {
       :lock(id) => "\n  lock {board.shared[id].name}"
       :unlock(id) => "\n\tunlock {board.shared[id].name}"
       :start(start) => "\nstart {start_text(board, start)}"
+      :cancel(id) => "\n  cancel {board.tasks[id].name}"
     })
   }
 

@@ -126,6 +126,12 @@ fn Reference.release(edit self) -> Event? {
   :due(start)
 }
 
+fn Reference.cancel(edit self, task: TaskId) -> Event {
+  dropped = replace(edit @delayed[task], 0)
+  if dropped > 0 { @timers.retain(timer => timer.start.task != task) }
+  :cancelled(task, dropped)
+}
+
 fn Reference.quiet_ticks(self, most: Ticks) -> Ticks {
   if @timers.first() is some(timer) { min(most, Int(timer.due - @now)) } else { most }
 }
@@ -211,6 +217,10 @@ fn Reference.run(edit self, most: Ticks) -> Event {
     :start(start) => {
       job.next_step += 1
       @start(start)
+    }
+    :cancel(other) => {
+      job.next_step += 1
+      @cancel(other)
     }
   }
 }

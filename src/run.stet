@@ -8,13 +8,20 @@ import ./linkage { is_runnable }
 import ./timeline { Timeline, side_by_side }
 import ./world { Event }
 
-type Totals { finished: Int = 0, ticks: Int = 0, refused: Int = 0, missed: Int = 0 }
+type Totals {
+  finished: Int = 0,
+  ticks: Int = 0,
+  refused: Int = 0,
+  missed: Int = 0,
+  cancelled: Int = 0,
+}
 
 fn count(edit totals: [Totals], board: Board, event: Event) {
   match event {
     :ended(task) => totals[task].finished += 1
     :worked(task, ticks) => totals[task].ticks += ticks
     :refused(start) => totals[start.task].refused += 1
+    :cancelled(task, dropped) => totals[task].cancelled += dropped
     :missed(peripheral) => {
       task = board.handler_of(peripheral) else panic("only a handler can miss a firing")
       totals[task].missed += 1
@@ -24,13 +31,17 @@ fn count(edit totals: [Totals], board: Board, event: Event) {
 }
 
 fn totals_table(board: Board, totals: [Totals]) -> Text {
+  cancels = board.tasks.any(task => task.steps.any(step => step is :cancel(_)))
   var rows = List<List<Text>>()
   for id, task in board.tasks {
-    Totals { finished, ticks, refused, missed } = totals[id]
-    rows.push([task.name, "{finished}", "{ticks}", "{refused}", "{missed}"])
+    Totals { finished, ticks, refused, missed, cancelled } = totals[id]
+    var row: List<Text> = [task.name, "{finished}", "{ticks}", "{refused}", "{missed}"]
+    if cancels { row.push("{cancelled}") }
+    rows.push(row)
   }
 
-  columns("task|>finished|>ticks|>starts refused|>firings missed", rows)
+  last = if cancels { "|>starts cancelled" } else { "" }
+  columns("task|>finished|>ticks|>starts refused|>firings missed{last}", rows)
 }
 
 // A trace is printed as it's made, so its columns have fixed widths.

@@ -117,14 +117,17 @@ test "the drawing and the totals tell of every event, on any board" (seed: u64) 
   var events = List<Event>()
   compare(board, image, ticks, (pair, _) => events.push(pair.reference))
   page = report(board, image, ticks, false)
+  cancels = board.tasks.flat_map(task => copy task.steps).any(step => step is :cancel(_))
   for id, task in board.tasks {
     marks = plain_marks(events, id, task)
     finished = events.count(e => e == :ended(id))
     worked = marks.count("#") + marks.count("L")
     refused = events.count(e => e is :refused(start) and start.task == id)
     missed = events.count(e => e is :missed(peripheral) and task.trigger == :handler(peripheral))
+    dropped = events.sum(e => if e is :cancelled(owner, count) and owner == id { count } else { 0 })
+    cancelled = if cancels { " {dropped}" } else { "" }
     expect rows_named(page, task.name).map(words => words[1..].join(" "))
-      == ["{marks} {marks}", "{finished} {worked} {refused} {missed}"]
+      == ["{marks} {marks}", "{finished} {worked} {refused} {missed}{cancelled}"]
   }
 }
 
@@ -252,4 +255,54 @@ test "a trace shows each delayed start, and the pending bit that it sets when it
          2     1  -         a(1) begins                   a(1) begins
 
     """)
+}
+
+test "a button is debounced, and a cancel is too late for a start that's due" {
+  output = with_alarm(40, """
+    peripheral button line 0
+    task press priority 2 on button; cancel settle; start settle after 5; work 1
+    task settle priority 1 limit 2; work 2
+    fire button at 1; fire button at 3; fire button at 6; fire button at 20; fire button at 25
+    """)
+
+  expect output == """
+    The first 40 ticks (# runs, L runs with a lock, - waits)
+              controller                                reference
+              0         10        20        30          0         10        20        30
+      press   .#.#..#.............#....#..............  .#.#..#.............#....#..............
+      settle  ...........##............-##..##........  ...........##............-##..##........
+
+    Totals
+      task    finished  ticks  starts refused  firings missed  starts cancelled
+      press          5      5               0               0                 0
+      settle         3      6               0               0                 2
+
+    Deepest stack: 3 of 9 bytes.
+    Same order: the controller and the reference agree on 50 events in 40 ticks.
+
+    """
+}
+
+test "a cancelled start frees its slot, splits nothing and takes no stack" {
+  output = with_alarm(
+    9,
+    """
+      task a priority 1; cancel b; start b after 2; start b after 3; cancel b; start b after 9; work 5
+      task b priority 1 limit 2; work 1; boot a
+      """,
+    true,
+  )
+
+  expect output.contains("""
+         0     1  -         cancel b: 0 dropped           cancel b: 0 dropped
+         0     1  -         start b after 2               start b after 2
+         0     1  -         start b after 3               start b after 3
+         0     1  -         cancel b: 2 dropped           cancel b: 2 dropped
+         0     1  -         start b after 9               start b after 9
+         0     1  -         a works 5                     a works 5
+         5     0  -         a ends                        a ends
+         5     0  -         idle 4                        idle 4
+    """)
+
+  expect output.contains("Deepest stack: 3 of 6 bytes.")
 }

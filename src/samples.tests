@@ -3,7 +3,7 @@ import random
 import ./board { Board }
 import ./image { Image }
 import ./parse { parse }
-import ./plan { Plan }
+import ./plan { Plan, delayed_tasks }
 
 pub const weather_text: Str = embed "../examples/weather.board"
 
@@ -53,7 +53,19 @@ pub fn random_board(seed: u64) -> Board {
     text.add("; boot {random_start(edit rng, sizes, has_alarm)}")
   }
 
-  board_of(text)
+  var board = board_of(text)
+  add_cancels(edit rng, edit board)
+  board
+}
+
+// Has some of the tasks that are delayed be cancelled, at any step of any task.
+pub fn add_cancels(edit rng: random.Rng, edit board: Board) {
+  for id, is_delayed in delayed_tasks(board) {
+    while is_delayed and rng.chance(0.4) {
+      edit steps = board.tasks[rng.below(board.tasks.size)].steps
+      steps.insert(rng.below(steps.size + 1), :cancel(id))
+    }
+  }
 }
 
 fn random_start(edit rng: random.Rng, sizes: [Int], has_alarm: Bool) -> Text {

@@ -176,6 +176,11 @@ pub spec fn Schedule.release(self) -> Move {
   Move { event: :due(start), next }
 }
 
+pub spec fn Schedule.cancel(self, task: TaskId) -> Move {
+  next = Schedule { ..self, delayed: @delayed.filter(each => each.start.task != task) }
+  Move { event: :cancelled(task, Size.of(delayed_for(@delayed, task).size) else 0), next }
+}
+
 pub spec fn Schedule.fire(self, board: Board, peripheral: PeripheralId) -> Move {
   task = board.tasks.find_where(task => task.trigger == :handler(peripheral))
     else return Move { event: :ignored(peripheral), next: self }
@@ -213,6 +218,7 @@ pub spec fn Schedule.advance(self, board: Board, most: Ticks) -> Move {
     :lock(shared) => Move { event: :locked(task, shared), next }
     :unlock(shared) => Move { event: :unlocked(task, shared), next }
     :start(start) => next.start(board, start)
+    :cancel(other) => next.cancel(other)
   }
 }
 

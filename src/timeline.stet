@@ -36,7 +36,7 @@ pub fn Timeline.add(edit self, board: Board, event: Event) {
     :unlocked(task, _) => @rows[task].locks -= 1
     :worked(task, ticks) => @draw(task, ticks)
     :idled(ticks) => @draw(none, ticks)
-    :began(_) | :refused(_) | :missed(_) | :ignored(_) => {}
+    :began(_) | :refused(_) | :cancelled(_, _) | :missed(_) | :ignored(_) => {}
   }
 }
 

@@ -23,7 +23,7 @@ pub spec fn held_after(steps: [Step]) -> [SharedId] {
 pub spec fn are_valid_steps(board: Board, steps: [Step]) -> Bool {
   every at, step in steps {
     match step {
-      :work(_) => true
+      :work(_) | :cancel(_) => true
       :lock(shared) => shared < board.shared.size and not held_after(steps[..at]).has(shared)
       :unlock(shared) => held_after(steps[..at]).last() == shared
       :start(start) => can_start(board.tasks, start)

@@ -13,8 +13,9 @@ pub type Event =
   | missed(PeripheralId)   // Its handler was already waiting, and will run only once.
   | ignored(PeripheralId)  // It has no handler.
   | started(Start)
-  | refused(Start)  // The task's limit was reached.
-  | due(Start)      // A delayed start has taken its place in line.
+  | refused(Start)           // The task's limit was reached.
+  | due(Start)               // A delayed start has taken its place in line.
+  | cancelled(TaskId, Size)  // This many of the task's delayed starts were dropped.
   | began(Start)
   | locked(TaskId, SharedId)
   | unlocked(TaskId, SharedId)
@@ -75,6 +76,7 @@ pub fn Event.describe(self, board: Board) -> Text {
     :started(start) => "start {with_message(board, start)}{delay_of(start)}"
     :refused(start) => "start {with_message(board, start)}{delay_of(start)}: refused"
     :due(start) => "{with_message(board, start)} is due"
+    :cancelled(task, dropped) => "cancel {board.tasks[task].name}: {dropped} dropped"
     :began(start) => "{with_message(board, start)} begins"
     :locked(task, shared) => "{board.tasks[task].name} locks {board.shared[shared].name}"
     :unlocked(task, shared) => "{board.tasks[task].name} unlocks {board.shared[shared].name}"

@@ -21,9 +21,9 @@ Dispatchers
 
 Started tasks
   number  task    dispatcher  limit  message  flash
-       0  settle           1      1        0  08 00 01 19 00 01 00 00
-       1  beep             1      2        1  0d 00 01 1b 00 02 00 01
-       2  drive            0      1        0  10 00 00 1f 00 01 00 00
+       0  settle           1      1        0  09 00 01 19 00 01 00 00
+       1  beep             1      2        1  0e 00 01 1b 00 02 00 01
+       2  drive            0      1        0  11 00 00 1f 00 01 00 00
 
 Alarm
   timers at  slots  flash

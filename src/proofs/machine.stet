@@ -272,7 +272,7 @@ proof fn steps_on(before: Machine, after: Machine, task: TaskId, step: Step) {
     :lock(shared) => after.stack() == [u8(mask)] + stack
       and after.controller.mask == max(mask, image.tables.masks[shared])
     :unlock(_) => stack == [u8(after.controller.mask)] + after.stack()
-    :work(_) | :start(_) => after.stack() == stack and after.controller.mask == mask
+    :work(_) | :start(_) | :cancel(_) => after.stack() == stack and after.controller.mask == mask
   }
 
   spec top = frames[frames.size - 1]
@@ -287,7 +287,7 @@ proof fn steps_on(before: Machine, after: Machine, task: TaskId, step: Step) {
   }
 
   if step is :unlock(shared) { prove top.held(board) == next.held(board) + [shared] }
-  if step is :work(_) | :start(_) { prove top.held(board) == next.held(board) }
+  if step is :work(_) | :start(_) | :cancel(_) { prove top.held(board) == next.held(board) }
   prove after.stack()[next.held(board).size + own_bytes(board, task) + 3..]
     == stack[top.held(board).size + own_bytes(board, task) + 3..]
   prove after.has_worked(frames[..frames.size - 1] + [next])
