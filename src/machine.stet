@@ -3,6 +3,7 @@
 // helpers, and all that those know comes from the bytes of the tables.
 part proofs/machine
 
+import hint
 import ./alarm { Alarm }
 import ./board { Board, Delay, PeripheralId, Start, Step, TaskId, Tick, Ticks }
 import ./controller { Controller, Interrupt, Level }
@@ -154,6 +155,7 @@ fn Machine.dispatch(edit self, number: u8) {
   claim @controller.mask == old @controller.mask
   claim never panics
 
+  hint.no_inline()  // Inside `run`'s loop, its address arithmetic would be done for every step.
   proof looks_up(@board, @image, @first_task())
   dispatcher = DispatcherRow.decode(@image.tables.dispatchers[number])
   old_mask = @raise_mask(dispatcher.mask)
@@ -371,7 +373,7 @@ fn Machine.leave_interrupt(edit self) {
   @program_counter |= u16(@pop()) << 8
 }
 
-fn Machine.run(edit self, most: Ticks) -> Event {
+inline fn Machine.run(edit self, most: Ticks) -> Event {
   proved require @is_in_step()
   claim @has_made(@schedule.run(@board, most), result)
   claim never panics
