@@ -1,0 +1,50 @@
+#!/bin/sh
+# Runs the boards with the most delayed starts, and the most delayed tasks, that fit in the RAM.
+set -e
+
+# The alarm's count wraps 15 times. Each start is made on an even tick, and is due on an odd one.
+cat > most <<'END'
+lines 3
+levels 3
+peripheral rtc line 0
+peripheral timer line 1
+alarm rtc
+shared rest bytes 1
+task tick priority 2 on timer
+  start late after 65535
+  work 1
+task late priority 1 limit 10919
+  work 1
+fire timer at 0 every 2
+END
+
+"$PROGRAM" plan most > out
+grep -F 'RAM:   65,536 bytes of 65,536, leaving 0' out
+
+# In each 65,536 ticks, 10,919 starts are accepted. They finish in the next 65,536.
+"$PROGRAM" run most --ticks 1048575 > out
+grep -E '^  late +163785 +163785 +349584 +0$' out
+grep 'Same order: .* in 1,048,575 ticks' out
+
+sed 's/bytes 1$/bytes 2/' most > over
+code=0
+"$PROGRAM" plan over 2> err || code=$?
+[ "$code" = 1 ]
+grep -F 'Too little RAM: the plan needs 65537 bytes' err
+
+# All 64 lines, and 256 tasks that delay and cancel each other.
+awk 'BEGIN {
+  print "lines 64\nlevels 64\nperipheral rtc line 63\nalarm rtc"
+  for (n = 0; n < 256; n++) {
+    print "task t" n " priority " n % 63 " limit 17 message 4\nwork 1"
+    print "cancel t" (7 * n + 3) % 256
+    for (k = 0; k < 20; k++) print "start t" (n + 13 * k) % 256, n, "after", 1 + (n * 257 + k * 3001) % 65535
+    print "boot t" n " after " 1 + n
+  }
+}' > widest
+
+"$PROGRAM" plan widest > out
+grep -E '^ +63 +rtc +alarm +64 ' out
+
+"$PROGRAM" run widest --ticks 1000000 > out
+grep 'Same order: .* in 1,000,000 ticks' out
