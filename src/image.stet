@@ -1,10 +1,10 @@
 // Links a plan into what goes on the board: the tables, the tasks' code and the layout of RAM.
 import ./board { Board, Step, Task, TaskId, address_space }
-import ./controller { Level, priority_register }
+import ./controller { priority_register }
 import ./layout { Layout, Purpose, alarm_slots, ready_slots }
 import ./linkage {
-  are_line_rows, has_dispatchers, has_tasks, is_dispatcher_line, is_linked, has_code, entry_of,
-  number_of,
+  alarms, are_line_rows, has_alarm, has_delay_rows, has_dispatchers, has_tasks, is_dispatcher_line,
+  is_linked, has_code, entry_of, number_of,
 }
 import ./masks { queue_mask, shared_masks }
 import ./plan { Plan }
@@ -50,7 +50,8 @@ pub fn Image.of(board: Board, plan: Plan) -> Image {
   claim if succeeds { result.layout.bytes <= board.ram }
   claim if succeeds { is_linked(board, plan, result) and result.plan == plan }
 
-  // The flash that's costed has no row to spare. A dispatcher's 10 bytes include its line's row.
+  // The flash that's costed has no row to spare. A dispatcher's 10 bytes include its line's row,
+  // and so do the alarm's 8.
   spec started = number_of(board, board.tasks.size)
   claim if succeeds {
     result.tables.bytes()
@@ -58,15 +59,20 @@ pub fn Image.of(board: Board, plan: Plan) -> Image {
         + 8 * started
         + 4 * (board.tasks.size - started)
         + board.shared.size
+        + if plan.alarm_level is none { 0 } else { 8 + 2 * started }
   }
 
   // Whatever else the tables hold, a peripheral's line leads to its own handler or has no row.
+  // Only the one that was given as the alarm leads to the kernel, and only if a start is delayed.
   claim if succeeds and has_separate_lines(board) {
     every id, peripheral in board.peripherals {
       every row in result.tables.lines {
         if row[0] == peripheral.line {
-          result.code.get(row.load_le16(2)) is some(:begin(task))
-            and board.tasks.get(task)?.trigger == :handler(id)
+          match result.code.get(row.load_le16(2)) {
+            some(:begin(task)) => board.tasks.get(task)?.trigger == :handler(id)
+            some(:release) => board.alarm == id and plan.alarm_level is not none
+            else => false
+          }
         }
       }
     }
@@ -85,7 +91,7 @@ pub fn Image.of(board: Board, plan: Plan) -> Image {
   addresses = addresses_in(layout)
   var image = Image { layout, plan: proof_only(plan) }
   image.add_dispatchers(board, plan, addresses)
-  if plan.alarm_level is some(level) { image.add_alarm(board, plan, level, addresses) }
+  image.add_alarm(board, plan, addresses)
   image.add_tasks(board, plan, addresses)
   image.tables.lines.sort_by(row => row[0])
   image.tables.masks = shared_masks(board, plan).map(mask => u8(mask))
@@ -111,7 +117,8 @@ fn Image.add_dispatchers(edit self, board: Board, plan: Plan, addresses: Map<Pur
     and @tables.lines.is_empty()
   claim has_dispatchers(board, plan, self, plan.dispatchers.size)
     and @code.size == 1 + plan.dispatchers.size
-  claim are_line_rows(board, plan, 0, @tables.lines)
+  claim @tables.lines.size == plan.dispatchers.size
+    and every at, row in @tables.lines { is_dispatcher_line(plan, at, row) }
 
   for number, dispatcher in plan.dispatchers {
     invariant has_dispatchers(board, plan, self, number) and @code.size == 1 + number
@@ -133,13 +140,17 @@ fn Image.add_dispatchers(edit self, board: Board, plan: Plan, addresses: Map<Pur
   }
 }
 
-fn Image.add_alarm(
-  edit self,
-  board: Board,
-  plan: Plan,
-  level: Level,
-  addresses: Map<Purpose, Size>,
-) {
+fn Image.add_alarm(edit self, board: Board, plan: Plan, addresses: Map<Purpose, Size>) {
+  proved require are_addresses(@layout, addresses) and plan.delayed.size == board.tasks.size
+  proved require @tables.alarm is none
+    and @tables.delays.is_empty()
+    and @code.size == 1 + plan.dispatchers.size
+  proved require @tables.lines.size == plan.dispatchers.size
+    and every at, row in @tables.lines { is_dispatcher_line(plan, at, row) }
+  claim has_alarm(board, plan, self) and are_line_rows(board, plan, 0, @tables.lines)
+  claim (old @code).is_prefix_of(@code) and @code.size == old @code.size + alarms(plan)
+
+  level = plan.alarm_level else return
   line = board.alarm_line() else panic("a board that delays a start has an alarm")
   priority = priority_register(level, wins_ties: false)
   @tables.lines.push(LineRow { line, priority, vector: u16(@code.size) }.encode())
@@ -148,6 +159,8 @@ fn Image.add_alarm(
   (address, slots) = (u16(addresses[:alarm]), u16(alarm_slots(board, plan)))
   @tables.alarm = AlarmRow { timers: Timers { address, slots, number_bytes: 1 } }.encode()
   for id, task in board.tasks {
+    invariant has_delay_rows(board, plan, self, id)
+
     if task.is_started() {
       own = if plan.delayed[id] { u16(addresses[:delayed(id)]) } else { 0 }
       @tables.delays.push(DelayRow { address: own }.encode())

@@ -81,7 +81,11 @@ pub spec fn Layout.is_exact(self, board: Board, plan: Plan) -> Bool {
     and (every id, task in board.tasks {
       if task.trigger is :started(_) { @has(:inbox(id)) }
     })
-    and every id in 0..board.shared.size { @has(:shared(id)) }
+    and (every id in 0..board.shared.size { @has(:shared(id)) })
+    and (if plan.alarm_level is not none { @has(:alarm) })
+    and every id, task in board.tasks {
+      if plan.delayed.get(id) == true and task.trigger is :started(_) { @has(:delayed(id)) }
+    }
 }
 
 pub fn Layout.of(board: Board, plan: Plan) -> Layout {
@@ -121,7 +125,8 @@ pub fn Layout.of(board: Board, plan: Plan) -> Layout {
 
   for id, shared in board.shared {
     invariant every region in layout.regions {
-      if region.purpose is :shared(other) { other < id }
+      region.purpose is :stack | :ready(_) | :inbox(_)
+        or (region.purpose is :shared(other) and other < id)
     }
 
     invariant every other in 0..id { layout.has(:shared(other)) }
@@ -134,6 +139,15 @@ pub fn Layout.of(board: Board, plan: Plan) -> Layout {
   }
 
   for id, task in board.tasks {
+    invariant layout.wastes_nothing(board, plan)
+    invariant every region in layout.regions {
+      if region.purpose is :delayed(owner) { owner < id }
+    }
+
+    invariant every t in 0..id {
+      if plan.delayed[t] and board.tasks[t].trigger is :started(_) { layout.has(:delayed(t)) }
+    }
+
     if plan.delayed[id] and task.trigger is :started(inbox) {
       layout.add(:delayed(id), timers_bytes(inbox.limit, inbox.message_bytes))
     }

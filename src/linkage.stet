@@ -1,19 +1,28 @@
 // What it means for an image to be right for a board, row by row. `Image.of` is proved to meet it.
 import ./board { Board, Task, address_space }
 import ./image { Image, Instruction }
-import ./layout { Layout, Purpose, total_limit }
+import ./layout { Layout, Purpose, delayed_limit, total_limit }
 import ./masks { is_queue_mask, is_shared_mask }
 import ./plan { Dispatcher, Plan }
 import ./queue { Queue }
-import ./tables { DispatcherRow, TaskRow, dispatcher_row_bytes, line_row_bytes, task_row_bytes }
+import ./tables {
+  AlarmRow, DispatcherRow, TaskRow, dispatcher_row_bytes, line_row_bytes, task_row_bytes,
+}
 import ./validity { is_valid }
 
-// The idle loop comes first, then each dispatcher, and then each task's code.
+pub spec fn alarms(plan: Plan) -> Int {
+  if plan.alarm_level is none { 0 } else { 1 }
+}
+
+// The idle loop comes first, then each dispatcher, then any alarm's code, and then each task's.
 pub spec fn entry_of(board: Board, plan: Plan, task: Int) -> Int {
   require 0 <= task <= board.tasks.size
-  claim result > plan.dispatchers.size
+  claim result > plan.dispatchers.size + alarms(plan)
 
-  1 + plan.dispatchers.size + board.tasks[..task].sum(before => before.steps.size + 2)
+  1
+    + plan.dispatchers.size
+    + alarms(plan)
+    + board.tasks[..task].sum(before => before.steps.size + 2)
 }
 
 // A started task's row in its table.
@@ -63,15 +72,25 @@ pub spec fn is_handler_line(
     and row[2] + 256 * Int(row[3]) == entry_of(board, plan, task)
 }
 
-// There's a row for each dispatcher, and for each handler among the first `count` tasks, and no
-// other.
+pub spec fn is_alarm_line(board: Board, plan: Plan, row: [u8; line_row_bytes]) -> Bool {
+  plan.alarm_level is some(level)
+    and board.alarm is some(peripheral)
+    and peripheral < board.peripherals.size
+    and row[0] == board.peripherals[peripheral].line
+    and row[1] == 2 * level
+    and row[2] + 256 * Int(row[3]) == 1 + plan.dispatchers.size
+}
+
+// There's a row for each dispatcher, for an alarm that's used, and for each handler among the first
+// `count` tasks, and no other.
 pub spec fn are_line_rows(
   board: Board,
   plan: Plan,
   count: Int,
   rows: [[u8; line_row_bytes]],
 ) -> Bool {
-  rows.size == plan.dispatchers.size + count - number_of(board, count)
+  rows.size == plan.dispatchers.size + alarms(plan) + count - number_of(board, count)
+    and (plan.alarm_level is none or any row in rows { is_alarm_line(board, plan, row) })
     and (every number in 0..plan.dispatchers.size {
       any row in rows { is_dispatcher_line(plan, number, row) }
     })
@@ -82,6 +101,7 @@ pub spec fn are_line_rows(
     })
     and every row in rows {
       (any number in 0..plan.dispatchers.size { is_dispatcher_line(plan, number, row) })
+        or is_alarm_line(board, plan, row)
         or any id in 0..count { is_handler_line(board, plan, id, row) }
     }
 }
@@ -131,6 +151,40 @@ pub spec fn has_dispatchers(board: Board, plan: Plan, image: Image, count: Int) 
     }
 }
 
+pub spec fn begins_at(layout: Layout, purpose: Purpose, address: Int) -> Bool {
+  any region in layout.regions { region.purpose == purpose and region.address == address }
+}
+
+// Each started task among the first `count` has a row, which leads to its timers if it's delayed.
+pub spec fn has_delay_rows(board: Board, plan: Plan, image: Image, count: Int) -> Bool {
+  0 <= count <= min(board.tasks.size, plan.delayed.size)
+    and image.tables.delays.size == number_of(board, count)
+    and every id in 0..count {
+      if board.tasks[id].trigger is :started(_) {
+        image.tables.delays.get(number_of(board, id)) is some(row)
+          and if plan.delayed[id] {
+            begins_at(image.layout, :delayed(id), row.load_le16(0))
+          } else {
+            row.load_le16(0) == 0
+          }
+      }
+    }
+}
+
+// The alarm has its code and its rows if a start is delayed, and otherwise nothing.
+pub spec fn has_alarm(board: Board, plan: Plan, image: Image) -> Bool {
+  if plan.alarm_level is none {
+    return image.tables.alarm is none and image.tables.delays.is_empty()
+  }
+
+  image.code.get(1 + plan.dispatchers.size) == :release
+    and image.tables.alarm is some(bytes)
+    and AlarmRow.read(bytes) is some(row)
+    and row.timers.slots == delayed_limit(board, plan, board.tasks.size)
+    and begins_at(image.layout, :alarm, row.timers.address)
+    and has_delay_rows(board, plan, image, board.tasks.size)
+}
+
 // The first `count` tasks have their rows and their code.
 pub spec fn has_tasks(board: Board, plan: Plan, image: Image, count: Int) -> Bool {
   0 <= count <= board.tasks.size
@@ -155,6 +209,7 @@ pub spec fn is_linked(board: Board, plan: Plan, image: Image) -> Bool {
     and image.code.size <= address_space
     and are_line_rows(board, plan, board.tasks.size, image.tables.lines)
     and has_dispatchers(board, plan, image, plan.dispatchers.size)
+    and has_alarm(board, plan, image)
     and has_tasks(board, plan, image, board.tasks.size)
     and image.tables.masks.size == board.shared.size
     and every shared, mask in image.tables.masks { is_shared_mask(board, plan, shared, mask) }

@@ -48,15 +48,27 @@ spec fn starts_at(plan: Plan, task: Task, level: Int) -> Bool {
   }
 }
 
+// The alarm's level, if it starts a task of this level.
+spec fn alarm_for(plan: Plan, level: Int) -> Int? {
+  if any id, own in plan.levels { own == level and plan.delayed.get(id) == true } {
+    plan.alarm_level
+  } else {
+    none
+  }
+}
+
 // A dispatcher's queues are shared data too: it takes from them, and every task that starts one of
-// its tasks adds to them. This says that `mask` is the highest of their levels.
+// its tasks adds to them, as the alarm does if one is delayed. This says that `mask` is the highest
+// of their levels.
 pub spec fn is_queue_mask(board: Board, plan: Plan, level: Int, mask: Int) -> Bool {
   plan.levels.size == board.tasks.size
     and mask >= level
     and (every id, task in board.tasks {
       if starts_at(plan, task, level) { plan.levels[id] <= mask }
     })
+    and (if alarm_for(plan, level) is some(alarm) { alarm <= mask })
     and (mask == level
+      or alarm_for(plan, level) == mask
       or any id, task in board.tasks { starts_at(plan, task, level) and plan.levels[id] == mask })
 }
 
@@ -67,14 +79,16 @@ pub fn queue_mask(board: Board, plan: Plan, level: Level) -> Level {
 
   var mask = level
   for id, task in board.tasks {
-    if plan.alarm_level is some(alarm) and plan.delayed[id] and plan.levels[id] == level {
-      return alarm
-    }
-
     for step in task.steps {
       if step is :start(start) and plan.levels[start.task] == level {
         mask = max(mask, plan.levels[id])
       }
+    }
+  }
+
+  for id, own in plan.levels {
+    if plan.alarm_level is some(alarm) and own == level and plan.delayed[id] {
+      return max(mask, alarm)
     }
   }
 

@@ -7,7 +7,9 @@ import ./controller { max_level, max_lines }
 import ./message { fits_below_limit }
 import ./plan { delayed_tasks }
 import ./statement { Mistake, Statement, statements }
-import ./validity { are_valid_steps, can_start, held_after, is_valid }
+import ./validity {
+  are_valid_steps, can_make, cancels_only_the_delayed, held_after, is_valid, is_well_formed,
+}
 
 table Keyword | is_step: Bool | form: Str {
   lines       | false         | "lines N"
@@ -58,7 +60,7 @@ type Parser {
 
 // All that has been read so far is valid, and every name stands for something.
 spec fn Parser.is_sound(self) -> Bool {
-  is_valid(@board)
+  is_well_formed(@board)
     and @peripherals.ids.size == @board.peripherals.size
     and @shared.ids.size == @board.shared.size
 }
@@ -136,6 +138,8 @@ pub fn parse(text: Str) -> Board {
 
 // What delays a task may come after its `cancel`, so this waits until all has been read.
 fn check_cancels(board: Board, tasks: [Block]) {
+  claim if succeeds { cancels_only_the_delayed(board) }
+
   delayed = delayed_tasks(board)
   for id, task in board.tasks {
     for at, step in task.steps {
@@ -175,6 +179,8 @@ fn Parser.add_peripheral(edit self, edit line: Statement) {
 }
 
 fn Parser.add_alarm(edit self, edit line: Statement) {
+  require @board.tasks.is_empty() and @board.firings.is_empty()
+
   if @board.alarm is not none { fail line.mistake("'alarm' is given twice") }
   @board.alarm = @peripherals.look_up(edit line)
 }
@@ -237,7 +243,7 @@ fn Parser.add_firing(edit self, edit line: Statement) {
 }
 
 fn Parser.start(self, edit line: Statement) -> Start {
-  claim if succeeds { can_start(@board.tasks, result) }
+  claim if succeeds { can_make(@board, result) }
 
   task = @tasks.look_up(edit line)
   :started(inbox) = @board.tasks[task].trigger
@@ -268,7 +274,7 @@ fn Parser.delay(self, edit line: Statement) -> Delay? {
 
 fn Parser.step(self, keyword: Keyword, take line: Statement) -> Step {
   claim if succeeds and result is :lock(id) { id < @shared.ids.size }
-  claim if succeeds and result is :start(start) { can_start(@board.tasks, start) }
+  claim if succeeds and result is :start(start) { can_make(@board, start) }
 
   step: Step = match keyword {
     :work => :work(line.number(1))

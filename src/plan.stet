@@ -1,6 +1,7 @@
 // Maps a board's tasks onto the controller's levels and spare lines.
 import ./board { Board, Priority, Task }
 import ./controller { Level, Line }
+import ./validity { any_delays, delays, is_delayed }
 
 // The started tasks of one level share a dispatcher, which takes over a spare line.
 pub data Dispatcher { level: Level, line: Line }
@@ -38,18 +39,37 @@ pub fn started_tasks(board: Board) -> List<Task> {
 
 // For each task, whether a boot or a step delays one of its starts.
 pub fn delayed_tasks(board: Board) -> List<Bool> {
+  claim result.size == board.tasks.size
+  claim every id, found in result { found == is_delayed(board, id) }
+
   var delayed = List.filled(board.tasks.size, false)
-  for start in board.boot {
+  for done, start in board.boot {
+    invariant every id, found in delayed {
+      found == any boot in board.boot[..done] { delays(boot, id) }
+    }
+
     if start.after is not none { delayed[start.task] = true }
   }
 
-  for task in board.tasks {
-    for step in task.steps {
-      if step is :start(start) and start.after is not none { delayed[start.task] = true }
+  spec by_boot = delayed
+  for done, task in board.tasks {
+    invariant delayed.size == by_boot.size and every id, found in delayed {
+      found == (by_boot[id] or any other in board.tasks[..done] { any_delays(other.steps, id) })
     }
+
+    mark_delayed(edit delayed, task)
   }
 
   delayed
+}
+
+fn mark_delayed(edit delayed: List<Bool>, task: Task) {
+  claim delayed.size == (old delayed).size
+  claim every id, before in old delayed { delayed[id] == (before or any_delays(task.steps, id)) }
+
+  for step in task.steps {
+    if step is :start(start) and start.after is not none { delayed[start.task] = true }
+  }
 }
 
 pub spec fn is_spare(board: Board, line: Int) -> Bool {
@@ -102,18 +122,32 @@ pub spec fn Plan.uses_spare_lines(self, board: Board) -> Bool {
     }
 }
 
+// The alarm has a level just if a start is delayed, and the board has it, above every task's.
+pub spec fn Plan.serves_delays(self, board: Board) -> Bool {
+  @delayed.size == board.tasks.size
+    and (every id, found in @delayed { found == is_delayed(board, id) })
+    and (@alarm_level is not none) == @delayed.has(true)
+    and if @alarm_level is some(alarm) {
+      alarm <= board.levels and every level in @levels { level < alarm }
+    }
+}
+
 // The plan has all that, and every task that can be started has a dispatcher at its level.
 pub spec fn Plan.suits(self, board: Board) -> Bool {
-  @keeps_priorities(board) and @uses_spare_lines(board) and every id, task in board.tasks {
-    if task.trigger is :started(_) {
-      any dispatcher in @dispatchers { dispatcher.level == @levels[id] }
+  @keeps_priorities(board)
+    and @uses_spare_lines(board)
+    and @serves_delays(board)
+    and every id, task in board.tasks {
+      if task.trigger is :started(_) {
+        any dispatcher in @dispatchers { dispatcher.level == @levels[id] }
+      }
     }
-  }
 }
 
 pub fn Plan.of(board: Board) -> Plan {
   // It's refused exactly when something is short, and says what.
-  spec too_few_levels = priorities(board.tasks).size > board.levels
+  spec is_any_delayed = any id in 0..board.tasks.size { is_delayed(board, id) }
+  spec too_few_levels = priorities(board.tasks).size + Int(is_any_delayed) > board.levels
   spec too_few_lines = priorities(started_tasks(board)).size > spare_lines(board).size
   claim if too_few_levels or too_few_lines {
     fails Shortage { of_levels, of_lines }

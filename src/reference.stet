@@ -5,8 +5,9 @@ part proofs/reference
 
 import ./board { Board, PeripheralId, Priority, Start, TaskId, Tick, Ticks }
 import ./schedule {
-  Frame, Move, Schedule, are_within_limits, ceiling, count_of, first_in_line, is_valid_input,
-  priority_of, raised_priority, stays_sound,
+  Delayed, Frame, Move, Schedule, are_on_time, are_within_limits, delayed_for, goes_between,
+  joins_its_own, cancel_leaves_the_others, with_delayed, ceiling, count_of, first_in_line,
+  is_valid_input, priority_of, raised_priority, stays_sound,
 }
 import ./validity { is_valid }
 import ./world { Event, Input }
@@ -90,9 +91,10 @@ fn Reference.make_ready(edit self, start: Start, standing: Standing, turn: Int) 
 }
 
 fn Reference.start(edit self, start: Start) -> Event {
-  proved require @has_waiting(@schedule.waiting) and are_within_limits(@board, @schedule.waiting)
+  proved require @has_waiting(@schedule.waiting) and @has_timers(@schedule.delayed)
+  proved require @schedule.is_sound(@board) and @now == @schedule.now
   spec move = (old @schedule).start(old @board, start)
-  claim result == move.event and @has_waiting(move.next.waiting)
+  claim result == move.event and @has_waiting(move.next.waiting) and @has_timers(move.next.delayed)
 
   :started(inbox) = @board.tasks[start.task].trigger else panic("a handler can't be started")
   if @waiting[start.task] + @delayed[start.task] == inbox.limit { return :refused(start) }
@@ -105,19 +107,40 @@ fn Reference.start(edit self, start: Start) -> Event {
 }
 
 fn Reference.join_line(edit self, start: Start) {
+  proved require @has_waiting(@schedule.waiting)
+    and @board.tasks.get(start.task)?.trigger is some(:started(_))
+  claim @has_waiting(@schedule.waiting + [start])
+
   @starts += 1
   @make_ready(start, :started, @starts)
 }
 
 fn Reference.set_timer(edit self, timer: Timer) {
+  proved require @has_timers(@schedule.delayed) and are_on_time(@schedule.delayed, @schedule.now)
+  spec new = Delayed { start: timer.start, due: timer.due }
+  claim @has_timers(with_delayed(@schedule.delayed, new))
+
   var at = @timers.size
   while at > 0 and @timers[at - 1].due > timer.due { at -= 1 }
+  proof goes_between(@schedule.delayed, @schedule.now, new, at)
   @timers.insert(at, timer)
   @delayed[timer.start.task] += 1
+  prove every task, count in @delayed {
+    count == delayed_for(with_delayed(@schedule.delayed, new), task).size
+  } by {
+    joins_its_own(@schedule.delayed, @schedule.now, new, task)
+  }
 }
 
 // Puts the first delayed start in line, if it's due.
 fn Reference.release(edit self) -> Event? {
+  proved require @is_in_step()
+  claim if @schedule.must_release() {
+    result is some(event) and @has_made(@schedule.release(), event)
+  } else {
+    result is none and @shows(@schedule)
+  }
+
   Timer { start, due } = try @timers.first()
   if due > @now { return none }
   @timers.pop_front()
@@ -127,12 +150,24 @@ fn Reference.release(edit self) -> Event? {
 }
 
 fn Reference.cancel(edit self, task: TaskId) -> Event {
+  proved require @has_timers(@schedule.delayed)
+  spec move = (old @schedule).cancel(task)
+  claim result == move.event and @has_timers(move.next.delayed)
+
   dropped = replace(edit @delayed[task], 0)
   if dropped > 0 { @timers.retain(timer => timer.start.task != task) }
+  proof timers_are_dropped((old @timers).items(), task)
+  prove every other, count in @delayed { count == delayed_for(move.next.delayed, other).size } by {
+    cancel_leaves_the_others(@schedule.delayed, task, other)
+  }
+
   :cancelled(task, dropped)
 }
 
 fn Reference.quiet_ticks(self, most: Ticks) -> Ticks {
+  proved require @is_in_step() and not @schedule.must_release()
+  claim result == @schedule.quiet_ticks(most)
+
   if @timers.first() is some(timer) { min(most, Int(timer.due - @now)) } else { most }
 }
 

@@ -1,8 +1,10 @@
 // NOTES.md's scheduling rules, written as plainly as they can be, for the proofs alone. The machine
 // and the reference scheduler are each proved to follow them, and so to agree with each other.
+part proofs/schedule
+
 import ./board { Board, PeripheralId, SharedId, Start, Step, TaskId, Ticks }
 import ./masks { locks }
-import ./validity { can_start, held_after, is_valid }
+import ./validity { can_start, held_after, is_delayed, is_valid }
 import ./world { Event, Input }
 
 // A task that has begun and not ended.
@@ -226,12 +228,14 @@ pub spec fn Schedule.advance(self, board: Board, most: Ticks) -> Move {
 
 // No task has more starts waiting than its limit.
 pub spec fn are_within_limits(board: Board, waiting: [Start]) -> Bool {
-  (every start in waiting {
-    can_start(board.tasks, start)
-      or start.task < board.tasks.size
-        and board.tasks[start.task].trigger is :handler(_)
-        and start.message == 0
-  }) and every task in 0..board.tasks.size { count_of(waiting, task) <= limit_of(board, task) }
+  (every start in waiting { start.after is none })
+    and (every start in waiting {
+      can_start(board.tasks, start)
+        or start.task < board.tasks.size
+          and board.tasks[start.task].trigger is :handler(_)
+          and start.message == 0
+    })
+    and every task in 0..board.tasks.size { count_of(waiting, task) <= limit_of(board, task) }
 }
 
 pub spec fn Frame.is_sound(self, board: Board) -> Bool {
@@ -250,14 +254,41 @@ pub spec fn are_nested(board: Board, frames: [Frame]) -> Bool {
   }
 }
 
+// They're in order, none is overdue, and none is further off than the alarm can count.
+pub spec fn are_on_time(delayed: [Delayed], now: Int) -> Bool {
+  (every each in delayed { now <= each.due <= now + 65_535 }) and every b in 0..delayed.size {
+    every a in 0..b { delayed[a].due <= delayed[b].due }
+  }
+}
+
+// Each delayed start has a slot, so that it's never refused when it falls due.
+pub spec fn have_slots(board: Board, waiting: [Start], delayed: [Delayed]) -> Bool {
+  (every each in delayed {
+    can_start(board.tasks, each.start)
+      and each.start.after is none
+      and is_delayed(board, each.start.task)
+  })
+    and every task in 0..board.tasks.size {
+      count_of(waiting, task) + delayed_for(delayed, task).size <= limit_of(board, task)
+    }
+}
+
 pub spec fn Schedule.is_sound(self, board: Board) -> Bool {
-  are_within_limits(board, @waiting) and are_nested(board, @frames)
+  are_within_limits(board, @waiting)
+    and are_nested(board, @frames)
+    and have_slots(board, @waiting, @delayed)
+    and @now >= 0
+    and are_on_time(@delayed, @now)
+}
+
+pub spec fn is_valid_start(board: Board, start: Start) -> Bool {
+  can_start(board.tasks, start) and (start.after is none or is_delayed(board, start.task))
 }
 
 pub spec fn is_valid_input(board: Board, input: Input) -> Bool {
   match input {
-    :boot(start) => can_start(board.tasks, start)
-    :fire(peripheral) => peripheral < board.peripherals.size
+    :boot(start) => is_valid_start(board, start)
+    :fire(peripheral) => peripheral < board.peripherals.size and board.alarm != peripheral
     :run(_) => true
   }
 }
@@ -265,6 +296,16 @@ pub spec fn is_valid_input(board: Board, input: Input) -> Bool {
 pub proof fn stays_sound(board: Board, schedule: Schedule, input: Input) {
   require is_valid(board), schedule.is_sound(board), is_valid_input(board, input)
   claim schedule.apply(board, input).next.is_sound(board)
+
+  match input {
+    :boot(start) => start_stays_sound(board, schedule, start)
+    :fire(peripheral) => fire_stays_sound(board, schedule, peripheral)
+    :run(most) => if schedule.must_release() {
+      release_stays_sound(board, schedule)
+    } else {
+      run_stays_sound(board, schedule, schedule.quiet_ticks(most))
+    }
+  }
 }
 
 pub proof fn holds_only_its_own_locks(steps: [Step], shared: SharedId) {
@@ -297,4 +338,54 @@ pub proof fn nobody_jumps_the_queue(board: Board, schedule: Schedule, at: Int, o
 pub proof fn idles_only_when_done(board: Board, schedule: Schedule, input: Input) {
   require schedule.apply(board, input).event is :idled(_)
   claim schedule.waiting.is_empty() and schedule.frames.is_empty()
+}
+
+// A delayed start is noted for exactly N ticks on. It stays noted until a cancel drops it, or until
+// just that tick, when it moves to the back of the line with its message. Nothing else falls due.
+pub proof fn falls_due_once(board: Board, schedule: Schedule, input: Input) {
+  require is_valid(board), schedule.is_sound(board), is_valid_input(board, input)
+
+  spec move = schedule.apply(board, input)
+  spec (before, after) = (schedule, move.next)
+  claim match move.event {
+    :started(start) if start.after is some(ticks) => {
+      new = Delayed {
+        start: Start { task: start.task, message: start.message },
+        due: before.now + ticks,
+      }
+
+      is_permutation(after.delayed, before.delayed + [new]) and after.waiting == before.waiting
+    }
+    :due(start) => before.delayed == [Delayed { start, due: before.now }] + after.delayed
+      and after.waiting == before.waiting + [start]
+    :cancelled(task, dropped) => after.delayed
+        == before.delayed.filter(each => each.start.task != task)
+      and dropped == before.delayed.size - after.delayed.size
+      and after.waiting == before.waiting
+    else => after.delayed == before.delayed
+  }
+}
+
+// No task or lock makes a delayed start late. The clock never passes one, and no task moves while
+// one is due.
+pub proof fn is_never_late(board: Board, schedule: Schedule, input: Input) {
+  require is_valid(board), schedule.is_sound(board), is_valid_input(board, input)
+
+  spec move = schedule.apply(board, input)
+  claim every each in schedule.delayed { schedule.now + move.event.ticks() <= each.due }
+  claim if input is :run(_) and any each in schedule.delayed { each.due == schedule.now } {
+    move.event is :due(_)
+  }
+}
+
+// A new delayed start goes behind those that are due with it, and leaves their order alone.
+pub proof fn ties_keep_their_order(delayed: [Delayed], now: Int, new: Delayed, tick: Int) {
+  require are_on_time(delayed, now)
+  claim with_delayed(delayed, new).filter(each => each.due == tick)
+    == (delayed + [new]).filter(each => each.due == tick)
+
+  at = delayed.find_where(other => other.due > new.due) else delayed.size
+  goes_between(delayed, now, new, at)
+  prove delayed == delayed[..at] + delayed[at..]
+  if tick == new.due { filter_none(delayed[at..], each => each.due == tick) }
 }

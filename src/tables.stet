@@ -108,17 +108,32 @@ pub fn TaskRow.decode(row: [u8; task_row_bytes]) -> TaskRow {
   TaskRow { entry: row.load_le16(0), dispatcher: row[2], inbox }
 }
 
-pub fn AlarmRow.encode(self) -> [u8; alarm_row_bytes] {
-  [low(@timers.address), high(@timers.address), low(@timers.slots), high(@timers.slots)]
-}
-
-pub fn AlarmRow.decode(row: [u8; alarm_row_bytes]) -> AlarmRow {
+pub spec fn AlarmRow.read(row: [u8; alarm_row_bytes]) -> AlarmRow? {
+  if row.load_le16(2) == 0 { return none }
   AlarmRow {
     timers: Timers { address: row.load_le16(0), slots: row.load_le16(2), number_bytes: 1 },
   }
 }
 
-pub fn DelayRow.encode(self) -> [u8; delay_row_bytes] { [low(@address), high(@address)] }
+pub fn AlarmRow.encode(self) -> [u8; alarm_row_bytes] {
+  claim AlarmRow.read(result) == self
+
+  [low(@timers.address), high(@timers.address), low(@timers.slots), high(@timers.slots)]
+}
+
+pub fn AlarmRow.decode(row: [u8; alarm_row_bytes]) -> AlarmRow {
+  claim AlarmRow.read(row) == result
+
+  AlarmRow {
+    timers: Timers { address: row.load_le16(0), slots: row.load_le16(2), number_bytes: 1 },
+  }
+}
+
+pub fn DelayRow.encode(self) -> [u8; delay_row_bytes] {
+  claim DelayRow.decode(result) == self
+
+  [low(@address), high(@address)]
+}
 
 pub fn DelayRow.decode(row: [u8; delay_row_bytes]) -> DelayRow {
   DelayRow { address: row.load_le16(0) }

@@ -8,6 +8,25 @@ pub spec fn can_start(tasks: [Task], start: Start) -> Bool {
     and fits(start.message, inbox.message_bytes)
 }
 
+// Only a board that has an alarm can delay a start.
+pub spec fn can_make(board: Board, start: Start) -> Bool {
+  can_start(board.tasks, start) and (start.after is none or board.alarm is not none)
+}
+
+pub spec fn delays(start: Start, task: Int) -> Bool {
+  start.task == task and start.after is not none
+}
+
+pub spec fn any_delays(steps: [Step], task: Int) -> Bool {
+  any step in steps { step is :start(start) and delays(start, task) }
+}
+
+// Says that a boot or a step delays a start of this task.
+pub spec fn is_delayed(board: Board, task: Int) -> Bool {
+  (any start in board.boot { delays(start, task) })
+    or any other in board.tasks { any_delays(other.steps, task) }
+}
+
 // The locks that a task holds after these steps, outermost first.
 pub spec fn held_after(steps: [Step]) -> [SharedId] {
   last = steps.last() else return []
@@ -26,7 +45,7 @@ pub spec fn are_valid_steps(board: Board, steps: [Step]) -> Bool {
       :work(_) | :cancel(_) => true
       :lock(shared) => shared < board.shared.size and not held_after(steps[..at]).has(shared)
       :unlock(shared) => held_after(steps[..at]).last() == shared
-      :start(start) => can_start(board.tasks, start)
+      :start(start) => can_make(board, start)
     }
   }
 }
@@ -55,13 +74,26 @@ pub spec fn has_alarm_to_itself(board: Board) -> Bool {
   }
 }
 
-pub spec fn is_valid(board: Board) -> Bool {
+// This much is true of a board that's only partly read.
+pub spec fn is_well_formed(board: Board) -> Bool {
   has_separate_lines(board)
     and has_separate_handlers(board)
     and has_alarm_to_itself(board)
     and (every task in board.tasks {
       are_valid_steps(board, task.steps) and held_after(task.steps).is_empty()
     })
-    and (every start in board.boot { can_start(board.tasks, start) })
+    and (every start in board.boot { can_make(board, start) })
     and every firing in board.firings { firing.peripheral < board.peripherals.size }
+}
+
+pub spec fn cancels_only_the_delayed(board: Board) -> Bool {
+  every task in board.tasks {
+    every step in task.steps {
+      if step is :cancel(other) { is_delayed(board, other) }
+    }
+  }
+}
+
+pub spec fn is_valid(board: Board) -> Bool {
+  is_well_formed(board) and cancels_only_the_delayed(board)
 }

@@ -76,8 +76,18 @@ spec fn Reference.has_frames(self, frames: [Frame]) -> Bool {
   }
 }
 
+spec fn as_delayed(timers: [Timer]) -> [Delayed] {
+  timers.map(timer => Delayed { start: timer.start, due: timer.due })
+}
+
+spec fn Reference.has_timers(self, delayed: [Delayed]) -> Bool {
+  as_delayed(@timers.items()) == delayed
+    and @delayed.size == @board.tasks.size
+    and every task, count in @delayed { count == delayed_for(delayed, task).size }
+}
+
 spec fn Reference.shows(self, schedule: Schedule) -> Bool {
-  @has_waiting(schedule.waiting) and @has_frames(schedule.frames)
+  @has_waiting(schedule.waiting) and @has_frames(schedule.frames) and @has_timers(schedule.delayed)
 }
 
 spec fn Reference.has_made(self, move: Move, event: Event) -> Bool {
@@ -85,7 +95,17 @@ spec fn Reference.has_made(self, move: Move, event: Event) -> Bool {
 }
 
 pub spec fn Reference.is_in_step(self) -> Bool {
-  @knows_board() and @schedule.is_sound(@board) and @shows(@schedule)
+  @knows_board() and @schedule.is_sound(@board) and @shows(@schedule) and @now == @schedule.now
+}
+
+proof fn timers_are_dropped(timers: [Timer], task: TaskId) {
+  claim as_delayed(timers.filter(timer => timer.start.task != task))
+    == as_delayed(timers).filter(each => each.start.task != task)
+
+  if timers.size > 0 {
+    timers_are_dropped(timers[..timers.size - 1], task)
+    prove timers == timers[..timers.size - 1] + [timers[timers.size - 1]]
+  }
 }
 
 proof fn is_an_order(jobs: [Job]) { claim is_strict_weak_order(jobs, goes_before) }
