@@ -31,6 +31,9 @@ pub fn compare<E>(board: Board, image: Image, ticks: Tick, observe: fn(Pair, Mac
       and machine.is_in_step()
       and machine.schedule == reference.schedule
 
+    // The rules time a delay by the same clock that the events are stamped with.
+    invariant reference.schedule.now == world.now
+
     pair = Pair {
       tick: world.now,
       controller: machine.apply(input),

@@ -9,7 +9,13 @@ import ./board { Board, Delay, PeripheralId, Start, Step, TaskId, Tick, Ticks }
 import ./controller { Controller, Interrupt, Level }
 import ./image { Image, Instruction }
 import ./linkage { entry_of, is_runnable, number_of }
-import ./message { load_message }
+import ./message { fits_below_limit, load_message }
+import ./proofs/delays {
+  alarm_has_room, alarm_timers_of, changes_only_timers, finds_alarm_timers, finds_timers,
+  first_is_its_own_first, has_timers, keeps_timers, masks_the_alarm, no_timer_is_set,
+  other_timers_are_kept, queues_have_no_timer, queues_stay, stack_has_no_timer, stack_leaves_timers,
+  timer_is_set, timers_of, timers_stay, turns_are_dropped, wraps_safely,
+}
 import ./proofs/lines {
   dispatcher_of, has_loaded, has_pending, is_set_up, is_started, level_of, line_of,
   lines_are_separate, loading_sets_up, vector_of, winner_is_first_in_line,
@@ -24,11 +30,13 @@ import ./proofs/stack {
 }
 import ./queue { Queue, queue_is_kept, same_outside }
 import ./schedule {
-  Frame, Move, Schedule, count_of, first_in_line, is_valid_input, stays_sound, steps_of,
+  Delayed, Frame, Move, Schedule, are_within_limits, cancel_leaves_the_others, count_of,
+  delayed_for, first_in_line, is_valid_input, is_valid_start, limit_of, release_stays_sound,
+  start_stays_sound, stays_sound, steps_of, with_delayed,
 }
 import ./tables { AlarmRow, DelayRow, DispatcherRow, LineRow, TaskRow, line_row_bytes }
-import ./timers { Timers }
-import ./validity { can_start }
+import ./timers { Timers, ticks_until, timers_are_kept }
+import ./validity { can_start, is_delayed }
 import ./world { Event, Input }
 
 pub type Machine {
@@ -67,6 +75,7 @@ pub fn Machine.new(board: Board, image: Image) -> Machine {
   ram = List.filled(image.layout.bytes, u8(0))
   proof loading_sets_up(board, image, controller)
   proof queues_start_empty(board, image, ram)
+  proof no_timer_is_set(board, image, ram)
   Machine {
     board,
     image,
@@ -93,8 +102,19 @@ pub fn Machine.apply(edit self, input: Input) -> Event {
   claim never uses Queue.push except [Machine.enqueue]
   claim never uses Queue.pop except [Machine.dequeue]
   claim never uses Queue.count except [Machine.is_full, Machine.enqueue, Machine.dequeue]
+  claim never uses Timers.add except [Machine.postpone]
+  claim never uses Timers.pop except [Machine.take_timer]
+  claim never uses Timers.clear except [Machine.drop_timers]
+  claim never uses Timers.remove_all except [Machine.drop_timers]
+  claim never uses Timers.count except [
+    Machine.is_full,
+    Machine.postpone,
+    Machine.take_timer,
+    Machine.drop_timers,
+  ]
 
   proof stays_sound(@board, @schedule, input)
+  proof rings_when_due(self)
   event = match input {
     :boot(start) => @start(start)
     :fire(peripheral) => @fire(peripheral)
@@ -116,23 +136,29 @@ fn Machine.raise_mask(edit self, level: Level) -> Level {
 }
 
 fn Machine.start(edit self, start: Start) -> Event {
-  proved require @has_waiting(@schedule.waiting) and can_start(@board.tasks, start)
+  proved require @has_starts() and is_valid_start(@board, start)
   spec move = (old @schedule).start(old @board, start)
   claim result == move.event and @has_waiting(move.next.waiting) and @stack() == (old self).stack()
-  claim @controller.mask == old @controller.mask
+  claim @has_delayed(move.next.delayed) and @controller.mask == old @controller.mask
   claim never panics
 
   proof looks_up(@board, @image, start.task)
+  proof start_stays_sound(@board, @schedule, start)
+  proof if start.after is not none { masks_the_alarm(@board, @image, start.task) }
   number = @image.numbers[start.task] else panic("a handler can't be started")
   task = TaskRow.decode(@image.tables.tasks[number])
   dispatcher = DispatcherRow.decode(@image.tables.dispatchers[task.dispatcher])
   old_mask = @raise_mask(dispatcher.mask)
-  is_refused = @is_full(dispatcher, task, number)
+  is_refused = @is_full(dispatcher, task, number, proof_only(start.task))
   if not is_refused {
     match start.after {
-      some(delay) => @postpone(dispatcher, task, number, start.message, delay)
+      some(delay) => @postpone(dispatcher, task, number, start, delay)
       none => @enqueue(dispatcher, task, number, start)
     }
+  }
+
+  proof if start.after is none {
+    timers_stay(@board, @image, old @ram, @ram, @schedule.delayed)
   }
 
   @controller.mask = old_mask
@@ -140,11 +166,19 @@ fn Machine.start(edit self, start: Start) -> Event {
 }
 
 fn Machine.cancel(edit self, id: TaskId) -> Event {
+  proved require @has_starts() and is_started(@board, id) and is_delayed(@board, id)
+  spec move = (old @schedule).cancel(id)
+  claim result == move.event and @has_waiting(move.next.waiting) and @stack() == (old self).stack()
+  claim @has_delayed(move.next.delayed) and @controller.mask == old @controller.mask
+  claim never panics
+
+  proof looks_up(@board, @image, id)
+  proof masks_the_alarm(@board, @image, id)
   number = @image.numbers[id] else panic("a handler can't be cancelled")
   task = TaskRow.decode(@image.tables.tasks[number])
   dispatcher = DispatcherRow.decode(@image.tables.dispatchers[task.dispatcher])
   old_mask = @raise_mask(dispatcher.mask)
-  dropped = @drop_timers(dispatcher, task, number)
+  dropped = @drop_timers(dispatcher, task, number, proof_only(id))
   @controller.mask = old_mask
   :cancelled(id, dropped)
 }
@@ -165,19 +199,37 @@ fn Machine.dispatch(edit self, number: u8) {
 
 // The alarm's code. It puts one delayed start in line, and the alarm rings again if another is due.
 fn Machine.release(edit self) -> Event {
-  number = u8(@alarm_timers().pop(edit @ram))
+  proved require @is_releasing()
+  claim @has_made(@schedule.release(), result)
+  claim never panics
+
+  spec first = (old @schedule).delayed[0].start
+  proof looks_up(@board, @image, first.task)
+  proof masks_the_alarm(@board, @image, first.task)
+  proof release_stays_sound(@board, @schedule)
+  (number, message) = @take_timer()
   task = TaskRow.decode(@image.tables.tasks[number])
   dispatcher = DispatcherRow.decode(@image.tables.dispatchers[task.dispatcher])
-  own = @own_timers(task, number) else panic("a task that's delayed has timers")
   :begin(id) = @image.code[task.entry] else panic("a task's row points at its code")
-  start = Start { task: id, message: own.pop(edit @ram) }
-  @set_alarm()
+  start = Start { task: id, message }
+  prove start == first
+  spec taken = @ram
   @enqueue(dispatcher, task, number, start)
+  proof timers_stay(@board, @image, taken, @ram, @schedule.delayed[1..])
+  spec frame = @stack()
+  prove returns_to(@board, @image, frame, @schedule.frames)
+  prove @stack_pointer + 3 <= @top() and @ram[@stack_pointer] == frame[0] and frame[0] <= 127
   @leave_interrupt()
+  prove @stack() == frame[3..]
   :due(start)
 }
 
 fn Machine.alarm_timers(self) -> Timers {
+  proved require is_runnable(@board, @image) and alarm_timers_of(@image) is not none
+  claim alarm_timers_of(@image) == result
+  claim never panics
+
+  proof finds_alarm_timers(@board, @image)
   AlarmRow.decode(@image.tables.alarm else panic("no start is delayed without an alarm")).timers
 }
 
@@ -186,16 +238,27 @@ fn Machine.own_timers(self, task: TaskRow, number: u8) -> Timers? {
   DelayRow.decode(try @image.tables.delays.get(number)).timers(task)
 }
 
-fn Machine.set_alarm(edit self) { @alarm.setting = @alarm_timers().first_due(@ram) }
-
 // The rest are the kernel's critical sections. The simulated kernel takes no time, so nothing
 // would interrupt them even with no mask. A real one's would be, and so they insist on it.
 
 // A task's delayed starts count against its limit, so its inbox has room when they fall due.
-fn Machine.is_full(self, dispatcher: DispatcherRow, task: TaskRow, number: u8) -> Bool {
+fn Machine.is_full(
+  self,
+  dispatcher: DispatcherRow,
+  task: TaskRow,
+  number: u8,
+  id: ProofOnly<TaskId>,
+) -> Bool {
   require @controller.mask >= dispatcher.mask
   proved require @controller.mask >= dispatcher.mask
+  proved require @has_starts() and @has_found(id, dispatcher, task, number)
+  claim result == @schedule.is_full(@board, id)
+  claim never panics
 
+  proof looks_up(@board, @image, id)
+  prove @own_timers(task, number) == timers_of(@board, @image, id)
+  proof finds_timers(@board, @image, id)
+  prove is_delayed(@board, id) or delayed_for(@schedule.delayed, id).is_empty()
   delayed = if @own_timers(task, number) is some(own) { own.count(@ram) } else { 0 }
   Int(task.inbox.count(@ram)) + delayed >= task.inbox.slots
 }
@@ -206,29 +269,136 @@ fn Machine.postpone(
   dispatcher: DispatcherRow,
   task: TaskRow,
   number: u8,
-  message: u64,
+  start: Start,
   delay: Delay,
 ) {
   require @controller.mask >= dispatcher.mask
-  proved require @controller.mask >= dispatcher.mask
+  proved require @controller.mask >= dispatcher.mask and @masks_alarm()
+  proved require @has_starts() and @has_found(start.task, dispatcher, task, number)
+  proved require is_valid_start(@board, start)
+    and start.after == delay
+    and not @schedule.is_full(@board, start.task)
+  spec new = Delayed { start: Start { ..start, after: none }, due: (old @schedule).now + delay }
+  spec next = with_delayed((old @schedule).delayed, new)
+  claim @has_waiting(@schedule.waiting) and @has_delayed(next) and @stack() == (old self).stack()
+  claim never panics
+
+  proof {
+    looks_up(@board, @image, start.task)
+    finds_timers(@board, @image, start.task)
+    finds_alarm_timers(@board, @image)
+    start_stays_sound(@board, @schedule, start)
+    alarm_has_room(@board, @image, @schedule.waiting, next)
+    prove next.size == @schedule.delayed.size + 1
+    prove @own_timers(task, number) == timers_of(@board, @image, start.task)
+  }
 
   own = @own_timers(task, number) else panic("a task that's delayed has timers")
-  own.add(edit @ram, @alarm.count, delay, message)
-  @alarm_timers().add(edit @ram, @alarm.count, delay, number)
-  @set_alarm()
+  all = @alarm_timers()
+  own.add(edit @ram, @alarm.count, delay, start.message)
+  spec halfway = @ram
+  proof timers_are_kept(all, old @ram, halfway)
+  proof fits_below_limit(number, 1)
+  all.add(edit @ram, @alarm.count, delay, number)
+  proof {
+    timers_are_kept(own, halfway, @ram)
+    timer_is_set(@board, @image, old @ram, @ram, @schedule.delayed, @schedule.now, new)
+  }
+
+  @alarm.setting = all.first_due(@ram)
+  proof rest_is_kept(old self, self)
+}
+
+// Takes the first delayed start from the timers, and returns its task's number and its message.
+fn Machine.take_timer(edit self) -> (u8, u64) {
+  proved require @masks_alarm()
+  proved require @has_starts() and @schedule.must_release()
+  spec first = (old @schedule).delayed[0].start
+  claim result.0 == number_of(@board, first.task) and result.1 == first.message
+  claim @has_waiting(@schedule.waiting) and @has_delayed(@schedule.delayed[1..])
+  claim @stack() == (old self).stack()
+  claim never panics
+
+  proof {
+    looks_up(@board, @image, first.task)
+    finds_timers(@board, @image, first.task)
+    first_is_its_own_first(@schedule.delayed)
+  }
+
+  all = @alarm_timers()
+  number = u8(all.pop(edit @ram))
+  spec halfway = @ram
+  task = TaskRow.decode(@image.tables.tasks[number])
+  prove @own_timers(task, number) == timers_of(@board, @image, first.task)
+  own = @own_timers(task, number) else panic("a task that's delayed has timers")
+  proof timers_are_kept(own, old @ram, halfway)
+  message = own.pop(edit @ram)
+  proof {
+    timers_are_kept(all, halfway, @ram)
+    other_timers_are_kept(
+      @board,
+      @image,
+      first.task,
+      old @ram,
+      @ram,
+      @schedule.delayed,
+      @schedule.delayed[1..],
+    )
+  }
+
+  @alarm.setting = all.first_due(@ram)
+  proof rest_is_kept(old self, self)
+  (number, message)
 }
 
 // Returns how many there were. The alarm is set afresh, so that it never rings for one of them.
-fn Machine.drop_timers(edit self, dispatcher: DispatcherRow, task: TaskRow, number: u8) -> u16 {
+fn Machine.drop_timers(
+  edit self,
+  dispatcher: DispatcherRow,
+  task: TaskRow,
+  number: u8,
+  id: ProofOnly<TaskId>,
+) -> u16 {
   require @controller.mask >= dispatcher.mask
-  proved require @controller.mask >= dispatcher.mask
+  proved require @controller.mask >= dispatcher.mask and @masks_alarm()
+  proved require @has_starts()
+    and @has_found(id, dispatcher, task, number)
+    and is_delayed(@board, id)
+  spec next = (old @schedule).cancel(id).next.delayed
+  claim result == delayed_for(@schedule.delayed, id).size
+  claim @has_waiting(@schedule.waiting) and @has_delayed(next) and @stack() == (old self).stack()
+  claim never panics
+
+  proof {
+    looks_up(@board, @image, id)
+    finds_timers(@board, @image, id)
+    prove @own_timers(task, number) == timers_of(@board, @image, id)
+  }
 
   own = @own_timers(task, number) else panic("a task that's cancelled has timers")
   dropped = own.count(@ram)
+  prove if dropped == 0 { next == @schedule.delayed }
   if dropped == 0 { return 0 }
+  all = @alarm_timers()
   own.clear(edit @ram)
-  @alarm_timers().remove_all(edit @ram, number)
-  @set_alarm()
+  spec halfway = @ram
+  proof timers_are_kept(all, old @ram, halfway)
+  all.remove_all(edit @ram, number)
+  proof {
+    timers_are_kept(own, halfway, @ram)
+    turns_are_dropped(@board, @schedule.delayed, id)
+    prove every other in 0..@board.tasks.size {
+      delayed_for(next, other)
+        == if other == id { [] } else { delayed_for(@schedule.delayed, other) }
+    } by {
+      cancel_leaves_the_others(@schedule.delayed, id, other)
+    }
+
+    other_timers_are_kept(@board, @image, id, old @ram, @ram, @schedule.delayed, next)
+  }
+
+  @alarm.setting = all.first_due(@ram)
+  proof rest_is_kept(old self, self)
   dropped
 }
 
@@ -237,19 +407,22 @@ fn Machine.enqueue(edit self, dispatcher: DispatcherRow, task: TaskRow, number: 
   require @controller.mask >= dispatcher.mask
   proved require @controller.mask >= dispatcher.mask
   proved require @has_waiting(@schedule.waiting) and can_start(@board.tasks, start)
-  proved require rows_of(@board, @image, start.task) == Rows { task, dispatcher }
-    and number == number_of(@board, start.task)
-  spec move = (old @schedule).start(old @board, start)
-  claim @has_waiting(move.next.waiting) and @stack() == (old self).stack()
+  proved require @has_found(start.task, dispatcher, task, number)
+  spec next = (old @schedule).waiting + [start]
+  proved require are_within_limits(@board, next)
+  claim @has_waiting(next) and @stack() == (old self).stack()
+  claim keeps_timers(@image.layout, old @ram, @ram)
   claim never panics
 
   proof looks_up(@board, @image, start.task)
+  proof queues_have_no_timer(@board, @image, start.task)
+  prove count_of(@schedule.waiting, start.task) < limit_of(@board, start.task)
   if not task.inbox.push(edit @ram, start.message) { panic("an accepted start has a slot") }
   spec halfway = @ram
   proof {
     queue_is_kept(dispatcher.ready, old @ram, halfway)
     joins_at_the_back(@board, @image, @schedule.waiting, start)
-    ready_has_room(@board, @image, move.next.waiting, start.task)
+    ready_has_room(@board, @image, next, start.task)
   }
 
   if not dispatcher.ready.push(edit @ram, number) {
@@ -257,15 +430,7 @@ fn Machine.enqueue(edit self, dispatcher: DispatcherRow, task: TaskRow, number: 
   }
 
   proof queue_is_kept(task.inbox, halfway, @ram)
-  proof others_are_kept(
-    @board,
-    @image,
-    start.task,
-    old @ram,
-    @ram,
-    @schedule.waiting,
-    move.next.waiting,
-  )
+  proof others_are_kept(@board, @image, start.task, old @ram, @ram, @schedule.waiting, next)
   @controller.pend(dispatcher.line)
 }
 
@@ -297,9 +462,12 @@ fn Machine.dequeue(edit self, dispatcher: DispatcherRow) {
   spec popped = @ram
   proof queue_is_kept(dispatcher.ready, halfway, popped)
   proof others_are_kept(@board, @image, @first_task(), old @ram, popped, @schedule.waiting, rest)
+  proof queues_have_no_timer(@board, @image, @first_task())
+  proof timers_stay(@board, @image, old @ram, popped, @schedule.delayed)
   @grow_stack(task.inbox.slot_bytes)
   @ram.copy_items(slot, @stack_pointer, task.inbox.slot_bytes)
   proof stack_leaves_queues(@board, @image, popped, @ram, rest)
+  proof stack_leaves_timers(@board, @image, popped, @ram, @schedule.delayed)
   prove @stack()[..task.inbox.slot_bytes] == popped[slot..slot + task.inbox.slot_bytes]
   prove @stack()[task.inbox.slot_bytes..] == (old self).stack()
   if dispatcher.ready.count(@ram) > 0 { @controller.pend(dispatcher.line) }
@@ -310,7 +478,7 @@ fn Machine.dequeue(edit self, dispatcher: DispatcherRow) {
 // The hardware
 
 fn Machine.fire(edit self, peripheral: PeripheralId) -> Event {
-  proved require @is_in_step() and peripheral < @board.peripherals.size
+  proved require @is_in_step() and is_valid_input(@board, :fire(peripheral))
   claim @has_made(@schedule.fire(@board, peripheral), result)
   claim never panics
 
@@ -324,8 +492,19 @@ fn Machine.fire(edit self, peripheral: PeripheralId) -> Event {
 
 // The alarm's level is above every mask, so its interrupt is taken at once.
 fn Machine.ring(edit self) -> Event {
+  proved require @is_in_step() and @schedule.must_release()
+  claim @has_made(@schedule.release(), result)
+  claim never panics
+
+  proof alarm_is_free(self)
   @controller.pend(@board.alarm_line() else panic("only a board that has an alarm sets it"))
-  @enter_interrupt(@controller.winner() else panic("nothing masks the alarm"))
+  interrupt = @controller.winner() else panic("nothing masks the alarm")
+  prove @board.alarm_line() == interrupt.line
+  @push_frame()
+  @program_counter = @controller.accept(interrupt)
+  proof stack_leaves_queues(@board, @image, old @ram, @ram, @schedule.waiting)
+  proof stack_leaves_timers(@board, @image, old @ram, @ram, @schedule.delayed)
+  prove has_pending(@board, @image, @controller, @schedule.waiting)
   :release = @image.code[@program_counter] else panic("nothing outranks the alarm")
   @release()
 }
@@ -350,6 +529,27 @@ fn Machine.pop(edit self) -> u8 {
   @ram[@stack_pointer - 1]
 }
 
+fn Machine.push_frame(edit self) {
+  proved require @stack_pointer <= @top() <= @ram.size and @stack_pointer >= 3
+  proved require holds_frames(
+    @board,
+    @image,
+    @stack(),
+    @program_counter,
+    @controller.mask,
+    @schedule.frames,
+  )
+  claim returns_to(@board, @image, @stack(), @schedule.frames)
+    and @stack_pointer == old @stack_pointer - 3
+  claim same_outside(@ram, old @ram, 0, @top())
+  claim never panics
+
+  @push(u8(@program_counter / 256))
+  @push(u8(@program_counter % 256))
+  @push(u8(@controller.mask))
+  prove @stack()[3..] == (old self).stack()
+}
+
 fn Machine.enter_interrupt(edit self, interrupt: Interrupt) {
   proved require @is_in_step() and @controller.winner() == interrupt
   claim @is_dispatching() or @is_beginning()
@@ -358,12 +558,10 @@ fn Machine.enter_interrupt(edit self, interrupt: Interrupt) {
 
   proof interrupts_when_due(self)
   proof has_room(self)
-  @push(u8(@program_counter / 256))
-  @push(u8(@program_counter % 256))
-  @push(u8(@controller.mask))
+  @push_frame()
   @program_counter = @controller.accept(interrupt)
   proof stack_leaves_queues(@board, @image, old @ram, @ram, @schedule.waiting)
-  prove @stack()[3..] == (old self).stack()
+  proof stack_leaves_timers(@board, @image, old @ram, @ram, @schedule.delayed)
   proof enters(self)
 }
 
@@ -460,7 +658,7 @@ fn Machine.step(edit self, task: TaskId, step: Step, most: Ticks) -> Event {
   }
 
   @program_counter += 1
-  proof if step is not :start(_) { waiting_is_kept(old self, self, @schedule.waiting) }
+  proof if step is not :start(_) | :cancel(_) { waiting_is_kept(old self, self, @schedule.waiting) }
   proof steps_on(old self, self, task, step)
   event
 }

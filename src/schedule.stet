@@ -364,6 +364,15 @@ pub proof fn falls_due_once(board: Board, schedule: Schedule, input: Input) {
       and after.waiting == before.waiting
     else => after.delayed == before.delayed
   }
+
+  // There's no other way into the line, or out of it to run, so a cancelled start never runs.
+  claim move.event is :fired(_) or every start in after.waiting {
+    before.waiting.has(start)
+      or move.event == :due(start)
+      or move.event == :started(start) and start.after is none
+  }
+
+  claim if move.event is :began(start) { before.waiting.has(start) }
 }
 
 // No task or lock makes a delayed start late. The clock never passes one, and no task moves while

@@ -43,7 +43,17 @@ pub spec fn vector_of(board: Board, image: Image, task: TaskId) -> Int {
   }
 }
 
-// Every task's line is set up for it, and a peripheral's line is only enabled for its own handler.
+pub spec fn is_alarm_set_up(board: Board, image: Image, controller: Controller) -> Bool {
+  if image.plan.alarm_level is some(level) {
+    board.alarm_line() is some(line)
+      and controller.enable_bit(line)
+      and controller.priority(line) == 2 * level
+      and controller.vector(line) == 1 + image.plan.dispatchers.size
+  }
+}
+
+// Every task's line is set up for it, and so is the alarm's. Any other peripheral's line is only
+// enabled for its own handler.
 pub spec fn is_set_up(board: Board, image: Image, controller: Controller) -> Bool {
   (every task in 0..board.tasks.size {
     line = line_of(board, image, task)
@@ -51,8 +61,9 @@ pub spec fn is_set_up(board: Board, image: Image, controller: Controller) -> Boo
       and controller.priority(line) == register_of(board, image, task)
       and controller.vector(line) == vector_of(board, image, task)
   })
+    and is_alarm_set_up(board, image, controller)
     and every id, peripheral in board.peripherals {
-      if controller.enable_bit(peripheral.line) {
+      if controller.enable_bit(peripheral.line) and board.alarm != id {
         any task in board.tasks { task.trigger == :handler(id) }
       }
     }

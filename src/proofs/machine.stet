@@ -13,12 +13,44 @@ spec fn Machine.is_sound(self) -> Bool {
     and is_set_up(@board, @image, @controller)
     and @schedule.is_sound(@board)
     and @stack_pointer <= @top() <= @ram.size
+    and @alarm.count == @schedule.now % 65_536
 }
 
 spec fn Machine.has_waiting(self, waiting: [Start]) -> Bool {
   @is_sound()
     and has_queues(@board, @image, @ram, waiting)
     and has_pending(@board, @image, @controller, waiting)
+}
+
+// The alarm is set for the first delayed start, and for nothing else.
+spec fn Machine.has_delayed(self, delayed: [Delayed]) -> Bool {
+  has_timers(@board, @image, @ram, delayed)
+    and if @alarm.setting is some(setting) {
+      delayed.size > 0 and setting == delayed[0].due % 65_536
+    } else {
+      delayed.is_empty()
+    }
+}
+
+spec fn Machine.has_starts(self) -> Bool {
+  @has_waiting(@schedule.waiting) and @has_delayed(@schedule.delayed)
+}
+
+spec fn Machine.masks_alarm(self) -> Bool {
+  @image.plan.alarm_level is some(level) and @controller.mask >= level
+}
+
+// Says that these are the task's rows and its number.
+spec fn Machine.has_found(
+  self,
+  id: TaskId,
+  dispatcher: DispatcherRow,
+  task: TaskRow,
+  number: u8,
+) -> Bool {
+  is_started(@board, id)
+    and rows_of(@board, @image, id) == Rows { task, dispatcher }
+    and number == number_of(@board, id)
 }
 
 spec fn Machine.has_worked(self, frames: [Frame]) -> Bool {
@@ -35,11 +67,21 @@ spec fn Machine.has_frames(self, frames: [Frame]) -> Bool {
 }
 
 spec fn Machine.has_made(self, move: Move, event: Event) -> Bool {
-  event == move.event and @has_waiting(move.next.waiting) and @has_frames(move.next.frames)
+  event == move.event
+    and @has_waiting(move.next.waiting)
+    and @has_frames(move.next.frames)
+    and @has_delayed(move.next.delayed)
 }
 
-pub spec fn Machine.is_in_step(self) -> Bool {
-  @has_waiting(@schedule.waiting) and @has_frames(@schedule.frames)
+pub spec fn Machine.is_in_step(self) -> Bool { @has_starts() and @has_frames(@schedule.frames) }
+
+// It has taken the alarm's interrupt, and the start that's due is still in its timers.
+spec fn Machine.is_releasing(self) -> Bool {
+  @schedule.must_release()
+    and @has_starts()
+    and @masks_alarm()
+    and @has_worked(@schedule.frames)
+    and returns_to(@board, @image, @stack(), @schedule.frames)
 }
 
 spec fn Machine.first_task(self) -> TaskId {
@@ -63,6 +105,7 @@ spec fn Machine.has_accepted(self, task: TaskId) -> Bool {
           and any start in @schedule.waiting { line_of(@board, @image, start.task) == line })
     })
     and @program_counter == vector_of(@board, @image, task)
+    and @has_delayed(@schedule.delayed)
     and @has_worked(@schedule.frames)
     and returns_to(@board, @image, @stack(), @schedule.frames)
 }
@@ -74,6 +117,7 @@ spec fn Machine.is_beginning(self) -> Bool {
   bytes = @board.tasks.get(task)?.message_bytes() else return false
   @has_waiting(@schedule.waiting.without(at))
     and @program_counter == entry_of(@board, @image.plan, task)
+    and @has_delayed(@schedule.delayed)
     and @has_worked(@schedule.frames)
     and bytes <= @stack().size
     and little_endian(@stack()[..bytes]) == message
@@ -97,18 +141,80 @@ spec fn Machine.is_set_up_like(self, before: Machine) -> Bool {
   identical(@board, before.board)
     and identical(@image, before.image)
     and @schedule == before.schedule
+    and @alarm == before.alarm
     and @controller.is_set_up_like(before.controller)
     and @stack_pointer <= @top()
 }
 
-// What the running task does to its stack and its mask leaves the waiting tasks alone.
+// What the running task does to its stack and its mask leaves the waiting and the delayed tasks
+// alone.
 proof fn waiting_is_kept(before: Machine, after: Machine, waiting: [Start]) {
   require before.has_waiting(waiting), after.is_set_up_like(before)
   require after.controller.pending == before.controller.pending,
     same_outside(after.ram, before.ram, 0, before.top())
-  claim after.has_waiting(waiting)
+  require before.has_delayed(before.schedule.delayed)
+  claim after.has_waiting(waiting) and after.has_delayed(before.schedule.delayed)
 
   stack_leaves_queues(before.board, before.image, before.ram, after.ram, waiting)
+  stack_leaves_timers(before.board, before.image, before.ram, after.ram, before.schedule.delayed)
+}
+
+// What the kernel does to the timers leaves the waiting tasks and the stack alone.
+proof fn rest_is_kept(before: Machine, after: Machine) {
+  require before.has_waiting(before.schedule.waiting),
+    changes_only_timers(before.image.layout, before.ram, after.ram)
+  require identical(after, Machine {
+    ..before,
+    ram: after.ram,
+    alarm: Alarm { ..before.alarm, setting: after.alarm.setting },
+  })
+
+  claim after.has_waiting(before.schedule.waiting) and after.stack() == before.stack()
+
+  stack_has_no_timer(before.board, before.image)
+  queues_stay(before.board, before.image, before.ram, after.ram, before.schedule.waiting)
+}
+
+proof fn rings_when_due(machine: Machine) {
+  require machine.is_in_step()
+  claim machine.alarm.is_ringing() == machine.schedule.must_release()
+  claim if machine.alarm.setting is some(setting) {
+    ticks_until(setting, machine.alarm.count)
+      == machine.schedule.delayed[0].due - machine.schedule.now
+  }
+
+  if machine.schedule.delayed.first() is some(first) {
+    wraps_safely(first.due, machine.schedule.now)
+  }
+}
+
+// No task shares the alarm's line or reaches its level, and the stack has room for its frame.
+proof fn alarm_is_free(machine: Machine) {
+  spec (board, image, schedule) = (machine.board, machine.image, machine.schedule)
+
+  require machine.is_in_step(), schedule.must_release()
+
+  claim image.plan.alarm_level is some(level)
+    and board.alarm_line() is some(line)
+    and machine.controller.mask < level
+    and not machine.controller.pending_bit(line)
+    and every other in 0..64 {
+      if machine.controller.pending_bit(other) { machine.controller.priority(other) < 2 * level }
+    }
+
+  claim machine.stack_pointer >= 3 and image.code.get(1 + image.plan.dispatchers.size) == :release
+
+  prove image.plan.delayed[schedule.delayed[0].start.task]
+  prove every task in 0..board.tasks.size { board.alarm_line() != line_of(board, image, task) }
+  stack_has_room(board, image, schedule.frames)
+  uses_its_bytes(
+    board,
+    image,
+    machine.stack(),
+    machine.program_counter,
+    machine.controller.mask,
+    schedule.frames,
+  )
 }
 
 proof fn interrupts_when_due(machine: Machine) {
@@ -178,7 +284,7 @@ proof fn fires(machine: Machine, peripheral: PeripheralId) {
   spec (board, image, schedule) = (machine.board, machine.image, machine.schedule)
   spec move = schedule.fire(board, peripheral)
 
-  require machine.is_in_step(), peripheral < board.peripherals.size
+  require machine.is_in_step(), is_valid_input(board, :fire(peripheral))
 
   spec line = board.peripherals[peripheral].line
   claim has_queues(board, image, machine.ram, move.next.waiting)

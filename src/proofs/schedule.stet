@@ -53,7 +53,7 @@ pub proof fn cancel_leaves_the_others(delayed: [Delayed], task: Int, other: Int)
   }
 }
 
-proof fn start_stays_sound(board: Board, schedule: Schedule, start: Start) {
+pub proof fn start_stays_sound(board: Board, schedule: Schedule, start: Start) {
   require schedule.is_sound(board), is_valid_start(board, start)
   claim schedule.start(board, start).next.is_sound(board)
 

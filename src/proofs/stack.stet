@@ -2,7 +2,7 @@
 import ../board { Board, SharedId, Step, TaskId }
 import ../image { Image }
 import ../layout { lock_depth, stack_size, task_stack_size }
-import ../linkage { entry_of, is_runnable }
+import ../linkage { alarms, entry_of, is_runnable }
 import ../masks { locks }
 import ../schedule {
   Frame, are_nested, ceiling, priority_of, raised_priority, running_priority, steps_of,
@@ -11,9 +11,9 @@ import ../validity { are_valid_steps, held_after }
 import ./lines { level_of }
 import ./queues { stack_end }
 
-// Says that a mask holds back just the tasks that a priority does.
+// Says that a mask holds back just the tasks that a priority does, and never the alarm.
 pub spec fn stands_for(board: Board, image: Image, mask: Int, priority: Int) -> Bool {
-  0 <= mask <= 127 and every task in 0..board.tasks.size {
+  0 <= mask < (image.plan.alarm_level else 128) and every task in 0..board.tasks.size {
     (level_of(image, task) <= mask) == (priority_of(board, task) <= priority)
   }
 }
@@ -141,10 +141,11 @@ pub proof fn return_uses_its_bytes(board: Board, image: Image, stack: [u8], fram
   uses_its_bytes(board, image, stack[3..], stack[1] + 256 * Int(stack[2]), stack[0], frames)
 }
 
-// However the tasks preempt each other, they need no more stack than was costed.
+// However the tasks preempt each other, they need no more stack than was costed, and they leave
+// room for the alarm.
 pub proof fn stack_has_room(board: Board, image: Image, frames: [Frame]) {
   require is_runnable(board, image), are_nested(board, frames)
-  claim bytes_in_use(board, frames) <= stack_end(image.layout)
+  claim bytes_in_use(board, frames) + 3 * alarms(image.plan) <= stack_end(image.layout)
 
   fits_levels(board, image, frames, 127)
 }
