@@ -7,6 +7,8 @@ interrupt lines, so that an (invented) interrupt controller does the scheduling:
 - The started tasks of one priority share a *dispatcher*, on a line that no peripheral owns.
   Starting a task queues its message and sets that line's pending bit.
 - Locking shared data raises the controller's mask to the level of the data's most urgent user.
+- A start can be delayed, and cancelled. One peripheral, the *alarm*, times all of them from a level
+  above every task's, so waiting leaves the board free.
 
 It prints the tables and their memory cost, and runs them on a simulated board beside an ordinary
 software scheduler. If there are too few lines, levels or bytes, it explains what's short.
@@ -61,6 +63,25 @@ the task's own code needs. They go in that order. Every task needs some `work`, 
 nest. Indentation means nothing. The file is UTF-8, and its lines end with LF or CR LF. Any other
 line break is refused, even in a comment, since it could hide a statement.
 
+### Delays and timeouts
+
+    peripheral rtc line 1
+    alarm rtc                  # gives it to the kernel; it can't have a handler or a "fire"
+
+    task press priority 3 on button
+      cancel settle            # drops all of settle's delayed starts that aren't due yet
+      start settle after 5     # falls due 5 ticks from now; from 1 to 65535
+      work 1
+
+    boot beep 7 after 100      # a message goes before "after"
+
+A delayed start counts against its task's limit from when it's made, so it's refused at once, or
+never. When it falls due, it takes its place in line as if it were started just then, and only from
+then is it drawn as waiting. Only a task that something delays can be cancelled, and on a board with
+a `cancel`, `run` also counts each task's cancelled starts. A board with no delayed start pays nothing
+for its alarm. [examples/robot.board](examples/robot.board) debounces a button, and `plan` prints
+[test/robot.plan](test/robot.plan) for it.
+
 ## The memory cost
 
 | In RAM | Bytes |
@@ -69,9 +90,16 @@ line break is refused, even in a comment, since it could hide a statement.
 | A dispatcher's ready queue | 2, and 1 for each start that may wait |
 | A started task's inbox | 2, and `limit` × `message` |
 | Shared data | Its `bytes` |
+| The alarm's interrupt, if any start is delayed | 3 more in the stack |
+| The order of all delayed starts, if there are any | 1, and 3 × the sum of the limits of the tasks that are ever delayed |
+| The delayed starts of a task that's ever delayed | 1, and `limit` × (`message` + 2) |
 
 A queue with more than 255 slots takes 2 bytes more. The stack allows for every level being
 interrupted at its deepest, which your tasks may never do, so `run` says how much was used.
+
+The last two are lists of *timers*: a count, and then the slots, soonest first. A slot has the alarm's
+count at which it's due (2), and then a task's number or a message. A list with more than 255 slots
+takes 1 byte more. Delaying, releasing or cancelling a start can move all the slots behind it.
 
 | In flash, a row for each | Bytes, little-endian |
 |-|-|
@@ -79,9 +107,11 @@ interrupted at its deepest, which your tasks may never do, so `run` says how muc
 | Dispatcher | 6: line, its queues' mask, ready queue's address (2) and slots (2) |
 | Started task | 8: entry (2), dispatcher, inbox's address (2), limit (2), message size |
 | Piece of shared data | 1: mask |
+| The alarm, if any start is delayed | 4, besides its line's row: its timers' address (2) and slots (2) |
+| Started task, again, if any start is delayed | 2: its own timers' address, or 0 if it's never delayed |
 
 Machine code isn't counted. Vectors and entries are addresses in the simulator's code, where each
-step takes one. [NOTES.md](NOTES.md) has the reference scheduler's rules.
+step takes one, and so does the alarm's code. [NOTES.md](NOTES.md) has the reference scheduler's rules.
 
 ## What's proved, and what isn't
 
@@ -89,13 +119,14 @@ step takes one. [NOTES.md](NOTES.md) has the reference scheduler's rules.
 
 | [Rule](NOTES.md) | What's proved | Where |
 |-|-|-|
-| 1. Same order | Given the same boots, firings and ticks, the tables on the simulated board and the reference scheduler give the same events, with the same messages and lengths, however long they run. A run is compared until its clock reaches `--ticks`. | `compare` |
-| 2. Peripherals' lines | In the tables, a peripheral's line leads to its own handler, or has no row. Each dispatcher has a spare line to itself. | `Image.of` |
-| 3. Priorities | The tables give each task a level that the board has, and never merge or swap two priorities. | `Plan.of`, `Image.of` |
-| 4. Shortages | Too few levels or lines are reported exactly when there are too few. After that, tables are refused exactly when the cost that's given above is more than the RAM, or they need too many started tasks or code addresses. | `Plan.of`, `Image.of` |
-| 5. Shared data | No two tasks hold the same data at once. Its mask in the tables is the level of the most urgent task that locks it. A dispatcher's mask is the highest of its own level and its starters', and the kernel only enters the code that uses its queues with the mask at least that high. | `has_one_holder`, `Image.of`, `Machine.enqueue`, `Machine.dequeue` |
-| 6. Memory | Each region of RAM, and the flash, has exactly the size that's given above. The regions don't overlap, and add up to the total. The simulated board has just that RAM, and never faults: the stack and each queue stay inside their own regions. | `Layout.of`, `Image.of`, `Machine.apply` |
-| 7. Messages | A start is refused exactly when its task's limit is reached. Otherwise it waits until it begins, once, with its message, and never ahead of a more urgent task or an older start of its priority. The board never idles while one waits. | `Machine.apply`, `nobody_jumps_the_queue`, `idles_only_when_done` |
+| 1. Same order | Given the same boots, firings and ticks, the tables on the simulated board and the reference scheduler give the same events, with the same messages and lengths, however long they run, with delays and cancels too. A run is compared until its clock reaches `--ticks`. | `compare` |
+| 2. Peripherals' lines | In the tables, a peripheral's line leads to its own handler, or has no row. Only the alarm's leads to the kernel, and only if a start is delayed. Each dispatcher has a spare line to itself. | `Image.of` |
+| 3. Priorities | The tables give each task a level that the board has, and never merge or swap two priorities. The alarm's level is above them all. | `Plan.of`, `Image.of` |
+| 4. Shortages | Too few levels or lines are reported exactly when there are too few, counting the alarm's level. After that, tables are refused exactly when the cost that's given above is more than the RAM, or they need too many started tasks or code addresses. | `Plan.of`, `Image.of` |
+| 5. Shared data | No two tasks hold the same data at once. Its mask in the tables is the level of the most urgent task that locks it. A dispatcher's mask is the highest of its own level and its starters', among which is the alarm if one of its tasks is delayed. The kernel only enters the code that uses its queues with the mask at least that high, and the code that changes timers with the alarm masked. | `has_one_holder`, `Image.of`, `Machine.apply` and its critical sections |
+| 6. Memory | Each region of RAM, and the flash, has exactly the size that's given above. The regions don't overlap, and add up to the total. The simulated board has just that RAM, and never faults: the stack, each queue and each list of timers stay inside their own regions. | `Layout.of`, `Image.of`, `Machine.apply` |
+| 7. Messages | A start is refused exactly when its task's limit is reached, counting delayed starts. Otherwise, once any delay is over, it waits until it begins, once, with its message, and never ahead of a more urgent task or an older start of its priority. The board never idles while one waits. | `Machine.apply`, `nobody_jumps_the_queue`, `idles_only_when_done` |
+| 8. Delays | An accepted delayed start is kept until it's cancelled, or until exactly N ticks later, when it joins the line once, with its own message. That holds however often the alarm's count wraps. No task moves while one is due, and those due together keep their order. A cancel drops just its task's starts that aren't due yet, and they never run. | `Machine.apply`, `falls_due_once`, `is_never_late`, `ties_keep_their_order` |
 
 The scheduling rules are written once more, plainly, in [src/schedule.stet](src/schedule.stet). The
 machine, down to its registers and bytes, and the reference are each proved to follow them, with the
@@ -107,6 +138,8 @@ lemmas in src/proofs/. Those proofs need a [valid](src/validity.stet) board and
 - They're about the simulated board. Its kernel takes no time, so nothing ever interrupts it, and
   that the queue masks would be enough for a real one isn't proved. Its tasks lock shared data, but
   don't read or write it, and they use just the `stack` that they declare.
+- A delayed start falls due on time, but may begin later. The alarm's code takes no time here, and a
+  real one would have to allow for a count that passes a timer while it runs.
 - A waiting task may never begin, if more urgent tasks, or handlers of its own priority, keep the
   board busy.
 - The stack is proved to be large enough. It may be larger than your tasks can ever use, so a board
@@ -123,10 +156,10 @@ before it uses a queue.
 
 - That the board which is read is the one that the file describes, and that no good file is refused.
   Random boards are written out and read back.
-- That boots and firings come at the right ticks. Both schedulers get them from the same code, which is
+- That boots and firings come at the right ticks, and before the starts that are due then. Both schedulers get them from the same code, which is
   compared with a loop over every tick.
 - That src/schedule.stet says what NOTES.md does. Runs that were worked out by hand, and an audit of
   random boards' events, check that.
-- All that's printed, including the explanations of shortages and the counts of refused starts, and
+- All that's printed, including the explanations of shortages and the counts of refused and cancelled starts, and
   the exit codes. On random boards, the tables' bytes and the costs are read back from the page,
   and the drawing and the totals are compared with the run's events.
