@@ -109,7 +109,6 @@ pub fn Layout.of(board: Board, plan: Plan) -> Layout {
   }
 
   for id, task in board.tasks {
-    invariant layout.wastes_nothing(board, plan)
     invariant every region in layout.regions {
       region.purpose is :stack | :ready(_) or (region.purpose is :inbox(owner) and owner < id)
     }

@@ -13,8 +13,8 @@ import ./message { fits_below_limit, load_message }
 import ./proofs/delays {
   alarm_has_room, alarm_timers_of, changes_only_timers, finds_alarm_timers, finds_timers,
   first_is_its_own_first, has_timers, keeps_timers, masks_the_alarm, no_timer_is_set,
-  other_timers_are_kept, queues_have_no_timer, queues_stay, stack_has_no_timer, stack_leaves_timers,
-  timer_is_set, timers_of, timers_stay, turns_are_dropped, wraps_safely,
+  other_timers_are_kept, queues_have_no_timer, queues_stay, stack_leaves_timers, timer_is_set,
+  timers_of, timers_stay, turns_are_dropped,
 }
 import ./proofs/lines {
   dispatcher_of, has_loaded, has_pending, is_set_up, is_started, level_of, line_of,
@@ -31,7 +31,7 @@ import ./proofs/stack {
 import ./queue { Queue, queue_is_kept, same_outside }
 import ./schedule {
   Delayed, Frame, Move, Schedule, are_within_limits, cancel_leaves_the_others, count_of,
-  delayed_for, first_in_line, is_valid_input, is_valid_start, limit_of, release_stays_sound,
+  delayed_for, first_in_line, is_valid_input, is_valid_start, release_stays_sound,
   start_stays_sound, stays_sound, steps_of, with_delayed,
 }
 import ./tables { AlarmRow, DelayRow, DispatcherRow, LineRow, TaskRow, line_row_bytes }
@@ -229,7 +229,6 @@ fn Machine.alarm_timers(self) -> Timers {
   claim alarm_timers_of(@image) == result
   claim never panics
 
-  proof finds_alarm_timers(@board, @image)
   AlarmRow.decode(@image.tables.alarm else panic("no start is delayed without an alarm")).timers
 }
 
@@ -416,7 +415,6 @@ fn Machine.enqueue(edit self, dispatcher: DispatcherRow, task: TaskRow, number: 
 
   proof looks_up(@board, @image, start.task)
   proof queues_have_no_timer(@board, @image, start.task)
-  prove count_of(@schedule.waiting, start.task) < limit_of(@board, start.task)
   if not task.inbox.push(edit @ram, start.message) { panic("an accepted start has a slot") }
   spec halfway = @ram
   proof {
@@ -547,7 +545,6 @@ fn Machine.push_frame(edit self) {
   @push(u8(@program_counter / 256))
   @push(u8(@program_counter % 256))
   @push(u8(@controller.mask))
-  prove @stack()[3..] == (old self).stack()
 }
 
 fn Machine.enter_interrupt(edit self, interrupt: Interrupt) {

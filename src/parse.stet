@@ -4,7 +4,6 @@ import ./board {
   TaskId, Trigger, address_space,
 }
 import ./controller { max_level, max_lines }
-import ./message { fits_below_limit }
 import ./plan { delayed_tasks }
 import ./statement { Mistake, Statement, statements }
 import ./validity {
@@ -179,6 +178,7 @@ fn Parser.add_peripheral(edit self, edit line: Statement) {
 }
 
 fn Parser.add_alarm(edit self, edit line: Statement) {
+  // It's read first, so that a handler or a firing can be checked against it.
   require @board.tasks.is_empty() and @board.firings.is_empty()
 
   if @board.alarm is not none { fail line.mistake("'alarm' is given twice") }
@@ -249,7 +249,6 @@ fn Parser.start(self, edit line: Statement) -> Start {
   :started(inbox) = @board.tasks[task].trigger
     else fail line.mistake("only its peripheral can start '{@board.tasks[task].name}'")
 
-  proof fits_below_limit(0, inbox.message_bytes)
   if not line.has_more() or line.is_at("after") {
     return Start { task, message: 0, after: @delay(edit line) }
   }

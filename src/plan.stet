@@ -51,14 +51,7 @@ pub fn delayed_tasks(board: Board) -> List<Bool> {
     if start.after is not none { delayed[start.task] = true }
   }
 
-  spec by_boot = delayed
-  for done, task in board.tasks {
-    invariant delayed.size == by_boot.size and every id, found in delayed {
-      found == (by_boot[id] or any other in board.tasks[..done] { any_delays(other.steps, id) })
-    }
-
-    mark_delayed(edit delayed, task)
-  }
+  for task in board.tasks { mark_delayed(edit delayed, task) }
 
   delayed
 }

@@ -5,9 +5,9 @@ part proofs/reference
 
 import ./board { Board, PeripheralId, Priority, Start, TaskId, Tick, Ticks }
 import ./schedule {
-  Delayed, Frame, Move, Schedule, are_on_time, are_within_limits, delayed_for, goes_between,
-  joins_its_own, cancel_leaves_the_others, with_delayed, ceiling, count_of, first_in_line,
-  is_valid_input, priority_of, raised_priority, stays_sound,
+  Delayed, Frame, Move, Schedule, are_on_time, delayed_for, goes_between, joins_its_own,
+  cancel_leaves_the_others, with_delayed, ceiling, count_of, first_in_line, is_valid_input,
+  priority_of, raised_priority, stays_sound,
 }
 import ./validity { is_valid }
 import ./world { Event, Input }

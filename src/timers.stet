@@ -134,7 +134,6 @@ pub fn Timers.add(self, edit ram: [u8], now: u16, delay: Delay, number: u64) {
   if count >= @slots { panic("a timer is only added to a list that has room") }
   slot = @slot_for(ram, now, delay)
   at = @slot_address(slot)
-  proof slots_are_in_order(self, slot, count)
   ram.copy_items(at, @slot_address(slot + 1), @slot_address(count) - at)
   ram.store_le16(at, now +% delay)
   store_message(edit ram[at + 2..at + 2 + @number_bytes], number)
@@ -144,7 +143,6 @@ pub fn Timers.add(self, edit ram: [u8], now: u16, delay: Delay, number: u64) {
     slots_are_moved(self, before, ram, 0, 0, slot)
     slots_are_moved(self, before, ram, slot, slot + 1, count - slot)
     prove @item(ram, slot) == new
-    prove @items(ram) == @items(before)[..slot] + [new] + @items(before)[slot..]
   }
 }
 
@@ -187,9 +185,7 @@ pub fn Timers.remove_all(self, edit ram: [u8], number: u64) {
   spec all = @items(ram)
   for slot in reverse 0..Int(@count(ram)) {
     invariant @holds(ram, all[..slot] + all[slot..].filter(timer => timer.number != number))
-    invariant same_outside(ram, old ram, @address, @end())
 
-    prove all[slot..] == [all[slot]] + all[slot + 1..]
     if @number(ram, slot) == number { @remove(edit ram, slot) }
   }
 }

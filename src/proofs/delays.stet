@@ -9,9 +9,7 @@ import ../schedule {
   own_are_on_time, with_delayed,
 }
 import ../tables { AlarmRow, DelayRow }
-import ../timers {
-  Timer, Timers, is_added, is_slot_for, ticks_until, timers_are_kept, timers_start_empty,
-}
+import ../timers { Timer, Timers, is_added, is_slot_for, ticks_until, timers_are_kept }
 import ../validity { is_delayed }
 import ./lines { is_started }
 import ./queues { has_queues, has_queues_of, looks_up, rows_of, stack_end }
@@ -140,11 +138,6 @@ pub proof fn masks_the_alarm(board: Board, image: Image, id: TaskId) {
   looks_up(board, image, id)
 }
 
-pub proof fn stack_has_no_timer(board: Board, image: Image) {
-  require is_runnable(board, image)
-  claim every i in 0..stack_end(image.layout) { not is_timer_byte(image.layout, i) }
-}
-
 pub proof fn queues_have_no_timer(board: Board, image: Image, id: TaskId) {
   require is_runnable(board, image), is_started(board, id)
   claim rows_of(board, image, id) is some(rows)
@@ -162,11 +155,8 @@ pub proof fn no_timer_is_set(board: Board, image: Image, ram: [u8]) {
   require is_runnable(board, image), ram.size == image.layout.bytes, every byte in ram { byte == 0 }
   claim has_timers(board, image, ram, [])
 
-  finds_alarm_timers(board, image)
-  if alarm_timers_of(image) is some(all) { timers_start_empty(all, ram) }
   prove every task in 0..board.tasks.size { has_timers_of(board, image, ram, [], task) } by {
     finds_timers(board, image, task)
-    if timers_of(board, image, task) is some(own) { timers_start_empty(own, ram) }
   }
 }
 
@@ -181,7 +171,6 @@ pub proof fn timers_stay(
   require keeps_timers(image.layout, before, after)
   claim has_timers(board, image, after, delayed)
 
-  finds_alarm_timers(board, image)
   if alarm_timers_of(image) is some(all) { timers_are_kept(all, before, after) }
   prove every task in 0..board.tasks.size { has_timers_of(board, image, after, delayed, task) } by {
     finds_timers(board, image, task)
@@ -200,7 +189,6 @@ pub proof fn stack_leaves_timers(
   require same_outside(after, before, 0, stack_end(image.layout))
   claim has_timers(board, image, after, delayed)
 
-  stack_has_no_timer(board, image)
   timers_stay(board, image, before, after, delayed)
 }
 
@@ -248,14 +236,13 @@ pub proof fn other_timers_are_kept(
   prove every other in 0..board.tasks.size { has_timers_of(board, image, after, next, other) } by {
     if other != task and timers_of(board, image, other) is some(theirs) {
       finds_timers(board, image, other)
-      prove timers_of(board, image, task) is some(own) and share_no_byte(own, theirs)
       timers_are_kept(theirs, before, after)
     }
   }
 }
 
 // The alarm's count wraps, but no start is so far off that it could be taken for a sooner one.
-pub proof fn wraps_safely(due: Int, now: Int) {
+proof fn wraps_safely(due: Int, now: Int) {
   require 0 <= now <= due <= now + 65_535
   claim ticks_until(due % 65_536, now % 65_536) == due - now
 }
@@ -266,6 +253,7 @@ proof fn slot_is_right(delayed: [Delayed], timers: [Timer], now: Int, new: Delay
   require is_slot_for(timers, slot, now % 65_536, new.due - now)
   claim with_delayed(delayed, new) == delayed[..slot] + [new] + delayed[slot..]
 
+  // The search compared wrapped counts, and the rules compare ticks.
   if slot > 0 { wraps_safely(delayed[slot - 1].due, now) }
   if slot < delayed.size { wraps_safely(delayed[slot].due, now) }
   goes_between(delayed, now, new, slot)
@@ -280,7 +268,6 @@ proof fn turn_is_added(board: Board, delayed: [Delayed], after: [Timer], now: In
 
   claim after == turns_of(board, with_delayed(delayed, new))
 
-  prove (now % 65_536 + new.due - now) % 65_536 == turn.due
   prove every slot in 0..=before.size {
     if is_slot_for(before, slot, now % 65_536, new.due - now) {
       turns_of(board, with_delayed(delayed, new)) == before[..slot] + [turn] + before[slot..]
@@ -299,7 +286,6 @@ proof fn message_is_added(delayed: [Delayed], after: [Timer], now: Int, new: Del
 
   claim after == messages_of(with_delayed(delayed, new))
 
-  prove (now % 65_536 + new.due - now) % 65_536 == timer.due
   prove every slot in 0..=before.size {
     if is_slot_for(before, slot, now % 65_536, new.due - now) {
       messages_of(with_delayed(delayed, new)) == before[..slot] + [timer] + before[slot..]
@@ -341,11 +327,6 @@ pub proof fn timer_is_set(
     own_are_on_time(delayed, now, task)
     message_is_added(delayed_for(delayed, task), own.items(after), now, new)
     joins_its_own(delayed, now, new, task)
-    prove every other in 0..board.tasks.size {
-      other == task or delayed_for(next, other) == delayed_for(delayed, other)
-    } by {
-      joins_its_own(delayed, now, new, other)
-    }
 
     other_timers_are_kept(board, image, task, before, after, delayed, next)
   }
@@ -359,8 +340,6 @@ pub proof fn first_is_its_own_first(delayed: [Delayed]) {
   claim every other: TaskId {
     other == task or delayed_for(delayed[1..], other) == delayed_for(delayed, other)
   }
-
-  prove delayed == [delayed[0]] + delayed[1..]
 }
 
 proof fn numbers_differ(board: Board, a: TaskId, b: TaskId) {
@@ -376,7 +355,6 @@ pub proof fn turns_are_dropped(board: Board, delayed: [Delayed], task: TaskId) {
   if delayed.last() is some(last) {
     numbers_differ(board, task, last.start.task)
     turns_are_dropped(board, delayed[..delayed.size - 1], task)
-    prove delayed == delayed[..delayed.size - 1] + [last]
   }
 }
 

@@ -171,7 +171,6 @@ proof fn rest_is_kept(before: Machine, after: Machine) {
 
   claim after.has_waiting(before.schedule.waiting) and after.stack() == before.stack()
 
-  stack_has_no_timer(before.board, before.image)
   queues_stay(before.board, before.image, before.ram, after.ram, before.schedule.waiting)
 }
 
@@ -181,10 +180,6 @@ proof fn rings_when_due(machine: Machine) {
   claim if machine.alarm.setting is some(setting) {
     ticks_until(setting, machine.alarm.count)
       == machine.schedule.delayed[0].due - machine.schedule.now
-  }
-
-  if machine.schedule.delayed.first() is some(first) {
-    wraps_safely(first.due, machine.schedule.now)
   }
 }
 

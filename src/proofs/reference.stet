@@ -102,10 +102,7 @@ proof fn timers_are_dropped(timers: [Timer], task: TaskId) {
   claim as_delayed(timers.filter(timer => timer.start.task != task))
     == as_delayed(timers).filter(each => each.start.task != task)
 
-  if timers.size > 0 {
-    timers_are_dropped(timers[..timers.size - 1], task)
-    prove timers == timers[..timers.size - 1] + [timers[timers.size - 1]]
-  }
+  if timers.size > 0 { timers_are_dropped(timers[..timers.size - 1], task) }
 }
 
 proof fn is_an_order(jobs: [Job]) { claim is_strict_weak_order(jobs, goes_before) }

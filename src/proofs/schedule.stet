@@ -7,8 +7,6 @@ pub proof fn goes_between(delayed: [Delayed], now: Int, new: Delayed, at: Int) {
   require at == 0 or delayed[at - 1].due <= new.due, at == delayed.size or delayed[at].due > new.due
   claim with_delayed(delayed, new) == delayed[..at] + [new] + delayed[at..]
 
-  prove delayed == delayed[..at] + delayed[at..]
-
   filter_all(delayed[..at], other => other.due <= new.due)
   filter_none(delayed[at..], other => other.due <= new.due)
   filter_none(delayed[..at], other => other.due > new.due)
@@ -49,7 +47,6 @@ pub proof fn cancel_leaves_the_others(delayed: [Delayed], task: Int, other: Int)
 
   if delayed.size > 0 {
     cancel_leaves_the_others(delayed[..delayed.size - 1], task, other)
-    prove delayed == delayed[..delayed.size - 1] + [delayed[delayed.size - 1]]
   }
 }
 
@@ -72,8 +69,6 @@ proof fn fire_stays_sound(board: Board, schedule: Schedule, peripheral: Peripher
 pub proof fn release_stays_sound(board: Board, schedule: Schedule) {
   require schedule.is_sound(board), schedule.must_release()
   claim schedule.release().next.is_sound(board)
-
-  prove schedule.delayed == [schedule.delayed[0]] + schedule.delayed[1..]
 }
 
 proof fn cancel_stays_sound(board: Board, schedule: Schedule, task: TaskId) {

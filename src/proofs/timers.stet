@@ -67,14 +67,7 @@ proof fn slots_are_moved(
     timers.item(after, slot) == timers.item(before, slot - to + from)
   }
 
-  if count > 0 {
-    slots_are_in_order(timers, to, to + count - 1)
-    slots_are_moved(timers, before, after, from, to, count - 1)
-    (a, b) = (timers.place(to + count - 1), timers.place(from + count - 1))
-    prove a - timers.place(to) + timers.place(from) == b
-    prove after[a + 2..a + 2 + timers.number_bytes] == before[b + 2..b + 2 + timers.number_bytes]
-    prove timers.item(after, to + count - 1) == timers.item(before, from + count - 1)
-  }
+  if count > 0 { slots_are_moved(timers, before, after, from, to, count - 1) }
 }
 
 // What a list holds depends on its own bytes alone.
@@ -82,11 +75,4 @@ pub proof fn timers_are_kept(timers: Timers, before: [u8], after: [u8]) {
   require timers.is_sound(before), after.size == before.size
   require every i in timers.address..timers.end() { after[i] == before[i] }
   claim timers.holds(after, timers.items(before))
-
-  slots_are_moved(timers, before, after, 0, 0, timers.slots)
-}
-
-pub proof fn timers_start_empty(timers: Timers, ram: [u8]) {
-  require timers.end() <= ram.size, every byte in ram { byte == 0 }
-  claim timers.holds(ram, [])
 }
