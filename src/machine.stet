@@ -3,7 +3,6 @@
 // helpers, and all that those know comes from the bytes of the tables.
 part proofs/machine
 
-import hint
 import ./alarm { Alarm }
 import ./board { Board, Delay, PeripheralId, Start, Step, TaskId, Tick, Ticks }
 import ./controller { Controller, Interrupt, Level }
@@ -189,7 +188,6 @@ fn Machine.dispatch(edit self, number: u8) {
   claim @controller.mask == old @controller.mask
   claim never panics
 
-  hint.no_inline()  // Inside `run`'s loop, its address arithmetic would be done for every step.
   proof looks_up(@board, @image, @first_task())
   dispatcher = DispatcherRow.decode(@image.tables.dispatchers[number])
   old_mask = @raise_mask(dispatcher.mask)
@@ -568,33 +566,29 @@ fn Machine.leave_interrupt(edit self) {
   @program_counter |= u16(@pop()) << 8
 }
 
+// This has no loop, and is inlined, since otherwise a step takes a quarter more instructions.
 inline fn Machine.run(edit self, most: Ticks) -> Event {
   proved require @is_in_step()
   claim @has_made(@schedule.run(@board, most), result)
   claim never panics
   claim terminates
 
-  loop {
-    // It only goes round again after a dispatch, and then nothing can interrupt the task's
-    // beginning.
-    invariant @is_in_step()
-      or @is_beginning() and @controller.mask == level_of(@image, @first_task())
-    decreases if @controller.winner() is none { 0 } else { 1 }
+  proof interrupts_when_due(self)
+  if @controller.winner() is some(interrupt) { @enter_interrupt(interrupt) }
+  proof fetches(self)
+  if @image.code[@program_counter] is :dispatch(number) {
+    @dispatch(number)
+    proof begins_undisturbed(self)
+    if @controller.winner() is not none { panic("nothing interrupts a task's beginning") }
+  }
 
-    proof if @is_in_step() { interrupts_when_due(self) } else { begins_undisturbed(self) }
-    if @controller.winner() is some(interrupt) { @enter_interrupt(interrupt) }
-    proof fetches(self)
-    match @image.code[@program_counter] {
-      :dispatch(number) => {
-        @dispatch(number)
-        proof begins_undisturbed(self)
-      }
-      :release => panic("only the alarm's interrupt leads to its code")
-      :idle => return :idled(most)
-      :begin(task) => return @begin(task)
-      :step(task, step) => return @step(task, step, most)
-      :end(task) => return @end(task)
-    }
+  proof fetches(self)
+  match @image.code[@program_counter] {
+    :dispatch(_) | :release => panic("only an interrupt leads to the kernel's code")
+    :idle => :idled(most)
+    :begin(task) => @begin(task)
+    :step(task, step) => @step(task, step, most)
+    :end(task) => @end(task)
   }
 }
 
