@@ -15,12 +15,16 @@ None.
    it is refused, and I'm told.
 8. A delayed start that's accepted and not cancelled falls due once, exactly N ticks later, with its own
    message, however long the board has run. A cancelled one never runs.
+9. My task may unlock what it holds in whatever order I write.
 
 ## Other rules
 - The reference scheduler is preemptive, with fixed priorities and priority-ceiling mutexes. Equal
   priorities never preempt each other. Among those that wait, peripherals' handlers go first, by line,
   and then the other tasks in the order that they were started. So a handler that's always busy keeps
   its equals waiting for ever.
+- After an unlock, a task holds back just what its own priority and the locks that it still holds call
+  for. So a task that's no longer kept out begins at once, even between an `unlock` and the next `lock`.
+- A task that ends with several locks held is told of the one among them that it locked last.
 - The stack has room for every level at its deepest at once, even if that nesting can't happen, and a
   lock's byte is added to the tasks that it keeps out. So a board can be refused that would have run.
 - The memory cost is the RAM for the stack, the queues, the delayed starts and the shared data, and the
