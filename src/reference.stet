@@ -3,7 +3,7 @@
 // priorities, and must never use the plan, the masks or the controller.
 part proofs/reference
 
-import ./board { Board, PeripheralId, Priority, Start, TaskId, Tick, Ticks }
+import ./board { Board, PeripheralId, Priority, SharedId, Start, TaskId, Tick, Ticks }
 import ./schedule {
   Delayed, Frame, Move, Schedule, are_on_time, delayed_for, goes_between, joins_its_own,
   cancel_leaves_the_others, with_delayed, ceiling, count_of, first_in_line, is_valid_input,
@@ -15,6 +15,9 @@ import ./world { Event, Input }
 // Among jobs of one priority, these go in this order.
 type Standing = preempted | handler | started
 
+// A lock that a job holds, with the priority that the job has from those that it took earlier.
+type Hold { shared: SharedId, priority_before: Priority }
+
 type Job {
   start: Start,
   priority: Priority,
@@ -22,7 +25,7 @@ type Job {
   turn: Int,  // a handler's line, or a start's serial number
   next_step: Size = 0,
   worked: Tick = 0,
-  priorities_before_locks: List<Priority> = [],
+  holds: List<Hold> = [],  // oldest first
 }
 
 // The clock can reach the largest Int, so a start can be due later than that.
@@ -30,6 +33,18 @@ type Timer { start: Start, due: u64 }
 
 fn goes_before(a: Job, b: Job) -> Bool {
   (-a.priority, Int(a.standing), a.turn) < (-b.priority, Int(b.standing), b.turn)
+}
+
+// Leaves the job as if it had taken only its other locks.
+fn Job.unlock(edit self, shared: SharedId, ceilings: [Priority]) {
+  at = @holds.find_last_where(hold => hold.shared == shared)
+    else panic("a task only unlocks what it holds")
+
+  @priority = @holds.remove(at).priority_before
+  for later in at..@holds.size {
+    @holds[later].priority_before = @priority
+    @priority = max(@priority, ceilings[@holds[later].shared])
+  }
 }
 
 pub type Reference {
@@ -240,13 +255,13 @@ fn Reference.run(edit self, most: Ticks) -> Event {
     }
     :lock(shared) => {
       job.next_step += 1
-      job.priorities_before_locks.push(job.priority)
+      job.holds.push(Hold { shared, priority_before: job.priority })
       job.priority = max(job.priority, @ceilings[shared])
       :locked(task, shared)
     }
     :unlock(shared) => {
       job.next_step += 1
-      job.priority = job.priorities_before_locks.pop() else panic("locks nest")
+      job.unlock(shared, @ceilings)
       :unlocked(task, shared)
     }
     :start(start) => {

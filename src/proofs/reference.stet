@@ -7,7 +7,7 @@ spec fn is_new_job(board: Board, job: Job, start: Start) -> Bool {
     and job.priority == priority_of(board, start.task)
     and job.next_step == 0
     and job.worked == 0
-    and job.priorities_before_locks.is_empty()
+    and job.holds.is_empty()
     and match board.tasks[start.task].trigger {
       :handler(peripheral) => job.standing is :handler
         and peripheral < board.peripherals.size
@@ -22,9 +22,10 @@ spec fn is_begun_job(board: Board, job: Job, frame: Frame) -> Bool {
     and job.next_step == frame.next_step
     and job.worked == frame.worked
     and job.priority == raised_priority(board, frame.task, held)
-    and job.priorities_before_locks.size == held.size
-    and every at, before in job.priorities_before_locks {
-      before == raised_priority(board, frame.task, held[..at])
+    and job.holds.size == held.size
+    and every at, hold in job.holds {
+      hold.shared == held[at]
+        and hold.priority_before == raised_priority(board, frame.task, held[..at])
     }
 }
 
