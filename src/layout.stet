@@ -258,7 +258,7 @@ pub spec fn stack_size(board: Board, plan: Plan, level: Int) -> Int {
   stack_size(board, plan, level - 1) + level_stack_size(board, plan, level, board.tasks.size)
 }
 
-// A running task keeps its frame, its message, its own stack and one old mask for each held lock.
+// A running task keeps its frame, its message, its own stack and one byte for each held lock.
 pub fn task_stack_bytes(task: Task) -> Size {
   claim result == task_stack_size(task)
 

@@ -8,6 +8,7 @@ import ./board { Board, Delay, PeripheralId, Start, Step, TaskId, Tick, Ticks }
 import ./controller { Controller, Interrupt, Level }
 import ./image { Image, Instruction }
 import ./linkage { entry_of, is_runnable, number_of }
+import ./locks { lock_byte, remove_lock }
 import ./message { fits_below_limit, load_message }
 import ./proofs/delays {
   alarm_has_room, alarm_timers_of, changes_only_timers, finds_alarm_timers, finds_timers,
@@ -636,12 +637,15 @@ fn Machine.step(edit self, task: TaskId, step: Step, most: Ticks) -> Event {
     }
     :lock(shared) => {
       proof has_room_to_lock(self, task, shared)
-      old_mask = @raise_mask(@image.tables.masks[shared])
-      @push(u8(old_mask))
+      own = @image.tables.masks[shared]
+      old_mask = @raise_mask(own)
+      @push(lock_byte(old_mask, own))
       :locked(task, shared)
     }
     :unlock(shared) => {
-      @controller.mask = @pop()
+      own = @image.tables.masks[shared]
+      @controller.mask = remove_lock(edit @ram[@stack_pointer..], @controller.mask, own)
+      @stack_pointer += 1
       :unlocked(task, shared)
     }
     :start(start) => @start(start)
