@@ -7,6 +7,7 @@ interrupt lines, so that an (invented) interrupt controller does the scheduling:
 - The started tasks of one priority share a *dispatcher*, on a line that no peripheral owns.
   Starting a task queues its message and sets that line's pending bit.
 - Locking shared data raises the controller's mask to the level of the data's most urgent user.
+  Unlocking lowers it as far as the task's own level and its other locks allow.
 - A start can be delayed, and cancelled. One peripheral, the *alarm*, times all of them from a level
   above every task's, so waiting leaves the board free.
 
@@ -59,9 +60,12 @@ lost, and 4 if the two schedulers disagree.
 
 A task without `on` runs once for each `start`. `limit` is how many starts may wait (1 by default),
 `message` is the bytes that each carries, and `stack`, which a handler may have too, is the bytes that
-the task's own code needs. They go in that order. Every task needs some `work`, and locks have to
-nest. Indentation means nothing. The file is UTF-8, and its lines end with LF or CR LF. Any other
-line break is refused, even in a comment, since it could hide a statement.
+the task's own code needs. They go in that order. Every task needs some `work`. Indentation means
+nothing. The file is UTF-8, and its lines end with LF or CR LF. Any other line break is refused, even
+in a comment, since it could hide a statement.
+
+A task may unlock what it holds in any order, and lock it again later. It can't lock what it already
+holds, unlock what it doesn't, or end with a lock held.
 
 ### Delays and timeouts
 
@@ -86,7 +90,7 @@ for its alarm. [examples/robot.board](examples/robot.board) debounces a button, 
 
 | In RAM | Bytes |
 |-|-|
-| The one stack | For each level, the most that one of its tasks needs: 3 for the interrupt, its message, its `stack`, and 1 for each nested lock |
+| The one stack | For each level, the most that one of its tasks needs: 3 for the interrupt, its message, its `stack`, and 1 for each of the most locks that it holds at once |
 | A dispatcher's ready queue | 2, and 1 for each start that may wait |
 | A started task's inbox | 2, and `limit` × `message` |
 | Shared data | Its `bytes` |

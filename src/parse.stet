@@ -288,7 +288,6 @@ fn Parser.step(self, keyword: Keyword, take line: Statement) -> Step {
   step
 }
 
-// Locks have to nest, since each one keeps the old mask on the stack.
 fn Parser.steps(self, task: Block) -> List<Step> {
   claim if succeeds and @is_sound() {
     are_valid_steps(@board, result) and held_after(result).is_empty()
@@ -307,8 +306,9 @@ fn Parser.steps(self, task: Block) -> List<Step> {
 
         held.push(id)
       }
-      :unlock(id) => if held.pop() != id {
-        fail line.mistake("'{@board.shared[id].name}' isn't the innermost lock that's held")
+      :unlock(id) => {
+        at = held.find_last(id) else fail line.mistake("'{@board.shared[id].name}' isn't locked")
+        _ = held.remove(at)
       }
       :work(_) | :start(_) | :cancel(_) => {}
     }

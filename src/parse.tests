@@ -60,8 +60,14 @@ test with_board {
   "task a priority 1 message 1; start a 256"        => "2: 'a' needs a number from 0 to 255, not '256'"
   "task a priority 1 message 9; start a 18446744073709551615; work 1" => "accepted"
   "task a priority 1; lock x; lock x"               => "3: 'x' is already locked"
-  "task a priority 1; lock x; lock y; unlock x"     => "4: 'x' isn't the innermost lock that's held"
-  "task a priority 1; unlock x"                     => "2: 'x' isn't the innermost lock that's held"
+  "task a priority 1; lock x; lock y; unlock x"     => "1: this task never unlocks 'y'"
+  "task a priority 1; lock x; lock y; unlock x; unlock y; work 1" => "accepted"
+  "task a priority 1; lock x; lock y; unlock x; unlock x" => "5: 'x' isn't locked"
+  "task a priority 1; lock x; lock y; unlock x; lock y" => "5: 'y' is already locked"
+  "task a priority 1; lock x; lock y; unlock x; lock x" => "1: this task never unlocks 'x'"
+  "task a priority 1; lock z; lock x; lock y; unlock z; shared z bytes 1" => "1: this task never unlocks 'y'"
+  "task a priority 1; lock y; unlock x"             => "3: 'x' isn't locked"
+  "task a priority 1; unlock x"                     => "2: 'x' isn't locked"
   "task a priority 1; lock x; work 1"               => "1: this task never unlocks 'x'"
   "alarm pin"                                       => "accepted"
   "alarm pan"                                       => "1: there's no peripheral named 'pan'"

@@ -27,24 +27,25 @@ pub spec fn is_delayed(board: Board, task: Int) -> Bool {
     or any other in board.tasks { any_delays(other.steps, task) }
 }
 
-// The locks that a task holds after these steps, outermost first.
+// The locks that a task holds after these steps, oldest first.
 pub spec fn held_after(steps: [Step]) -> [SharedId] {
   last = steps.last() else return []
   held = held_after(steps[..steps.size - 1])
   match last {
     :lock(shared) => held + [shared]
-    :unlock(_) if held.size > 0 => held[..held.size - 1]
+    :unlock(shared) if held.find_last_where(other => other == shared) is some(at) =>
+      held.without(at)
     else => held
   }
 }
 
-// Each step names something that's there, and the locks nest.
+// Each step names something that's there, and only unlocks what the task holds.
 pub spec fn are_valid_steps(board: Board, steps: [Step]) -> Bool {
   every at, step in steps {
     match step {
       :work(_) | :cancel(_) => true
       :lock(shared) => shared < board.shared.size and not held_after(steps[..at]).has(shared)
-      :unlock(shared) => held_after(steps[..at]).last() == shared
+      :unlock(shared) => held_after(steps[..at]).has(shared)
       :start(start) => can_make(board, start)
     }
   }
