@@ -2,12 +2,12 @@
 // reference scheduler shared.
 import ./board { SharedId }
 import ./compare { compare }
-import ./samples { link, random_board }
+import ./samples { link, locking_board, random_board }
 
 type Audit {
   waiting: List<Start> = [],  // oldest first
   unfinished: List<TaskId> = [],
-  held: List<SharedId> = [],
+  held: List<(TaskId, SharedId)> = [],
   delayed: List<(i128, Start)> = [],  // oldest first, each with the tick at which it's due
 }
 
@@ -23,7 +23,7 @@ fn Audit.is_full(self, board: Board, task: TaskId) -> Bool {
 fn Audit.may_wait(self, board: Board, waiter: TaskId, runner: TaskId) -> Bool {
   priority = board.tasks[waiter].priority
   priority <= board.tasks[runner].priority or board.tasks.any(user => {
-    user.priority >= priority and @held.any(shared => user.steps.has(:lock(shared)))
+    user.priority >= priority and @held.any(((_, shared)) => user.steps.has(:lock(shared)))
   })
 }
 
@@ -73,11 +73,14 @@ fn Audit.add(edit self, board: Board, tick: i128, event: Event) {
     }
     :refused(start) => expect @is_full(board, start.task)
     :began(start) => @begin(board, start)
-    :locked(_, shared) => {
-      expect not @held.has(shared)
-      @held.push(shared)
+    :locked(task, shared) => {
+      expect @held.all(((_, other)) => other != shared)
+      @held.push((task, shared))
     }
-    :unlocked(_, shared) => expect @held.pop() == shared
+    :unlocked(task, shared) => {
+      expect @unfinished.last() == task and @held.has((task, shared))
+      @held.retain(((_, other)) => other != shared)
+    }
     :worked(task, _) => {
       expect @unfinished.last() == task
       expect @waiting.all(start => @may_wait(board, start.task, task))
@@ -99,6 +102,10 @@ fn audit_run(board: Board, ticks: Tick) {
 
 test "any board runs in the reference's order, in its costed RAM, and by the rules" (seed: u64) {
   audit_run(random_board(seed), 300)
+}
+
+test "it does so too with many locks held, and unlocked in any order" (seed: u64) {
+  audit_run(locking_board(seed), 200)
 }
 
 test "it does so too while the alarm's count wraps, even at the end of time" (seed: u64) {

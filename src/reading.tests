@@ -27,8 +27,9 @@ fn any_steps(edit rng: Rng, board: Board) -> List<Step> {
   for shared in 0..board.shared.size {
     steps.insert(rng.below(steps.size + 1), :start(any_start(edit rng, board)))
     if rng.chance(0.5) {
-      steps.insert(0, :lock(shared))
-      steps.push(:unlock(shared))
+      at = rng.below(steps.size + 1)
+      steps.insert(at, :unlock(shared))
+      steps.insert(rng.below(at + 1), :lock(shared))
     }
   }
 

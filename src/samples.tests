@@ -86,12 +86,40 @@ fn random_steps(edit rng: random.Rng, sizes: [Int], has_alarm: Bool) -> Text {
         held.push(shared)
         text.add("; lock x{shared}")
       }
-      2 => if held.pop() is some(last) { text.add("; unlock x{last}") }
+      2 => if not held.is_empty() { text.add("; unlock x{held.remove(rng.below(held.size))}") }
       else => text.add("; work {rng.between(1, 4)}")
     }
   }
 
   if not text.contains("work") { text.add("; work 1") }
-  for shared in reverse held { text.add("; unlock x{shared}") }
+  rng.shuffle(edit held)
+  for shared in held { text.add("; unlock x{shared}") }
   text
+}
+
+// A board whose tasks hold many locks at once, and unlock them in any order. A more urgent task
+// uses less of the data, so that the masks differ.
+pub fn locking_board(seed: u64) -> Board {
+  var rng = random.new(seed), text = "lines 4; levels 4"
+  for n in 0..8 { text.add("; shared x{n} bytes 1") }
+  for n in 0..4 {
+    text.add("; peripheral p{n} line {n}; fire p{n} at {rng.below(9)} every {rng.between(20, 60)}")
+    text.add("; task h{n} priority {n} on p{n} stack {rng.below(3)}; work 1")
+    var held = List<Int>()
+    for _ in 0..24 >> n {
+      shared = rng.below(8 - 2 * n)
+      if held.find(shared) is some(at) {
+        text.add("; unlock x{held.remove(at)}")
+      } else {
+        held.push(shared)
+        text.add("; lock x{shared}")
+      }
+
+      if rng.chance(0.5) { text.add("; work 1") }
+    }
+
+    for shared in held { text.add("; unlock x{shared}") }
+  }
+
+  board_of(text)
 }
