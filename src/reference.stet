@@ -40,11 +40,14 @@ fn Job.unlock(edit self, shared: SharedId, ceilings: [Priority]) {
   at = @holds.find_last_where(hold => hold.shared == shared)
     else panic("a task only unlocks what it holds")
 
-  @priority = @holds.remove(at).priority_before
-  for later in at..@holds.size {
-    @holds[later].priority_before = @priority
-    @priority = max(@priority, ceilings[@holds[later].shared])
+  @priority = @holds[at].priority_before
+  for slot in at..@holds.size - 1 {
+    later = @holds[slot + 1].shared
+    @holds[slot] = Hold { shared: later, priority_before: @priority }
+    @priority = max(@priority, ceilings[later])
   }
+
+  @holds.pop()
 }
 
 pub type Reference {
