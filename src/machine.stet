@@ -8,7 +8,10 @@ import ./board { Board, Delay, PeripheralId, Start, Step, TaskId, Tick, Ticks }
 import ./controller { Controller, Interrupt, Level }
 import ./image { Image, Instruction }
 import ./linkage { entry_of, is_runnable, number_of }
-import ./locks { lock_byte, remove_lock }
+import ./locks {
+  byte_for, can_remove, is_removed, lock_byte, lock_is_added, lock_is_found, lock_is_removed,
+  mask_is_the_highest, remove_lock,
+}
 import ./message { fits_below_limit, load_message }
 import ./proofs/delays {
   alarm_has_room, alarm_timers_of, changes_only_timers, finds_alarm_timers, finds_timers,
@@ -25,14 +28,14 @@ import ./proofs/queues {
   others_are_kept, queues_start_empty, ready_has_room, rows_of, stack_end, stack_leaves_queues,
 }
 import ./proofs/stack {
-  bytes_in_use, frame_is_pushed, holds_frames, mask_stands_for_ceiling, own_bytes,
+  bytes_in_use, frame_is_pushed, holds_frames, mask_stands_for_locks, masks_of, own_bytes,
   return_uses_its_bytes, returns_to, stack_has_room, uses_its_bytes,
 }
 import ./queue { Queue, queue_is_kept, same_outside }
 import ./schedule {
   Delayed, Frame, Move, Schedule, are_within_limits, cancel_leaves_the_others, count_of,
-  delayed_for, first_in_line, is_valid_input, is_valid_start, release_stays_sound,
-  start_stays_sound, stays_sound, steps_of, with_delayed,
+  delayed_for, first_in_line, holds_only_its_own_locks, is_valid_input, is_valid_start,
+  release_stays_sound, start_stays_sound, stays_sound, steps_of, with_delayed,
 }
 import ./tables { AlarmRow, DelayRow, DispatcherRow, LineRow, TaskRow, line_row_bytes }
 import ./timers { Timers, ticks_until, timers_are_kept }
@@ -643,8 +646,9 @@ fn Machine.step(edit self, task: TaskId, step: Step, most: Ticks) -> Event {
       :locked(task, shared)
     }
     :unlock(shared) => {
-      own = @image.tables.masks[shared]
-      @controller.mask = remove_lock(edit @ram[@stack_pointer..], @controller.mask, own)
+      proof can_unlock(self, task, shared)
+      (own, top) = (@image.tables.masks[shared], @image.layout.stack_top())
+      @controller.mask = remove_lock(edit @ram[@stack_pointer..top], @controller.mask, own)
       @stack_pointer += 1
       :unlocked(task, shared)
     }

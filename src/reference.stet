@@ -9,7 +9,7 @@ import ./schedule {
   cancel_leaves_the_others, with_delayed, ceiling, count_of, first_in_line, is_valid_input,
   priority_of, raised_priority, stays_sound,
 }
-import ./validity { is_valid }
+import ./validity { is_valid, unlocked }
 import ./world { Event, Input }
 
 // Among jobs of one priority, these go in this order.
@@ -36,12 +36,27 @@ fn goes_before(a: Job, b: Job) -> Bool {
 }
 
 // Leaves the job as if it had taken only its other locks.
-fn Job.unlock(edit self, shared: SharedId, ceilings: [Priority]) {
+fn Job.unlock(
+  edit self,
+  shared: SharedId,
+  ceilings: [Priority],
+  board: ProofOnly<Board>,
+  held: ProofOnly<List<SharedId>>,
+) {
+  proved require are_ceilings(board, ceilings)
+    and are_holds(board, @start.task, held, @holds, @priority)
+  spec rest = unlocked(held, shared)
+  claim are_holds(board, @start.task, rest, @holds, @priority)
+
   at = @holds.find_last_where(hold => hold.shared == shared)
     else panic("a task only unlocks what it holds")
 
   @priority = @holds[at].priority_before
   for slot in at..@holds.size - 1 {
+    invariant @holds.size == held.size and rest == held.without(at)
+    invariant are_holds(board, @start.task, rest[..slot], @holds[..slot], @priority)
+    invariant every i in slot + 1..held.size { @holds[i].shared == held[i] }
+
     later = @holds[slot + 1].shared
     @holds[slot] = Hold { shared: later, priority_before: @priority }
     @priority = max(@priority, ceilings[later])
@@ -264,7 +279,12 @@ fn Reference.run(edit self, most: Ticks) -> Event {
     }
     :unlock(shared) => {
       job.next_step += 1
-      job.unlock(shared, @ceilings)
+      job.unlock(
+        shared,
+        @ceilings,
+        proof_only(@board),
+        proof_only(@schedule.frames[@schedule.frames.size - 1].held(@board)),
+      )
       :unlocked(task, shared)
     }
     :start(start) => {

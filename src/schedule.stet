@@ -76,6 +76,8 @@ pub spec fn ceiling(board: Board, shared: Int, count: Int) -> Int {
 pub spec fn raised_priority(board: Board, task: TaskId, held: [SharedId]) -> Int {
   claim result >= priority_of(board, task)
   claim every shared in held { result >= ceiling(board, shared, board.tasks.size) }
+  claim result == priority_of(board, task)
+    or any shared in held { result == ceiling(board, shared, board.tasks.size) }
 
   last = held.last() else return priority_of(board, task)
   max(raised_priority(board, task, held[..held.size - 1]), ceiling(board, last, board.tasks.size))

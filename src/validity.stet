@@ -27,14 +27,18 @@ pub spec fn is_delayed(board: Board, task: Int) -> Bool {
     or any other in board.tasks { any_delays(other.steps, task) }
 }
 
+// The other locks keep their order.
+pub spec fn unlocked(held: [SharedId], shared: SharedId) -> [SharedId] {
+  if held.find_last_where(other => other == shared) is some(at) { held.without(at) } else { held }
+}
+
 // The locks that a task holds after these steps, oldest first.
 pub spec fn held_after(steps: [Step]) -> [SharedId] {
   last = steps.last() else return []
   held = held_after(steps[..steps.size - 1])
   match last {
     :lock(shared) => held + [shared]
-    :unlock(shared) if held.find_last_where(other => other == shared) is some(at) =>
-      held.without(at)
+    :unlock(shared) => unlocked(held, shared)
     else => held
   }
 }

@@ -370,9 +370,10 @@ proof fn steps_on(before: Machine, after: Machine, task: TaskId, step: Step) {
   }
 
   require match step {
-    :lock(shared) => after.stack() == [u8(mask)] + stack
+    :lock(shared) => after.stack() == [u8(byte_for(mask, image.tables.masks[shared]))] + stack
       and after.controller.mask == max(mask, image.tables.masks[shared])
-    :unlock(_) => stack == [u8(after.controller.mask)] + after.stack()
+    :unlock(shared) =>
+      is_removed(stack, mask, image.tables.masks[shared], after.stack(), after.controller.mask)
     :work(_) | :start(_) | :cancel(_) => after.stack() == stack and after.controller.mask == mask
   }
 
@@ -382,13 +383,30 @@ proof fn steps_on(before: Machine, after: Machine, task: TaskId, step: Step) {
 
   prove steps_of(board, task)[..next.next_step][..top.next_step]
     == steps_of(board, task)[..top.next_step]
+  (level, masks) = (level_of(image, task), masks_of(image, top.held(board)))
   if step is :lock(shared) {
-    mask_stands_for_ceiling(board, image, task, shared)
+    own = Int(image.tables.masks[shared])
+    lock_is_added(stack[..masks.size], mask, level, masks, own, after.stack()[0])
     prove next.held(board) == top.held(board) + [shared]
+    prove masks_of(image, next.held(board)) == masks + [own]
+    prove after.stack()[..masks.size + 1] == [after.stack()[0]] + stack[..masks.size]
   }
 
-  if step is :unlock(shared) { prove top.held(board) == next.held(board) + [shared] }
+  if step is :unlock(shared) {
+    which = top.held(board).find_last_where(other => other == shared) else 0
+    prove next.held(board) == top.held(board).without(which)
+    lock_is_removed(stack, mask, level, masks, which, after.stack(), after.controller.mask)
+    prove masks_of(image, next.held(board)) == masks.without(which)
+  }
+
   if step is :work(_) | :start(_) | :cancel(_) { prove top.held(board) == next.held(board) }
+  mask_stands_for_locks(
+    board,
+    image,
+    next,
+    after.stack()[..next.held(board).size],
+    after.controller.mask,
+  )
   prove after.stack()[next.held(board).size + own_bytes(board, task) + 3..]
     == stack[top.held(board).size + own_bytes(board, task) + 3..]
   prove after.has_worked(frames[..frames.size - 1] + [next])
@@ -438,4 +456,40 @@ proof fn has_room_to_lock(machine: Machine, task: TaskId, shared: Size) {
     machine.controller.mask,
     schedule.frames,
   )
+}
+
+proof fn can_unlock(machine: Machine, task: TaskId, shared: Size) {
+  spec (board, image, schedule) = (machine.board, machine.image, machine.schedule)
+
+  require machine.is_at(:step(task, :unlock(shared)))
+
+  claim shared < image.tables.masks.size
+    and image.tables.masks[shared] <= 127
+    and can_remove(machine.stack(), machine.controller.mask, image.tables.masks[shared])
+
+  top = schedule.frames[schedule.frames.size - 1]
+  held = top.held(board)
+  holds_only_its_own_locks(steps_of(board, task)[..top.next_step], shared)
+  which = held.find_last_where(other => other == shared) else 0
+  lock_is_found(
+    machine.stack(),
+    machine.controller.mask,
+    level_of(image, task),
+    masks_of(image, held),
+    which,
+  )
+}
+
+// In whatever order the running task has unlocked, the mask covers its own level and all that it
+// still holds, and is no higher.
+pub proof fn masks_just_what_is_held(machine: Machine, frame: Frame) {
+  spec (image, mask) = (machine.image, machine.controller.mask)
+  spec (level, held) = (level_of(image, frame.task), frame.held(machine.board))
+
+  require machine.is_in_step(), machine.schedule.frames.last() == frame
+
+  claim level <= mask and every own in masks_of(image, held) { own <= mask }
+  claim mask == level or masks_of(image, held).has(mask)
+
+  mask_is_the_highest(machine.stack()[..held.size], mask, level, masks_of(image, held))
 }

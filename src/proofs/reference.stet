@@ -16,17 +16,31 @@ spec fn is_new_job(board: Board, job: Job, start: Start) -> Bool {
     }
 }
 
+// Says that these are the holds and the priority of a task that has these locks.
+spec fn are_holds(
+  board: Board,
+  task: TaskId,
+  held: [SharedId],
+  holds: [Hold],
+  priority: Int,
+) -> Bool {
+  priority == raised_priority(board, task, held)
+    and holds.size == held.size
+    and every at, hold in holds {
+      hold.shared == held[at] and hold.priority_before == raised_priority(board, task, held[..at])
+    }
+}
+
 spec fn is_begun_job(board: Board, job: Job, frame: Frame) -> Bool {
-  held = frame.held(board)
   job.start.task == frame.task
     and job.next_step == frame.next_step
     and job.worked == frame.worked
-    and job.priority == raised_priority(board, frame.task, held)
-    and job.holds.size == held.size
-    and every at, hold in job.holds {
-      hold.shared == held[at]
-        and hold.priority_before == raised_priority(board, frame.task, held[..at])
-    }
+    and are_holds(board, frame.task, frame.held(board), job.holds, job.priority)
+}
+
+spec fn are_ceilings(board: Board, ceilings: [Priority]) -> Bool {
+  ceilings.size == board.shared.size
+    and every shared, known in ceilings { known == ceiling(board, shared, board.tasks.size) }
 }
 
 // There's a job for each that waits, and the starts' serial numbers rise.
@@ -54,8 +68,7 @@ spec fn is_heap_of(heap: [Job], arrivals: [Job], preempted: [Job]) -> Bool {
 
 spec fn Reference.knows_board(self) -> Bool {
   is_valid(@board)
-    and @ceilings.size == @board.shared.size
-    and (every shared, known in @ceilings { known == ceiling(@board, shared, @board.tasks.size) })
+    and are_ceilings(@board, @ceilings)
     and @handlers.size == @board.peripherals.size
     and every peripheral, handler in @handlers {
       handler == @board.tasks.find_where(task => task.trigger == :handler(peripheral))

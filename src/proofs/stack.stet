@@ -3,9 +3,11 @@ import ../board { Board, SharedId, Step, TaskId }
 import ../image { Image }
 import ../layout { lock_depth, stack_size, task_stack_size }
 import ../linkage { alarms, entry_of, is_runnable }
+import ../locks as lock_bytes { are_lock_bytes, mask_is_the_highest }
 import ../masks { locks }
 import ../schedule {
-  Frame, are_nested, ceiling, priority_of, raised_priority, running_priority, steps_of,
+  Frame, are_nested, ceiling, holds_only_its_own_locks, priority_of, raised_priority,
+  running_priority, steps_of,
 }
 import ../validity { are_valid_steps, held_after }
 import ./lines { level_of }
@@ -29,8 +31,12 @@ pub spec fn own_bytes(board: Board, task: TaskId) -> Int {
   }
 }
 
-// From the stack pointer up, a task has the old mask for each lock that it holds, innermost first,
-// then its own bytes, and then the mask and the address that it will return to.
+pub spec fn masks_of(image: Image, held: [SharedId]) -> [Int] {
+  held.map(shared => Int(image.tables.masks.get(shared) else 0))
+}
+
+// From the stack pointer up, a task has a byte for each lock that it holds, then its own bytes, and
+// then the mask and the address that it will return to.
 pub spec fn holds_frames(
   board: Board,
   image: Image,
@@ -48,14 +54,7 @@ pub spec fn holds_frames(
   frame.task < board.tasks.size
     and address == entry_of(board, image.plan, frame.task) + 1 + frame.next_step
     and base + 3 <= stack.size
-    and (every at in 0..held.size {
-      stands_for(
-        board,
-        image,
-        stack[held.size - 1 - at],
-        raised_priority(board, frame.task, held[..at]),
-      )
-    })
+    and are_lock_bytes(stack[..held.size], mask, level_of(image, frame.task), masks_of(image, held))
     and holds_frames(
       board,
       image,
@@ -72,7 +71,7 @@ pub spec fn returns_to(board: Board, image: Image, stack: [u8], frames: [Frame])
     and holds_frames(board, image, stack[3..], stack[1] + 256 * Int(stack[2]), stack[0], frames)
 }
 
-pub proof fn mask_stands_for_ceiling(board: Board, image: Image, task: TaskId, shared: SharedId) {
+proof fn mask_stands_for_ceiling(board: Board, image: Image, task: TaskId, shared: SharedId) {
   require is_runnable(board, image), task < board.tasks.size, locks(board.tasks[task], shared)
   claim stands_for(
     board,
@@ -80,6 +79,36 @@ pub proof fn mask_stands_for_ceiling(board: Board, image: Image, task: TaskId, s
     image.tables.masks[shared],
     ceiling(board, shared, board.tasks.size),
   )
+}
+
+// The highest of a task's level and its locks' masks holds back just what its raised priority does.
+pub proof fn mask_stands_for_locks(
+  board: Board,
+  image: Image,
+  frame: Frame,
+  bytes: [u8],
+  mask: Int,
+) {
+  spec (task, held) = (frame.task, frame.held(board))
+
+  require is_runnable(board, image), frame.is_sound(board)
+  require are_lock_bytes(bytes, mask, level_of(image, task), masks_of(image, held))
+
+  claim stands_for(board, image, mask, raised_priority(board, task, held))
+
+  mask_is_the_highest(bytes, mask, level_of(image, task), masks_of(image, held))
+  prove every shared in held {
+    shared < image.tables.masks.size
+      and stands_for(
+        board,
+        image,
+        image.tables.masks[shared],
+        ceiling(board, shared, board.tasks.size),
+      )
+  } by {
+    holds_only_its_own_locks(steps_of(board, task)[..frame.next_step], shared)
+    mask_stands_for_ceiling(board, image, task, shared)
+  }
 }
 
 pub proof fn frame_is_pushed(
