@@ -29,9 +29,7 @@ fn highest(stack: [u8]) -> Size {
 
   var best = 0, at = 0
   while stack[at] >= look_further {
-    invariant 0 <= best <= at <= search_end(stack) < stack.size
     invariant every i in 0..=at { stack[i] % 128 <= stack[best] % 128 }
-    invariant every i in 0..best { stack[i] % 128 < stack[best] % 128 }
     decreases stack.size - at
 
     at += 1
@@ -56,7 +54,5 @@ pub fn remove_lock(edit stack: [u8], mask: Level, own: Level) -> Level {
 
   next = if own == mask { level_in(stack[at]) } else { mask }
   if at > 0 { stack.copy_items(0, 1, at) }
-  prove stack[1..] == (old stack).without(at)
-  prove is_byte_to_remove(old stack, mask, own, at)
   next
 }

@@ -34,8 +34,8 @@ import ./proofs/stack {
 import ./queue { Queue, queue_is_kept, same_outside }
 import ./schedule {
   Delayed, Frame, Move, Schedule, are_within_limits, cancel_leaves_the_others, count_of,
-  delayed_for, first_in_line, holds_only_its_own_locks, is_valid_input, is_valid_start,
-  release_stays_sound, start_stays_sound, stays_sound, steps_of, with_delayed,
+  delayed_for, first_in_line, is_valid_input, is_valid_start, release_stays_sound,
+  start_stays_sound, stays_sound, steps_of, unlocks_what_it_holds, with_delayed,
 }
 import ./tables { AlarmRow, DelayRow, DispatcherRow, LineRow, TaskRow, line_row_bytes }
 import ./timers { Timers, ticks_until, timers_are_kept }

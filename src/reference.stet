@@ -55,7 +55,6 @@ fn Job.unlock(
   for slot in at..@holds.size - 1 {
     invariant @holds.size == held.size and rest == held.without(at)
     invariant are_holds(board, @start.task, rest[..slot], @holds[..slot], @priority)
-    invariant every i in slot + 1..held.size { @holds[i].shared == held[i] }
 
     later = @holds[slot + 1].shared
     @holds[slot] = Hold { shared: later, priority_before: @priority }

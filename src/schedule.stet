@@ -4,7 +4,7 @@ part proofs/schedule
 
 import ./board { Board, PeripheralId, SharedId, Start, Step, TaskId, Ticks }
 import ./masks { locks }
-import ./validity { can_start, held_after, is_delayed, is_valid }
+import ./validity { can_start, held_after, is_delayed, is_valid, unlocked }
 import ./world { Event, Input }
 
 // A task that has begun and not ended.
@@ -314,6 +314,18 @@ pub proof fn holds_only_its_own_locks(steps: [Step], shared: SharedId) {
   claim if held_after(steps).has(shared) { steps.has(:lock(shared)) }
 
   if steps.size > 0 { holds_only_its_own_locks(steps[..steps.size - 1], shared) }
+}
+
+// An unlock gives up a lock that the task holds, and none of its others.
+pub proof fn unlocks_what_it_holds(board: Board, frame: Frame, shared: SharedId) {
+  require is_valid(board), steps_of(board, frame.task).get(frame.next_step) == :unlock(shared)
+
+  spec before = frame.held(board)
+  spec after = Frame { task: frame.task, next_step: frame.next_step + 1 }.held(board)
+  claim shared < board.shared.size and before.has(shared) and after == unlocked(before, shared)
+  claim is_permutation(after + [shared], before)
+
+  holds_only_its_own_locks(steps_of(board, frame.task)[..frame.next_step], shared)
 }
 
 // Two tasks never hold the same shared data at once.

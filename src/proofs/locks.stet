@@ -66,8 +66,6 @@ pub proof fn lock_is_found(stack: [u8], mask: Int, level: Int, held: [Int], whic
   require 0 <= which < held.size <= stack.size,
     are_lock_bytes(stack[..held.size], mask, level, held)
   claim can_remove(stack[..held.size], mask, held[which]) and can_remove(stack, mask, held[which])
-
-  prove ([mask] + levels_in(stack[..held.size])).has(held[which])
 }
 
 pub proof fn lock_is_removed(
@@ -85,7 +83,6 @@ pub proof fn lock_is_removed(
   claim after.size == before.size - 1 and after[held.size - 1..] == before[held.size..]
   claim are_lock_bytes(after[..held.size - 1], next, level, held.without(which))
 
-  lock_is_found(before, mask, level, held, which)
   prove every at in 0..before.size {
     if is_byte_to_remove(before, mask, held[which], at)
         and after == before.without(at)
@@ -94,10 +91,7 @@ pub proof fn lock_is_removed(
         and are_lock_bytes(after[..held.size - 1], next, level, held.without(which))
     }
   } by {
-    prove at < held.size
-    prove search_end(before) == search_end(before[..held.size])
     byte_is_removed(before[..held.size], mask, level, held, which, at)
-    prove after[..held.size - 1] == before[..held.size].without(at)
   }
 }
 
@@ -109,7 +103,6 @@ proof fn byte_is_removed(bytes: [u8], mask: Int, level: Int, held: [Int], which:
   claim are_lock_bytes(bytes.without(at), next, level, held.without(which))
 
   prove levels_in(bytes.without(at)) == levels_in(bytes).without(at)
-  prove is_permutation([next] + levels_in(bytes).without(at), [level] + held.without(which))
   prove every byte in bytes { byte % 128 <= next }
   prove ([next] + levels_in(bytes).without(at)).has(level)
   prove bytes.size == 1 or at < bytes.size - 1

@@ -393,6 +393,7 @@ proof fn steps_on(before: Machine, after: Machine, task: TaskId, step: Step) {
   }
 
   if step is :unlock(shared) {
+    unlocks_what_it_holds(board, top, shared)
     which = top.held(board).find_last_where(other => other == shared) else 0
     prove next.held(board) == top.held(board).without(which)
     lock_is_removed(stack, mask, level, masks, which, after.stack(), after.controller.mask)
@@ -469,7 +470,7 @@ proof fn can_unlock(machine: Machine, task: TaskId, shared: Size) {
 
   top = schedule.frames[schedule.frames.size - 1]
   held = top.held(board)
-  holds_only_its_own_locks(steps_of(board, task)[..top.next_step], shared)
+  unlocks_what_it_holds(board, top, shared)
   which = held.find_last_where(other => other == shared) else 0
   lock_is_found(
     machine.stack(),

@@ -3,11 +3,9 @@ import ../board { Board, SharedId, Step, TaskId }
 import ../image { Image }
 import ../layout { lock_depth, stack_size, task_stack_size }
 import ../linkage { alarms, entry_of, is_runnable }
-import ../locks as lock_bytes { are_lock_bytes, mask_is_the_highest }
-import ../masks { locks }
+import ../locks { are_lock_bytes, mask_is_the_highest }
 import ../schedule {
-  Frame, are_nested, ceiling, holds_only_its_own_locks, priority_of, raised_priority,
-  running_priority, steps_of,
+  Frame, are_nested, ceiling, priority_of, raised_priority, running_priority, steps_of,
 }
 import ../validity { are_valid_steps, held_after }
 import ./lines { level_of }
@@ -71,16 +69,6 @@ pub spec fn returns_to(board: Board, image: Image, stack: [u8], frames: [Frame])
     and holds_frames(board, image, stack[3..], stack[1] + 256 * Int(stack[2]), stack[0], frames)
 }
 
-proof fn mask_stands_for_ceiling(board: Board, image: Image, task: TaskId, shared: SharedId) {
-  require is_runnable(board, image), task < board.tasks.size, locks(board.tasks[task], shared)
-  claim stands_for(
-    board,
-    image,
-    image.tables.masks[shared],
-    ceiling(board, shared, board.tasks.size),
-  )
-}
-
 // The highest of a task's level and its locks' masks holds back just what its raised priority does.
 pub proof fn mask_stands_for_locks(
   board: Board,
@@ -105,9 +93,6 @@ pub proof fn mask_stands_for_locks(
         image.tables.masks[shared],
         ceiling(board, shared, board.tasks.size),
       )
-  } by {
-    holds_only_its_own_locks(steps_of(board, task)[..frame.next_step], shared)
-    mask_stands_for_ceiling(board, image, task, shared)
   }
 }
 
