@@ -105,6 +105,11 @@ The last two are lists of *timers*: a count, and then the slots, soonest first. 
 count at which it's due (2), and then a task's number or a message. A list with more than 255 slots
 takes 1 byte more. Delaying, releasing or cancelling a start can move all the slots behind it.
 
+A lock's byte keeps the lower of the old mask and the data's mask, plus 128 if the data's is strictly
+lower. So the controller and a task's lock bytes have its level and every mask that it holds, and an
+unlock needs nothing else to find the new mask ([src/locks.stet](src/locks.stet)). One that's out of
+order can search and move all of its task's lock bytes.
+
 | In flash, a row for each | Bytes, little-endian |
 |-|-|
 | Line in use | 4: line, level × 2 (+ 1 for a handler, which wins ties), vector (2) |
@@ -127,10 +132,11 @@ step takes one, and so does the alarm's code. [NOTES.md](NOTES.md) has the refer
 | 2. Peripherals' lines | In the tables, a peripheral's line leads to its own handler, or has no row. Only the alarm's leads to the kernel, and only if a start is delayed. Each dispatcher has a spare line to itself. | `Image.of` |
 | 3. Priorities | The tables give each task a level that the board has, and never merge or swap two priorities. The alarm's level is above them all. | `Plan.of`, `Image.of` |
 | 4. Shortages | Too few levels or lines are reported exactly when there are too few, counting the alarm's level. After that, tables are refused exactly when the cost that's given above is more than the RAM, or they need too many started tasks or code addresses. | `Plan.of`, `Image.of` |
-| 5. Shared data | No two tasks hold the same data at once. Its mask in the tables is the level of the most urgent task that locks it. A dispatcher's mask is the highest of its own level and its starters', among which is the alarm if one of its tasks is delayed. The kernel only enters the code that uses its queues with the mask at least that high, and the code that changes timers with the alarm masked. | `has_one_holder`, `Image.of`, `Machine.apply` and its critical sections |
+| 5. Shared data | No two tasks hold the same data at once. Its mask in the tables is the level of the most urgent task that locks it. In whatever order a task unlocks, it runs with the controller's mask at exactly the highest of its own level and the masks of what it still holds. A dispatcher's mask is the highest of its own level and its starters', among which is the alarm if one of its tasks is delayed. The kernel only enters the code that uses its queues with the mask at least that high, and the code that changes timers with the alarm masked. | `has_one_holder`, `masks_just_what_is_held`, `Image.of`, `Machine.apply` and its critical sections |
 | 6. Memory | Each region of RAM, and the flash, has exactly the size that's given above. The regions don't overlap, and add up to the total. The simulated board has just that RAM, and never faults: the stack, each queue and each list of timers stay inside their own regions. | `Layout.of`, `Image.of`, `Machine.apply` |
 | 7. Messages | A start is refused exactly when its task's limit is reached, counting delayed starts. Otherwise, once any delay is over, it waits until it begins, once, with its message, and never ahead of a more urgent task or an older start of its priority. The board never idles while one waits. | `Machine.apply`, `nobody_jumps_the_queue`, `idles_only_when_done` |
 | 8. Delays | An accepted delayed start is kept until it's cancelled, or until exactly N ticks later, when it joins the line once, with its own message. That holds however often the alarm's count wraps. No task moves while one is due, and those due together keep their order. A cancel drops just its task's starts that aren't due yet, and they never run. | `Machine.apply`, `falls_due_once`, `is_never_late`, `ties_keep_their_order` |
+| 9. Unlocks | An unlock gives up the lock that it names, and none of the task's others. All of the above holds for any order of unlocks. | `unlocks_what_it_holds` |
 
 The scheduling rules are written once more, plainly, in [src/schedule.stet](src/schedule.stet). The
 machine, down to its registers and bytes, and the reference are each proved to follow them, with the
@@ -158,8 +164,8 @@ before it uses a queue.
 
 ### Only tested
 
-- That the board which is read is the one that the file describes, and that no good file is refused.
-  Random boards are written out and read back.
+- That the board which is read is the one that the file describes, and that no good file is refused,
+  whatever the order of its unlocks. Random boards are written out and read back.
 - That boots and firings come at the right ticks, and before the starts that are due then. Both schedulers get them from the same code, which is
   compared with a loop over every tick.
 - That src/schedule.stet says what NOTES.md does. Runs that were worked out by hand, and an audit of
