@@ -128,34 +128,37 @@ step takes one, and so does the alarm's code. [NOTES.md](NOTES.md) has the refer
 
 | [Rule](NOTES.md) | What's proved | Where |
 |-|-|-|
-| 1. Same order | Given the same boots, firings and ticks, the tables on the simulated board and the reference scheduler give the same events, with the same messages and lengths, however long they run, with delays and cancels too. A run is compared until its clock reaches `--ticks`. | `compare` |
+| 1. Same order | Given the same boots and firings, the tables on the simulated board and the reference scheduler give the same events, at the same ticks and with the same messages, until the clock reaches `--ticks`. That includes delays and cancels. | `compare` |
 | 2. Peripherals' lines | In the tables, a peripheral's line leads to its own handler, or has no row. Only the alarm's leads to the kernel, and only if a start is delayed. Each dispatcher has a spare line to itself. | `Image.of` |
 | 3. Priorities | The tables give each task a level that the board has, and never merge or swap two priorities. The alarm's level is above them all. | `Plan.of`, `Image.of` |
 | 4. Shortages | Too few levels or lines are reported exactly when there are too few, counting the alarm's level. After that, tables are refused exactly when the cost that's given above is more than the RAM, or they need too many started tasks or code addresses. | `Plan.of`, `Image.of` |
-| 5. Shared data | No two tasks hold the same data at once. Its mask in the tables is the level of the most urgent task that locks it. In whatever order a task unlocks, it runs with the controller's mask at exactly the highest of its own level and the masks of what it still holds. A dispatcher's mask is the highest of its own level and its starters', among which is the alarm if one of its tasks is delayed. The kernel only enters the code that uses its queues with the mask at least that high, and the code that changes timers with the alarm masked. | `has_one_holder`, `masks_just_what_is_held`, `Image.of`, `Machine.apply` and its critical sections |
+| 5. Shared data | No two tasks hold the same data at once. The data's mask is the level of the most urgent task that locks it. While a task runs, the controller's mask is exactly the highest of that task's level and the masks of the data that it holds. | `has_one_holder`, `masks_just_what_is_held`, `Image.of` |
+| 5. The kernel's data | A dispatcher's queue mask is the highest level among its tasks and whatever starts them, which includes the alarm if one is delayed. The code that uses its queues is only entered with the mask at least that high, and the code that changes timers only with the alarm masked. | `Image.of`, `Machine.apply` and its critical sections |
 | 6. Memory | Each region of RAM, and the flash, has exactly the size that's given above. The regions don't overlap, and add up to the total. The simulated board has just that RAM, and never faults: the stack, each queue and each list of timers stay inside their own regions. | `Layout.of`, `Image.of`, `Machine.apply` |
-| 7. Messages | A start is refused exactly when its task's limit is reached, counting delayed starts. Otherwise, once any delay is over, it waits until it begins, once, with its message, and never ahead of a more urgent task or an older start of its priority. The board never idles while one waits. | `Machine.apply`, `nobody_jumps_the_queue`, `idles_only_when_done` |
-| 8. Delays | An accepted delayed start is kept until it's cancelled, or until exactly N ticks later, when it joins the line once, with its own message. That holds however often the alarm's count wraps. No task moves while one is due, and those due together keep their order. A cancel drops just its task's starts that aren't due yet, and they never run. | `Machine.apply`, `falls_due_once`, `is_never_late`, `ties_keep_their_order` |
-| 9. Unlocks | An unlock gives up the lock that it names, and none of the task's others. All of the above holds for any order of unlocks. | `unlocks_what_it_holds` |
+| 7. Messages | A start is refused exactly when its task's limit is reached, counting delayed starts. Otherwise it joins the line: at once, or if it's delayed, as rule 8 says. It stays there until it begins, once, with its message. It never passes a more urgent task in the line, or a start of its own priority that joined earlier. The board never idles while a task is in line. | `Machine.apply`, `nobody_jumps_the_queue`, `idles_only_when_done` |
+| 8. Delays | Unless it's refused or cancelled, a start with `after N` falls due exactly N ticks later, however long the board has run. It then joins the line once, with its own message, before any task moves. Those due together join in the order that they were made. `cancel T` drops just T's starts that aren't due yet, and those never run. A start that's already due stays in line, even if it hasn't begun. | `Machine.apply`, `falls_due_once`, `is_never_late`, `ties_keep_their_order` |
+| 9. Unlocks | An unlock gives up the lock that it names, and none of the task's others. All of the above holds for any order of unlocks. That every order is accepted in a board file is only tested. | `unlocks_what_it_holds` |
 
 The scheduling rules are written once more, plainly, in [src/schedule.stet](src/schedule.stet). The
 machine, down to its registers and bytes, and the reference are each proved to follow them, with the
 lemmas in src/proofs/. Those proofs need a [valid](src/validity.stet) board and
-[rightly linked](src/linkage.stet) tables, and the command is proved to print and run no others.
+[rightly linked](src/linkage.stet) tables, and the command is proved to use no others.
 
 ### Where the proofs stop
 
-- They're about the simulated board. Its kernel takes no time, so nothing ever interrupts it, and
-  that the queue masks would be enough for a real one isn't proved. Its tasks lock shared data, but
-  don't read or write it, and they use just the `stack` that they declare.
+- They're about the simulated board, whose kernel takes no time and so is never interrupted. The queue
+  masks aren't proved to be enough for a real kernel.
+- Simulated tasks lock shared data, but don't read or write it. They use just the `stack` that they
+  declare, and the alarm uses just its 3 bytes. Real code also needs room for saved registers and the
+  kernel's own variables, which the proved cost leaves out.
 - A delayed start falls due on time, but may begin later. The alarm's code takes no time here, and a
   real one would have to allow for a count that passes a timer while it runs.
 - A waiting task may never begin, if more urgent tasks, or handlers of its own priority, keep the
   board busy.
 - The stack is proved to be large enough. It may be larger than your tasks can ever use, so a board
   can be refused for RAM that it wouldn't have needed.
-- Only each step of the simulated board is proved never to crash or hang. For reading, planning,
-  linking, the reference scheduler and the run as a whole, the proofs cover the calls that return.
+- A step of the simulated board is proved never to crash or hang. The rest of the command isn't, so
+  the rules above hold whenever it gives an answer.
 
 ### Also checked on every `run`
 
@@ -164,12 +167,13 @@ before it uses a queue.
 
 ### Only tested
 
-- That the board which is read is the one that the file describes, and that no good file is refused,
-  whatever the order of its unlocks. Random boards are written out and read back.
-- That boots and firings come at the right ticks, and before the starts that are due then. Both schedulers get them from the same code, which is
-  compared with a loop over every tick.
+- That the board which is read is the one that the file describes, and that no good file is refused.
+  Random boards are written out and read back.
+- That boots and firings come at the right ticks, and before the starts that are due then. Both
+  schedulers get them from the same code, so `run` couldn't show a mistake there. That code is compared
+  with a loop over every tick.
 - That src/schedule.stet says what NOTES.md does. Runs that were worked out by hand, and an audit of
   random boards' events, check that.
-- All that's printed, including the explanations of shortages and the counts of refused and cancelled starts, and
-  the exit codes. On random boards, the tables' bytes and the costs are read back from the page,
-  and the drawing and the totals are compared with the run's events.
+- The exit codes, and all the printing: the tables, the explanations of shortages, the drawing, the
+  totals and the deepest stack. On random boards, the tables' bytes and the costs are read back from the
+  output, and the drawing and the totals are compared with the run's events.
