@@ -40,3 +40,42 @@ warn of more `boot`s than a task's limit.
 - README.md says that any other line break is refused, but an extra CR or a form feed at either end of a
   line is accepted. It can hide nothing there.
 - In a trace, an event of over 28 characters pushes the reference's column out of line.
+
+## 2027-01-08, at 4dd3586 (a second look at the same code)
+
+**No bug found.**
+
+### What I tried
+- 60,000 boards with up to three words or lines changed, moved, doubled or left out, against a separate
+  checker of the file's rules. Numbers were put at each limit and one past it. The same 46,919 were
+  mistakes to both, and each report that had a line named one that was at fault.
+- 3,000 boards cut down to exactly the lines, levels and RAM that they need, and then to one fewer of
+  each. Every explanation had the right counts and tasks, from `plan` and from `run` alike.
+- Those 3,000 again, with one thing changed that shouldn't matter: other spare lines, priorities up to
+  2^63 - 1, `work` split into single ticks, a shorter `--ticks`, and all firings moved to near 2^16, 2^32
+  or 2^63. The schedule never changed.
+- Every way to take 5 locks and unlock them, with each lock's mask at 3, 4, 63 or 64 (967,680 in all), on
+  top of a preempted task's locks. The traced mask was right after each step.
+- Boards far past the limits (200,000 tasks or priorities, a million steps) are refused within a second.
+  86,400,000 ticks of the robot take 1 second, and a 1.2 GB trace takes 4, in little memory. The slowest
+  was 5 seconds, for a million delays that each went in front of 10,900 others.
+- A file emptied during a run, a folder, a loop of links, odd file names, slow pipes in and out, a closed
+  standard output, and other spellings of the options.
+
+### For the owner to decide
+Each of these follows README.md and NOTES.md, but could hurt a user.
+
+1. **`cancel` doesn't always stop a task that repeats itself.** Boot a task `poll` of priority 1 that does
+   `work 1` and `start poll after 10`, and let a handler of priority 2 do `cancel poll` and `work 1`. Fired
+   at 10 or 13, it stops the polling. Fired at 11 or 12, it drops nothing, and `poll` goes on for ever.
+   At 11, that's the gap in the review above. At 12, `poll` has already begun, and delays its next start
+   after the cancel, so dropping due starts too wouldn't help. A board file has no other way to stop it.
+   Should there be one, or should README.md warn of this?
+2. **Commenting out a `task` line gives its steps to the task above.** Put `#` before `task request` in
+   examples/weather.board. It's accepted without a word, and `tick` now does `request`'s work and starts
+   `report` every time. That's because indentation means nothing. Should README.md warn of this?
+
+### Harmless
+- Of several mistakes, the one that's reported may not be the first in the file.
+- In a trace, a list of pending lines that's over 8 characters, such as `10,11,12,13`, pushes both event
+  columns out of line.
