@@ -436,3 +436,46 @@ test "a cancel frees the slots of plain, due and delayed starts, and leaves the 
 
     """
 }
+
+const polling: Str =
+  "peripheral button line 0; boot poll; task poll priority 1; work 1; start poll after 10"
+
+test "a handler of its own priority stops a task that repeats itself, even as it falls due" {
+  stop = "task stop priority 1 on button; cancel poll; work 1"
+  expect with_alarm(30, "{polling}; {stop}; fire button at 11") == """
+    The first 30 ticks (# runs, L runs with a lock, - waits)
+            controller                      reference
+            0         10        20          0         10        20
+      poll  #.............................  #.............................
+      stop  ...........#..................  ...........#..................
+
+    Totals
+      task  finished  ticks  starts refused  firings missed  starts cancelled
+      poll         1      1               0               0                 1
+      stop         1      1               0               0                 0
+
+    Deepest stack: 3 of 6 bytes.
+    Same order: the controller and the reference agree on 13 events in 30 ticks.
+
+    """
+}
+
+test "a run that has begun isn't cancelled, and the start that it makes afterward stands" {
+  stop = "task stop priority 2 on button; cancel poll; work 1"
+  expect with_alarm(30, "{polling}; {stop}; fire button at 12") == """
+    The first 30 ticks (# runs, L runs with a lock, - waits)
+            controller                      reference
+            0         10        20          0         10        20
+      poll  #..........#-..........#......  #..........#-..........#......
+      stop  ............#.................  ............#.................
+
+    Totals
+      task  finished  ticks  starts refused  firings missed  starts cancelled
+      poll         3      3               0               0                 0
+      stop         1      1               0               0                 0
+
+    Deepest stack: 6 of 9 bytes.
+    Same order: the controller and the reference agree on 23 events in 30 ticks.
+
+    """
+}
