@@ -68,7 +68,8 @@ fn Audit.add(edit self, board: Board, tick: i128, event: Event) {
       @waiting.push(start)
     }
     :cancelled(task, dropped) => {
-      expect dropped == @delayed.count(((_, start)) => start.task == task)
+      expect dropped == @count(task) + @delayed.count(((_, start)) => start.task == task)
+      @waiting.retain(start => start.task != task)
       @delayed.retain(((_, start)) => start.task != task)
     }
     :refused(start) => expect @is_full(board, start.task)

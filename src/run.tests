@@ -479,3 +479,15 @@ test "a run that has begun isn't cancelled, and the start that it makes afterwar
 
     """
 }
+
+test "a cancel from its own priority stops a task that repeats itself, whenever it comes" {
+  stop = each(
+    "task stop priority 1 on button",
+    "task press priority 2 on button; start stop; work 1; task stop priority 1",
+  )
+
+  tick = each(0..=24)
+  output = with_alarm(40, "{polling}; {stop}; cancel poll; work 1; fire button at {tick}")
+  (poll_marks, stop_marks) = (rows_named(output, "poll")[0][1], rows_named(output, "stop")[0][1])
+  expect stop_marks.find('#') is some(at) and poll_marks[at..] == ".".repeat(40 - at)
+}

@@ -389,6 +389,49 @@ pub proof fn falls_due_once(board: Board, schedule: Schedule, input: Input) {
   claim if move.event is :began(start) { before.waiting.has(start) }
 }
 
+// Says that a start of the task is in line, or delayed.
+pub spec fn Schedule.has_start_of(self, task: TaskId) -> Bool {
+  (any start in @waiting { start.task == task }) or any each in @delayed { each.start.task == task }
+}
+
+// No start that was made before a cancel ever begins. The cancel leaves the task with none, it has
+// none until it's started again, and it can't begin without one.
+pub proof fn cancel_is_final(board: Board, schedule: Schedule, input: Input, task: TaskId) {
+  require board.tasks.get(task)?.trigger is some(:started(_))
+
+  spec move = schedule.apply(board, input)
+  claim if move.event is :cancelled(other, _) { not move.next.has_start_of(other) }
+  claim if move.next.has_start_of(task) {
+    schedule.has_start_of(task) or move.event is :started(start) and start.task == task
+  }
+
+  claim if move.event is :began(start) { schedule.has_start_of(start.task) }
+}
+
+// Says that nothing is left of the task that could start it again.
+pub spec fn Schedule.has_stopped(self, task: TaskId) -> Bool {
+  not @has_start_of(task) and every frame in @frames { frame.task != task }
+}
+
+// A cancel stops a task, even one that repeats itself, if it comes from another that's no more
+// urgent. The task stays stopped until something else starts it.
+pub proof fn is_stopped_by_an_equal(board: Board, schedule: Schedule, input: Input, task: TaskId) {
+  require schedule.is_sound(board), board.tasks.get(task)?.trigger is some(:started(_))
+
+  spec move = schedule.apply(board, input)
+  claim if move.event is :cancelled(other, _) and schedule.frames.last() is some(canceller) {
+    canceller.task == other
+      or priority_of(board, canceller.task) > priority_of(board, other)
+      or move.next.has_stopped(other)
+  }
+
+  claim if schedule.has_stopped(task) {
+    move.next.has_stopped(task) or move.event is :started(start) and start.task == task
+  }
+
+  cancel_is_final(board, schedule, input, task)
+}
+
 // No task or lock makes a delayed start late. The clock never passes one, and no task moves while
 // one is due.
 pub proof fn is_never_late(board: Board, schedule: Schedule, input: Input) {
