@@ -1,7 +1,7 @@
 // A ring buffer in the board's RAM: a count, the index of the oldest slot, and then the slots.
 // Zeroed RAM is an empty queue.
 import ./board { Limit }
-import ./message { fits, store_message }
+import ./message { fits, fits_below_limit, store_message }
 
 pub data Queue { address: u16, slots: Limit, slot_bytes: u8 }
 
@@ -160,6 +160,33 @@ pub fn Queue.pop(self, edit ram: [u8]) -> Size? {
   }
 
   @slot_address(oldest)
+}
+
+// For a queue of single bytes. The others go once around the ring, and so keep their order.
+pub fn Queue.remove_all(self, edit ram: [u8], number: u8) {
+  proved require @is_sound(ram) and @slot_bytes == 1
+  claim @holds(ram, @items(old ram).filter(other => other != number))
+  claim same_outside(ram, old ram, @address, @end())
+  claim never panics
+
+  spec all = @items(ram)
+  for done in 0..Int(@count(ram)) {
+    invariant @holds(ram, all[done..] + all[..done].filter(other => other != number))
+
+    slot = @pop(edit ram) else panic("a queue has as many as it counts")
+    oldest = ram[slot]
+    prove oldest == all[done]
+    proof fits_below_limit(oldest, 1)
+    if oldest != number and not @push(edit ram, oldest) { panic("a pop frees a slot") }
+  }
+}
+
+pub fn Queue.clear(self, edit ram: [u8]) {
+  proved require @is_sound(ram)
+  claim @holds(ram, []) and same_outside(ram, old ram, @address, @end())
+  claim never panics
+
+  @store(edit ram, @address, 0)
 }
 
 // What a queue holds depends on its own bytes alone.

@@ -1,6 +1,6 @@
 import ./message { load_message }
 
-type Call = push([u8; 3]) | pop
+type Call = push([u8; 3]) | pop | clear | remove_like(u8)
 
 // Makes each call on a queue and on a Deque, with a guard byte on each side of the queue.
 fn check_against_deque(slots: Limit, slot_bytes: u8, calls: [Call]) {
@@ -18,6 +18,15 @@ fn check_against_deque(slots: Limit, slot_bytes: u8, calls: [Call]) {
       :pop => {
         slot = queue.pop(edit ram)
         expect slot.map(at => copy ram[at..at + slot_bytes]) == model.pop_front()
+      }
+      :clear => {
+        queue.clear(edit ram)
+        model.clear()
+      }
+      :remove_like(at) => if slot_bytes == 1 {
+        number = if model.get(at % 8) is some(bytes) { bytes[0] } else { at }
+        queue.remove_all(edit ram, number)
+        model.retain(bytes => bytes[0] != number)
       }
     }
 
@@ -41,6 +50,17 @@ test "a queue fills and wraps around, with narrow and with wide counters" {
   }
 
   check_against_deque(u16(slots), 3, calls)
+}
+
+test "a number is removed from a full queue that has wrapped, and the rest keep their order" {
+  slots = each(5, 255, 256, 300)
+  pushes = List<Call>.filled_by(slots, n => :push([u8(n % 3), 0, 0]))
+  pops = List<Call>.filled(slots, :pop)
+  check_against_deque(
+    u16(slots),
+    1,
+    pushes + pops[..2] + pushes + [:remove_like(1)] + pushes + pops,
+  )
 }
 
 expect queue_bytes(255, 2) == 512
