@@ -14,8 +14,11 @@ None.
 7. A start within a task's message limit is delivered once, in order, unless it's cancelled. One beyond
    it is refused, and I'm told.
 8. A delayed start that's accepted and not cancelled falls due once, exactly N ticks later, with its own
-   message, however long the board has run. A cancelled one never runs.
+   message, however long the board has run.
 9. My task may unlock what it holds in whatever order I write.
+10. After `cancel T`, no start of T that was made before it ever begins. Other tasks' starts keep their
+    order and their messages.
+11. A cancel from another task of the same priority always stops a task that repeats itself.
 
 ## Other rules
 - The reference scheduler is preemptive, with fixed priorities and priority-ceiling mutexes. Equal
@@ -46,8 +49,9 @@ None.
   task can be preempted between its last work and its end.
 - A delayed start that falls due takes its place in line as if it were started just then: after that
   tick's firings, and before any task moves. Those due together go in the order that they were made.
-- `cancel` drops only the starts that aren't due yet, so it's too late for one that's due at its own tick.
-  A cancelled start causes nothing later: no event, no interrupt and no use of the stack.
+- A start that's due at its cancel's tick shows `is due` first. A cancelled start causes nothing later: no
+  event, no interrupt and no use of the stack. A dispatcher with nothing left waiting is no longer
+  pending, as of the cancel's own row in the trace.
 - No task or lock holds the alarm back, and it takes no time. Its code takes one of the 65,536 addresses.
 - A board with no delayed start pays nothing for an alarm that it names, and its line is left alone.
 - A handler or a `fire` for the alarm is reported at the `task` or `fire` line, and not at the `alarm`.

@@ -73,7 +73,7 @@ holds, unlock what it doesn't, or end with a lock held.
     alarm rtc                  # gives it to the kernel; it can't have a handler or a "fire"
 
     task press priority 3 on button
-      cancel settle            # drops all of settle's delayed starts that aren't due yet
+      cancel settle            # drops every start of settle that hasn't begun
       start settle after 5     # falls due 5 ticks from now; from 1 to 65535
       work 1
 
@@ -81,10 +81,36 @@ holds, unlock what it doesn't, or end with a lock held.
 
 A delayed start counts against its task's limit from when it's made, so it's refused at once, or
 never. When it falls due, it takes its place in line as if it were started just then, and only from
-then is it drawn as waiting. Only a task that something delays can be cancelled, and on a board with
-a `cancel`, `run` also counts each task's cancelled starts. A board with no delayed start pays nothing
-for its alarm. [examples/robot.board](examples/robot.board) debounces a button, and `plan` prints
+then is it drawn as waiting. A board with no delayed start pays nothing for its alarm.
+
+`cancel` drops the starts that aren't due yet, those that are due and wait in line, and plain ones
+made without `after`. It takes no time, and their slots are free at once. Only a task that something
+delays can be cancelled, and on a board with a `cancel`, `run` also counts each task's cancelled
+starts. [examples/robot.board](examples/robot.board) debounces a button, and `plan` prints
 [test/robot.plan](test/robot.plan) for it.
+
+### Stopping a task that repeats itself
+
+A run that has already begun is never cancelled, and the starts that it makes afterward stand. So a
+more urgent task can't reliably stop `poll` below: if it interrupts a run, its cancel drops nothing,
+and `poll` then starts itself again.
+
+**Cancel it from another task of its own priority.** Equals never interrupt each other, so that
+always works. Give the handler that priority, or have an urgent one start a task that has it:
+
+    task poll priority 1
+      work 1
+      start poll after 10
+
+    task press priority 2 on button
+      start stop
+      work 1
+
+    task stop priority 1       # the same as poll's
+      cancel poll
+      work 1
+
+A `poll` that's in line ahead of `stop` still runs first.
 
 ## The memory cost
 
@@ -104,6 +130,7 @@ interrupted at its deepest, which your tasks may never do, so `run` says how muc
 The last two are lists of *timers*: a count, and then the slots, soonest first. A slot has the alarm's
 count at which it's due (2), and then a task's number or a message. A list with more than 255 slots
 takes 1 byte more. Delaying, releasing or cancelling a start can move all the slots behind it.
+Cancelling one that's in line goes once through its dispatcher's ready queue.
 
 A lock's byte keeps the lower of the old mask and the data's mask, plus 128 if the data's is strictly
 lower. So the controller and a task's lock bytes have its level and every mask that it holds, and an

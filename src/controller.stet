@@ -111,6 +111,13 @@ pub fn Controller.pend(edit self, line: Line) {
   @pending |= bit(line)
 }
 
+pub fn Controller.unpend(edit self, line: Line) {
+  claim every n in 0..64 { @pending_bit(n) == (n != line and (old self).pending_bit(n)) }
+  claim @mask == old @mask and @is_set_up_like(old self)
+
+  @pending &= ~bit(line)
+}
+
 // Returns the highest priority among the asking lines, and the lines that have it. Like a hardware
 // arbiter, it compares them all at once, from the top bit down.
 fn arbitrate(planes: [u64; 8], asking: u64) -> (u8, u64) {
@@ -171,7 +178,7 @@ pub fn Controller.accept(edit self, interrupt: Interrupt) -> u16 {
   claim @mask == interrupt.priority / 2 and @is_set_up_like(old self)
   claim result == @vector(interrupt.line)
 
-  @pending &= ~bit(interrupt.line)
+  @unpend(interrupt.line)
   @mask = level_of(interrupt.priority)
   @vectors[interrupt.line]
 }

@@ -35,7 +35,7 @@ import ./queue { Queue, queue_is_kept, same_outside }
 import ./schedule {
   Delayed, Frame, Move, Schedule, are_within_limits, cancel_leaves_the_others, count_of,
   delayed_for, first_in_line, is_valid_input, is_valid_start, release_stays_sound,
-  start_stays_sound, stays_sound, steps_of, unlocks_what_it_holds, with_delayed,
+  start_stays_sound, stays_sound, steps_of, unlocks_what_it_holds, with_delayed, without_task,
 }
 import ./tables { AlarmRow, DelayRow, DispatcherRow, LineRow, TaskRow, line_row_bytes }
 import ./timers { Timers, ticks_until, timers_are_kept }
@@ -102,9 +102,16 @@ pub fn Machine.apply(edit self, input: Input) -> Event {
   claim never panics
   claim terminates
 
-  claim never uses Queue.push except [Machine.enqueue]
-  claim never uses Queue.pop except [Machine.dequeue]
-  claim never uses Queue.count except [Machine.is_full, Machine.enqueue, Machine.dequeue]
+  claim never uses Queue.push except [Machine.enqueue, Machine.drop_waiting]
+  claim never uses Queue.pop except [Machine.dequeue, Machine.drop_waiting]
+  claim never uses Queue.clear except [Machine.drop_waiting]
+  claim never uses Queue.remove_all except [Machine.drop_waiting]
+  claim never uses Queue.count except [
+    Machine.is_full,
+    Machine.enqueue,
+    Machine.dequeue,
+    Machine.drop_waiting,
+  ]
   claim never uses Timers.add except [Machine.postpone]
   claim never uses Timers.pop except [Machine.take_timer]
   claim never uses Timers.clear except [Machine.drop_timers]
@@ -181,9 +188,12 @@ fn Machine.cancel(edit self, id: TaskId) -> Event {
   task = TaskRow.decode(@image.tables.tasks[number])
   dispatcher = DispatcherRow.decode(@image.tables.dispatchers[task.dispatcher])
   old_mask = @raise_mask(dispatcher.mask)
-  dropped = @drop_timers(dispatcher, task, number, proof_only(id))
+  delayed = @drop_timers(dispatcher, task, number, proof_only(id))
+  spec halfway = @ram
+  waiting = @drop_waiting(dispatcher, task, number, proof_only(id))
+  proof timers_stay(@board, @image, halfway, @ram, move.next.delayed)
   @controller.mask = old_mask
-  :cancelled(id, dropped)
+  :cancelled(id, Int(delayed) + waiting)
 }
 
 fn Machine.dispatch(edit self, number: u8) {
@@ -400,6 +410,42 @@ fn Machine.drop_timers(
 
   @alarm.setting = all.first_due(@ram)
   proof rest_is_kept(old self, self)
+  dropped
+}
+
+// Takes the task's starts out of line, and returns how many there were. The dispatcher stays
+// pending only if another task waits for it.
+fn Machine.drop_waiting(
+  edit self,
+  dispatcher: DispatcherRow,
+  task: TaskRow,
+  number: u8,
+  id: ProofOnly<TaskId>,
+) -> u16 {
+  require @controller.mask >= dispatcher.mask
+  proved require @controller.mask >= dispatcher.mask
+  proved require @has_waiting(@schedule.waiting) and @has_found(id, dispatcher, task, number)
+  spec next = without_task((old @schedule).waiting, id)
+  claim result == count_of(@schedule.waiting, id)
+  claim @has_waiting(next) and @stack() == (old self).stack()
+  claim keeps_timers(@image.layout, old @ram, @ram)
+  claim never panics
+
+  proof looks_up(@board, @image, id)
+  proof queues_have_no_timer(@board, @image, id)
+  dropped = task.inbox.count(@ram)
+  prove if dropped == 0 { next == @schedule.waiting }
+  if dropped == 0 { return 0 }
+  task.inbox.clear(edit @ram)
+  spec halfway = @ram
+  proof queue_is_kept(dispatcher.ready, old @ram, halfway)
+  dispatcher.ready.remove_all(edit @ram, number)
+  proof {
+    queue_is_kept(task.inbox, halfway, @ram)
+    others_are_kept(@board, @image, id, old @ram, @ram, @schedule.waiting, next)
+  }
+
+  if dispatcher.ready.count(@ram) == 0 { @controller.unpend(dispatcher.line) }
   dropped
 }
 

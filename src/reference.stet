@@ -7,7 +7,7 @@ import ./board { Board, PeripheralId, Priority, SharedId, Start, TaskId, Tick, T
 import ./schedule {
   Delayed, Frame, Move, Schedule, are_on_time, delayed_for, goes_between, joins_its_own,
   cancel_leaves_the_others, with_delayed, ceiling, count_of, first_in_line, is_valid_input,
-  priority_of, raised_priority, stays_sound,
+  priority_of, raised_priority, stays_sound, without_task,
 }
 import ./validity { is_valid, unlocked }
 import ./world { Event, Input }
@@ -33,6 +33,11 @@ type Timer { start: Start, due: u64 }
 
 fn goes_before(a: Job, b: Job) -> Bool {
   (-a.priority, Int(a.standing), a.turn) < (-b.priority, Int(b.standing), b.turn)
+}
+
+// A job that was preempted is in the ready queue too, but it has begun.
+fn Job.survives_cancel(self, task: TaskId) -> Bool {
+  @start.task != task or @standing is :preempted
 }
 
 // Leaves the job as if it had taken only its other locks.
@@ -182,18 +187,42 @@ fn Reference.release(edit self) -> Event? {
 }
 
 fn Reference.cancel(edit self, task: TaskId) -> Event {
-  proved require @has_timers(@schedule.delayed)
+  proved require @has_waiting(@schedule.waiting) and @has_timers(@schedule.delayed)
+  proved require every job in @preempted { job.standing is :preempted }
   spec move = (old @schedule).cancel(task)
-  claim result == move.event and @has_timers(move.next.delayed)
+  claim result == move.event and @has_waiting(move.next.waiting) and @has_timers(move.next.delayed)
+
+  :cancelled(task, @drop_timers(task) + @drop_waiting(task))
+}
+
+fn Reference.drop_timers(edit self, task: TaskId) -> Int {
+  proved require @has_timers(@schedule.delayed)
+  spec next = (old @schedule).cancel(task).next.delayed
+  claim result == delayed_for(@schedule.delayed, task).size and @has_timers(next)
 
   dropped = replace(edit @delayed[task], 0)
   if dropped > 0 { @timers.retain(timer => timer.start.task != task) }
   proof timers_are_dropped((old @timers).items(), task)
-  prove every other, count in @delayed { count == delayed_for(move.next.delayed, other).size } by {
+  prove every other, count in @delayed { count == delayed_for(next, other).size } by {
     cancel_leaves_the_others(@schedule.delayed, task, other)
   }
 
-  :cancelled(task, dropped)
+  dropped
+}
+
+fn Reference.drop_waiting(edit self, task: TaskId) -> Int {
+  proved require @has_waiting(@schedule.waiting)
+  proved require every job in @preempted { job.standing is :preempted }
+  claim result == count_of(@schedule.waiting, task)
+  claim @has_waiting(without_task(@schedule.waiting, task))
+
+  dropped = replace(edit @waiting[task], 0)
+  if dropped > 0 {
+    @ready.retain(job => job.survives_cancel(task), goes_before)
+    @arrivals = proof_only(@arrivals.filter(job => job.survives_cancel(task)))
+  }
+
+  dropped
 }
 
 fn Reference.quiet_ticks(self, most: Ticks) -> Ticks {

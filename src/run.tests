@@ -89,13 +89,21 @@ fn rows_named(page: Str, name: Str) -> List<List<Str>> {
   page.lines().map(line => line.words().list()).filter(words => words.first() == name)
 }
 
+fn dropped_in(events: [Event], id: Size) -> Int {
+  events.sum(e => if e is :cancelled(owner, count) and owner == id { count } else { 0 })
+}
+
 // One task's row of the drawing, with each mark counted afresh from all the events before it.
 fn plain_marks(events: [Event], id: Size, task: Task) -> Text {
   var marks = ""
   for at, event in events {
     past = events[..at]
-    starts = past.count(e => e is :started(start) and start.task == id and start.after is none)
-      + past.count(e => e is :due(start) and start.task == id)
+    recent = past[past.find_last_where(e => e is :cancelled(owner, _) and owner == id) else 0..]
+    not_due = recent.count(
+      e => e is :started(start) and start.task == id and start.after is not none
+    ) - recent.count(e => e is :due(start) and start.task == id)
+    starts =
+      past.count(e => e is :started(start) and start.task == id) - dropped_in(past, id) - not_due
     firings = past.count(e => e is :fired(peripheral) and task.trigger == :handler(peripheral))
     locks = past.count(e => e is :locked(owner, _) and owner == id)
     unlocks = past.count(e => e is :unlocked(owner, _) and owner == id)
@@ -124,8 +132,7 @@ test "the drawing and the totals tell of every event, on any board" (seed: u64) 
     worked = marks.count("#") + marks.count("L")
     refused = events.count(e => e is :refused(start) and start.task == id)
     missed = events.count(e => e is :missed(peripheral) and task.trigger == :handler(peripheral))
-    dropped = events.sum(e => if e is :cancelled(owner, count) and owner == id { count } else { 0 })
-    cancelled = if cancels { " {dropped}" } else { "" }
+    cancelled = if cancels { " {dropped_in(events, id)}" } else { "" }
     expect rows_named(page, task.name).map(words => words[1..].join(" "))
       == ["{marks} {marks}", "{finished} {worked} {refused} {missed}{cancelled}"]
   }
@@ -257,7 +264,7 @@ test "a trace shows each delayed start, and the pending bit that it sets when it
     """)
 }
 
-test "a button is debounced, and a cancel is too late for a start that's due" {
+test "a button is debounced, even if it bounces just as the start falls due" {
   output = with_alarm(40, """
     peripheral button line 0
     task press priority 2 on button; cancel settle; start settle after 5; work 1
@@ -270,15 +277,15 @@ test "a button is debounced, and a cancel is too late for a start that's due" {
               controller                                reference
               0         10        20        30          0         10        20        30
       press   .#.#..#.............#....#..............  .#.#..#.............#....#..............
-      settle  ...........##............-##..##........  ...........##............-##..##........
+      settle  ...........##.................##........  ...........##.................##........
 
     Totals
       task    finished  ticks  starts refused  firings missed  starts cancelled
       press          5      5               0               0                 0
-      settle         3      6               0               0                 2
+      settle         2      4               0               0                 3
 
     Deepest stack: 3 of 9 bytes.
-    Same order: the controller and the reference agree on 50 events in 40 ticks.
+    Same order: the controller and the reference agree on 47 events in 40 ticks.
 
     """
 }
@@ -490,4 +497,15 @@ test "a cancel from its own priority stops a task that repeats itself, whenever 
   output = with_alarm(40, "{polling}; {stop}; cancel poll; work 1; fire button at {tick}")
   (poll_marks, stop_marks) = (rows_named(output, "poll")[0][1], rows_named(output, "stop")[0][1])
   expect stop_marks.find('#') is some(at) and poll_marks[at..] == ".".repeat(40 - at)
+}
+
+test "a cancel drops the starts behind a run that has begun, whether it's preempted or running" {
+  output = with_alarm(8, """
+    task a priority 1 limit 2; start a; start b; work 1; start a; start a after 9; cancel a; work 1
+    task b priority 2; cancel a; work 2
+    boot a
+    """)
+
+  expect rows_named(output, "a").map(words => words[1..].join(" "))
+    == ["--##.... --##....", "1 2 0 0 3"]
 }

@@ -43,6 +43,10 @@ pub spec fn count_of(waiting: [Start], task: Int) -> Int {
   waiting.count(start => start.task == task)
 }
 
+pub spec fn without_task(waiting: [Start], task: Int) -> [Start] {
+  waiting.filter(start => start.task != task)
+}
+
 pub spec fn delayed_for(delayed: [Delayed], task: Int) -> [Delayed] {
   delayed.filter(each => each.start.task == task)
 }
@@ -180,9 +184,12 @@ pub spec fn Schedule.release(self) -> Move {
   Move { event: :due(start), next }
 }
 
+// A run that has begun is a frame, and so is left alone.
 pub spec fn Schedule.cancel(self, task: TaskId) -> Move {
-  next = Schedule { ..self, delayed: @delayed.filter(each => each.start.task != task) }
-  Move { event: :cancelled(task, Size.of(delayed_for(@delayed, task).size) else 0), next }
+  dropped = count_of(@waiting, task) + delayed_for(@delayed, task).size
+  delayed = @delayed.filter(each => each.start.task != task)
+  next = Schedule { ..self, waiting: without_task(@waiting, task), delayed }
+  Move { event: :cancelled(task, Size.of(dropped) else 0), next }
 }
 
 pub spec fn Schedule.fire(self, board: Board, peripheral: PeripheralId) -> Move {
@@ -374,8 +381,9 @@ pub proof fn falls_due_once(board: Board, schedule: Schedule, input: Input) {
       and after.waiting == before.waiting + [start]
     :cancelled(task, dropped) => after.delayed
         == before.delayed.filter(each => each.start.task != task)
-      and dropped == before.delayed.size - after.delayed.size
-      and after.waiting == before.waiting
+      and after.waiting == before.waiting.filter(start => start.task != task)
+      and dropped
+        == before.delayed.size - after.delayed.size + before.waiting.size - after.waiting.size
     else => after.delayed == before.delayed
   }
 

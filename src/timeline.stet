@@ -6,7 +6,7 @@ import ./world { Event }
 const band_ticks = 40
 const drawn_ticks = 5 * band_ticks
 
-type Row { marks: Text = "", unfinished: Int = 0, locks: Int = 0 }
+type Row { marks: Text = "", waiting: Int = 0, has_begun: Bool = false, locks: Int = 0 }
 
 // One side's picture, made from that side's events alone.
 pub type Timeline { rows: List<Row>, ticks: Size = 0 }
@@ -20,7 +20,7 @@ fn Row.mark(self, is_running: Bool) -> u8 {
     return if @locks > 0 { 'L' } else { '#' }
   }
 
-  if @unfinished > 0 { '-' } else { '.' }
+  if @has_begun or @waiting > 0 { '-' } else { '.' }
 }
 
 pub fn Timeline.add(edit self, board: Board, event: Event) {
@@ -28,15 +28,20 @@ pub fn Timeline.add(edit self, board: Board, event: Event) {
   match event {
     :fired(peripheral) => {
       task = board.handler_of(peripheral) else panic("a firing with no handler is ignored")
-      @rows[task].unfinished += 1
+      @rows[task].waiting += 1
     }
-    :started(start) | :due(start) => if start.after is none { @rows[start.task].unfinished += 1 }
-    :ended(task) => @rows[task].unfinished -= 1
+    :started(start) | :due(start) => if start.after is none { @rows[start.task].waiting += 1 }
+    :cancelled(task, _) => @rows[task].waiting = 0
+    :began(start) => {
+      @rows[start.task].waiting -= 1
+      @rows[start.task].has_begun = true
+    }
+    :ended(task) => @rows[task].has_begun = false
     :locked(task, _) => @rows[task].locks += 1
     :unlocked(task, _) => @rows[task].locks -= 1
     :worked(task, ticks) => @draw(task, ticks)
     :idled(ticks) => @draw(none, ticks)
-    :began(_) | :refused(_) | :cancelled(_, _) | :missed(_) | :ignored(_) => {}
+    :refused(_) | :missed(_) | :ignored(_) => {}
   }
 }
 

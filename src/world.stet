@@ -15,7 +15,7 @@ pub type Event =
   | started(Start)
   | refused(Start)           // The task's limit was reached.
   | due(Start)               // A delayed start has taken its place in line.
-  | cancelled(TaskId, Size)  // This many of the task's delayed starts were dropped.
+  | cancelled(TaskId, Size)  // This many of the task's starts were dropped.
   | began(Start)
   | locked(TaskId, SharedId)
   | unlocked(TaskId, SharedId)
