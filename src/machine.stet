@@ -24,8 +24,9 @@ import ./proofs/lines {
   lines_are_separate, loading_sets_up, vector_of, winner_is_first_in_line,
 }
 import ./proofs/queues {
-  Rows, differ_only_for, has_queues, joins_at_the_back, leaves_from_the_front, looks_up,
-  others_are_kept, queues_start_empty, ready_has_room, rows_of, stack_end, stack_leaves_queues,
+  Rows, differ_only_for, has_numbers_if_any_wait, has_queues, joins_at_the_back, leaves_altogether,
+  leaves_from_the_front, looks_up, numbers_are_dropped, others_are_kept, queues_start_empty,
+  ready_has_room, rows_of, stack_end, stack_leaves_queues,
 }
 import ./proofs/stack {
   bytes_in_use, frame_is_pushed, holds_frames, mask_stands_for_locks, masks_of, own_bytes,
@@ -442,10 +443,17 @@ fn Machine.drop_waiting(
   dispatcher.ready.remove_all(edit @ram, number)
   proof {
     queue_is_kept(task.inbox, halfway, @ram)
+    leaves_altogether(@board, @image, @schedule.waiting, id)
+    numbers_are_dropped(@board, @image, @schedule.waiting, id)
     others_are_kept(@board, @image, id, old @ram, @ram, @schedule.waiting, next)
   }
 
   if dispatcher.ready.count(@ram) == 0 { @controller.unpend(dispatcher.line) }
+  prove has_pending(@board, @image, @controller, next) by {
+    has_numbers_if_any_wait(@board, @image, @schedule.waiting)
+    has_numbers_if_any_wait(@board, @image, next)
+  }
+
   dropped
 }
 

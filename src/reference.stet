@@ -218,6 +218,7 @@ fn Reference.drop_waiting(edit self, task: TaskId) -> Int {
 
   dropped = replace(edit @waiting[task], 0)
   if dropped > 0 {
+    proof arrivals_are_dropped(@board, @arrivals, @starts, @schedule.waiting, task)
     @ready.retain(job => job.survives_cancel(task), goes_before)
     @arrivals = proof_only(@arrivals.filter(job => job.survives_cancel(task)))
   }

@@ -4,7 +4,7 @@ import ../image { Image }
 import ../layout { Layout, Purpose, total_limit }
 import ../linkage { entry_of, fills_region, is_runnable, number_of }
 import ../queue { Queue, queue_is_kept, same_outside }
-import ../schedule { are_within_limits, count_of, limit_of }
+import ../schedule { are_within_limits, count_of, limit_of, without_task }
 import ../tables { DispatcherRow, TaskRow }
 import ./lines { dispatcher_of, is_started, level_of, line_of, lines_are_separate }
 
@@ -209,6 +209,75 @@ pub proof fn leaves_from_the_front(board: Board, image: Image, waiting: [Start],
 
   prove waiting == waiting[..at] + [start] + waiting[at + 1..]
   prove next == waiting[..at] + waiting[at + 1..]
+}
+
+pub proof fn numbers_differ(board: Board, a: TaskId, b: TaskId) {
+  require is_started(board, a), is_started(board, b)
+  claim (number_of(board, a) == number_of(board, b)) == (a == b)
+}
+
+pub proof fn leaves_altogether(board: Board, image: Image, waiting: [Start], task: TaskId) {
+  spec next = without_task(waiting, task)
+  claim differ_only_for(board, image, waiting, next, task) and messages_for(next, task).is_empty()
+
+  if waiting.last() is some(last) {
+    earlier = waiting[..waiting.size - 1]
+    leaves_altogether(board, image, earlier, task)
+    prove waiting == earlier + [last]
+    joins_at_the_back(board, image, earlier, last)
+    joins_at_the_back(board, image, without_task(earlier, task), last)
+    prove next == without_task(earlier, task) + if last.task == task { [] } else { [last] }
+  }
+}
+
+// In its ready queue, a task's number stands for that task alone.
+pub proof fn numbers_are_dropped(board: Board, image: Image, waiting: [Start], task: TaskId) {
+  require is_runnable(board, image), is_started(board, task)
+  require every start in waiting { start.task < board.tasks.size }
+
+  spec (line, own) = (line_of(board, image, task), number_of(board, task))
+  claim numbers_for(board, image, without_task(waiting, task), line)
+    == numbers_for(board, image, waiting, line).filter(number => number != own)
+
+  prove every start in waiting {
+    if line_of(board, image, start.task) == line {
+      (number_of(board, start.task) == own) == (start.task == task)
+    }
+  } by {
+    lines_are_separate(board, image, task, start.task)
+    if is_started(board, start.task) { numbers_differ(board, task, start.task) }
+  }
+
+  unique_number_is_dropped(board, image, waiting, task, line, own)
+}
+
+proof fn unique_number_is_dropped(
+  board: Board,
+  image: Image,
+  waiting: [Start],
+  task: TaskId,
+  line: Int,
+  own: Int,
+) {
+  require every start in waiting {
+    if line_of(board, image, start.task) == line {
+      (number_of(board, start.task) == own) == (start.task == task)
+    }
+  }
+
+  claim numbers_for(board, image, without_task(waiting, task), line)
+    == numbers_for(board, image, waiting, line).filter(number => number != own)
+
+  if waiting.size > 0 {
+    unique_number_is_dropped(board, image, waiting[..waiting.size - 1], task, line, own)
+  }
+}
+
+pub proof fn has_numbers_if_any_wait(board: Board, image: Image, waiting: [Start]) {
+  claim every line in 0..64 {
+    (numbers_for(board, image, waiting, line).size > 0)
+      == any start in waiting { line_of(board, image, start.task) == line }
+  }
 }
 
 // A ready queue has a slot for every start that its tasks' limits let wait.

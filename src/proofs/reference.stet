@@ -119,6 +119,26 @@ proof fn timers_are_dropped(timers: [Timer], task: TaskId) {
   if timers.size > 0 { timers_are_dropped(timers[..timers.size - 1], task) }
 }
 
+proof fn arrivals_are_dropped(
+  board: Board,
+  jobs: [Job],
+  starts: Int,
+  waiting: [Start],
+  task: TaskId,
+) {
+  require are_arrivals(board, jobs, starts, waiting)
+  claim are_arrivals(
+    board,
+    jobs.filter(job => job.survives_cancel(task)),
+    starts,
+    without_task(waiting, task),
+  )
+
+  if jobs.size > 0 {
+    arrivals_are_dropped(board, jobs[..jobs.size - 1], starts, waiting[..jobs.size - 1], task)
+  }
+}
+
 proof fn is_an_order(jobs: [Job]) { claim is_strict_weak_order(jobs, goes_before) }
 
 // The top of the heap is the first in line, or the job that was preempted last.
