@@ -32,9 +32,113 @@ test "run draws both schedules, and gives its verdict" with scenarios {
 
 test "an alarm changes nothing on a board with no delayed start" with scenarios {
   with_tool(() => {
-    write_file("named", weather_text + "alarm watchdog\n")
+    write_file("named", weather_text + each("alarm watchdog\n", "alarm watchdog stack 65535\n"))
     expect run_command("plan named") == CommandResult { stdout: weather_plan }
     expect run_command("run named") == CommandResult { stdout: weather_run }
+  })
+}
+
+const blinking: Str = """
+  lines 6
+  levels 4
+  peripheral rtc line 1
+  alarm rtc stack 6
+  ram 36
+  task blink priority 2
+    work 1
+    start blink after 6
+  task crunch priority 1 stack 4
+    work 20
+  boot blink after 3
+  boot crunch
+  """
+
+test "the alarm's stack is costed, used when a start falls due, and can be too much"
+    with scenarios {
+  with_tool(() => {
+    tables = """
+      Tasks
+        task    priority  level  stack
+        blink          2      2      3
+        crunch         1      1      7
+
+      Interrupt lines
+        line  peripheral  runs          level  flash
+           0  (spare)     dispatcher 0      1  00 02 01 00
+           1  rtc         alarm             3  01 06 03 00
+           2  (spare)     dispatcher 1      2  02 04 02 00
+           3  (spare)     (left alone)
+           4  (spare)     (left alone)
+           5  (spare)     (left alone)
+
+      Dispatchers
+        number  line  queue mask  slots  flash              tasks
+             0     0           1      1  00 01 13 00 01 00  crunch
+             1     2           3      1  02 03 16 00 01 00  blink
+
+      Started tasks
+        number  task    dispatcher  limit  message  flash
+             0  blink            1      1        0  04 00 01 19 00 01 00 00
+             1  crunch           0      1        0  08 00 00 1b 00 01 00 00
+
+      Alarm
+        timers at  slots  flash
+               29      1  1d 00 01 00
+
+      Delayed starts
+        number  task    timers at  flash
+             0  blink          33  21 00
+             1  crunch     (none)  00 00
+
+      Masking levels
+        none
+
+      RAM
+        address  bytes  use
+              0     19  stack, for the deepest task of each level
+             19      3  ready queue of level 1
+             22      3  ready queue of level 2
+             25      2  inbox of blink
+             27      2  inbox of crunch
+             29      4  order of all delayed starts
+             33      3  delayed starts of blink
+
+      Memory cost
+        RAM:   36 bytes of 36, leaving 0
+        Flash: 48 bytes of tables
+
+      """
+
+    drawing = """
+      The first 30 ticks (# runs, L runs with a lock, - waits)
+                controller                      reference
+                0         10        20          0         10        20
+        blink   ...#......#......#......#.....  ...#......#......#......#.....
+        crunch  ###-######-######-#####.......  ###-######-######-#####.......
+
+      Totals
+        task    finished  ticks  starts refused  firings missed
+        blink          4      4               0               0
+        crunch         1     20               0               0
+
+      Deepest stack: 16 of 19 bytes.
+      Same order: the controller and the reference agree on 30 events in 30 ticks.
+
+      """
+
+    write_file("fits", blinking)
+    expect run_command("plan fits") == CommandResult { stdout: tables }
+    expect run_command("run fits --ticks 30") == CommandResult { stdout: drawing }
+
+    for (text, bytes) in [
+      (blinking.replace("ram 36", "ram 35"), 36),
+      (blinking.replace("stack 6", "stack 65535"), 65_565),
+    ] {
+      write_file("small", text)
+      outcome = run_command("plan small")
+      expect outcome.exit_code == 1 and outcome.stdout == ""
+      expect outcome.stderr.contains("the plan needs {bytes} bytes")
+    }
   })
 }
 

@@ -70,6 +70,12 @@ test with_board {
   "task a priority 1; unlock x"                     => "2: 'x' isn't locked"
   "task a priority 1; lock x; work 1"               => "1: this task never unlocks 'x'"
   "alarm pin"                                       => "accepted"
+  "alarm pin stack 0"                               => "accepted"
+  "alarm pin stack"                                 => "1: 'stack' needs a number from 0 to 65535"
+  "alarm pin stack -1"                              => "1: 'stack' needs a number from 0 to 65535, not '-1'"
+  "alarm pin stack 65536"                           => "1: 'stack' needs a number from 0 to 65535, not '65536'"
+  "alarm pin 6"                                     => "1: unexpected '6'; the form is: alarm PERIPHERAL [stack BYTES]"
+  "alarm stack stack 1; peripheral stack line 0"    => "accepted"
   "alarm pan"                                       => "1: there's no peripheral named 'pan'"
   "alarm pin; alarm pin"                            => "2: 'alarm' is given twice"
   "alarm pin; task a priority 1 on pin; work 1"     => "2: 'pin' is the alarm, so it can't have a handler"
