@@ -46,6 +46,7 @@ pub data Board {
   ram: RamSize,
   peripherals: List<Peripheral> = [],
   alarm: PeripheralId? = none,  // The kernel has this one to itself, to time delayed starts.
+  alarm_stack_bytes: u16 = 0,
   shared: List<Shared> = [],
   tasks: List<Task> = [],
   boot: List<Start> = [],

@@ -34,7 +34,7 @@ fn Layout.add(edit self, purpose: Purpose, bytes: Size) {
 // README.md's table of costs. It's none for a region that the board has no use for.
 pub spec fn cost(board: Board, plan: Plan, purpose: Purpose) -> Int? {
   match purpose {
-    :stack => stack_size(board, plan, max_level) + if plan.alarm_level is none { 0 } else { 3 }
+    :stack => stack_size(board, plan, max_level) + alarm_stack_size(board, plan)
     :ready(level) => if any dispatcher in plan.dispatchers { dispatcher.level == level } {
       queue_size(total_limit(board, plan, level, board.tasks.size), 1)
     } else {
@@ -228,6 +228,10 @@ spec fn most_locks(steps: [Step], count: Int) -> Int {
 pub spec fn task_stack_size(task: Task) -> Int {
   message = if task.trigger is :started(inbox) { Int(inbox.message_bytes) } else { 0 }
   3 + message + task.stack_bytes + most_locks(task.steps, task.steps.size)
+}
+
+pub spec fn alarm_stack_size(board: Board, plan: Plan) -> Int {
+  if plan.alarm_level is none { 0 } else { 3 + Int(board.alarm_stack_bytes) }
 }
 
 // The most stack that a task of one level needs, among the first `count` tasks.

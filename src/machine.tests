@@ -91,10 +91,20 @@ fn Audit.add(edit self, board: Board, tick: i128, event: Event) {
   }
 }
 
+// The stack that's in use once this event has been added, or while it happens if it's the alarm's.
+fn Audit.stack_depth(self, board: Board, event: Event) -> Int {
+  tasks =
+    @unfinished.sum(id => 3 + Int(board.tasks[id].message_bytes()) + board.tasks[id].stack_bytes)
+  alarm = if event is :due(_) { 3 + Int(board.alarm_stack_bytes) } else { 0 }
+  tasks + @held.size + alarm
+}
+
 fn audit_run(board: Board, ticks: Tick) {
-  var audit = Audit {}
+  var audit = Audit {}, deepest = 0
   compare(board, link(board), ticks, (pair, machine) => {
     audit.add(board, pair.tick, pair.controller)
+    deepest = max(deepest, audit.stack_depth(board, pair.controller))
+    expect machine.most_stack_used() == deepest
     if audit.unfinished.is_empty() {
       expect machine.stack_used() == 0 and machine.controller.mask == 0
     }

@@ -62,6 +62,7 @@ fn any_board(edit rng: Rng) -> Board {
     board.peripherals.push(Peripheral { name: "P{id}", line })
     if board.alarm is none and rng.chance(0.3) {
       board.alarm = id
+      board.alarm_stack_bytes = u16(number(edit rng, 0, 65_535))
       continue
     }
 
@@ -127,7 +128,11 @@ fn file_lines(edit rng: Rng, board: Board) -> List<Text> {
   ]
 
   if board.ram != 65_536 { kinds.push(["ram {board.ram}"]) }
-  if board.alarm is some(id) { kinds.push(["alarm {board.peripherals[id].name}"]) }
+  if board.alarm is some(id) {
+    stack = if board.alarm_stack_bytes == 0 { "" } else { " stack {board.alarm_stack_bytes}" }
+    kinds.push(["alarm {board.peripherals[id].name}{stack}"])
+  }
+
   comments = ["", " ", "#", " # ram 1", "\t## 5 µs # work 1", " # \u{5d0}\u{200f}"]
   var lines = List<Text>()
   while kinds.any(kind => not kind.is_empty()) {

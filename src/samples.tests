@@ -55,6 +55,7 @@ pub fn random_board(seed: u64) -> Board {
 
   var board = board_of(text)
   add_cancels(edit rng, edit board)
+  if has_alarm { board.alarm_stack_bytes = u16(rng.below(9)) }
   board
 }
 
