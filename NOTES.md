@@ -10,7 +10,8 @@ None.
 4. If my board has too few lines, levels or bytes, I'm told what's short. If it has enough for
    the costs in README.md, I get a plan.
 5. Two tasks never hold the same shared data at once, and a lock holds back no more levels than it must.
-6. The memory cost is exact: the tables run in the bytes that were printed, and need no more.
+6. The memory cost is exact: the tables run in the bytes that were printed, the alarm's stack included,
+   and need no more.
 7. A start within a task's message limit is delivered once, in order, unless it's cancelled. One beyond
    it is refused, and I'm told.
 8. A delayed start that's accepted and not cancelled falls due once, exactly N ticks later, with its own
@@ -32,8 +33,8 @@ None.
   lock's byte is added to the tasks that it keeps out. So a board can be refused that would have run.
 - The memory cost is the RAM for the stack, the queues, the delayed starts and the shared data, and the
   flash for the tables. Machine code, saved registers and the kernel's own variables aren't counted, so
-  a real task's `stack` has to cover those that it needs. The board's spare bytes are RAM, and nothing
-  limits the flash.
+  a real task's `stack`, or the alarm's, has to cover those that it needs. The board's spare bytes are
+  RAM, and nothing limits the flash.
 - `plan` doesn't warn of more `boot`s of a task than its limit. The extra ones are dropped, and only
   `run` says so.
 - The hardware has up to 64 lines and 127 levels, 16-bit addresses, and one byte for a queued task's

@@ -70,7 +70,7 @@ holds, unlock what it doesn't, or end with a lock held.
 ### Delays and timeouts
 
     peripheral rtc line 1
-    alarm rtc                  # gives it to the kernel; it can't have a handler or a "fire"
+    alarm rtc stack 6          # gives it to the kernel; it can't have a handler or a "fire"
 
     task press priority 3 on button
       cancel settle            # drops every start of settle that hasn't begun
@@ -81,7 +81,9 @@ holds, unlock what it doesn't, or end with a lock held.
 
 A delayed start counts against its task's limit from when it's made, so it's refused at once, or
 never. When it falls due, it takes its place in line as if it were started just then, and only from
-then is it drawn as waiting. A board with no delayed start pays nothing for its alarm.
+then is it drawn as waiting. The alarm's `stack` is the bytes that its own code needs, such as for the
+registers that it saves: from 0 to 65535, and 0 if it's left out. A board with no delayed start pays
+nothing for its alarm, whatever its `stack`.
 
 `cancel` drops the starts that aren't due yet, those that are due and wait in line, and plain ones
 made without `after`. It takes no time, and their slots are free at once. Only a task that something
@@ -120,7 +122,7 @@ A `poll` that's in line ahead of `stop` still runs first.
 | A dispatcher's ready queue | 2, and 1 for each start that may wait |
 | A started task's inbox | 2, and `limit` × `message` |
 | Shared data | Its `bytes` |
-| The alarm's interrupt, if any start is delayed | 3 more in the stack |
+| The alarm's interrupt, if any start is delayed | 3 and the alarm's `stack`, added to the one stack |
 | The order of all delayed starts, if there are any | 1, and 3 × the sum of the limits of the tasks that are ever delayed |
 | The delayed starts of a task that's ever delayed | 1, and `limit` × (`message` + 2) |
 
@@ -175,9 +177,9 @@ lemmas in src/proofs/. Those proofs need a [valid](src/validity.stet) board and
 
 - They're about the simulated board, whose kernel takes no time and so is never interrupted. The queue
   masks aren't proved to be enough for a real kernel.
-- Simulated tasks lock shared data, but don't read or write it. They use just the `stack` that they
-  declare, and the alarm uses just its 3 bytes. Real code also needs room for saved registers and the
-  kernel's own variables, which the proved cost leaves out.
+- Simulated tasks lock shared data, but don't read or write it. They and the alarm use just the `stack`
+  that they declare. Real code also needs room for saved registers and the kernel's own variables,
+  which the proved cost has only if those `stack`s cover them.
 - A delayed start falls due on time, but may begin later. The alarm's code takes no time here, and a
   real one would have to allow for a count that passes a timer while it runs.
 - A waiting task may never begin, if more urgent tasks, or handlers of its own priority, keep the

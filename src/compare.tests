@@ -34,9 +34,10 @@ test "the stack is used to its last byte when every level is nested" {
   expect most == 10 + 5 + 15 and most == image.layout.stack_top()
 }
 
-test "the alarm's three bytes are the stack's last when it interrupts the deepest nesting" {
+test "the alarm's bytes are the stack's last when it interrupts the deepest nesting" {
+  own = each(0, 6, 65_000)
   board = board_of("""
-    lines 3; levels 3; peripheral rtc line 0; alarm rtc; shared x bytes 1; boot a
+    lines 3; levels 3; peripheral rtc line 0; alarm rtc stack {own}; shared x bytes 1; boot a
     task a priority 1 stack 5; start b; work 1
     task b priority 2; start a after 1; lock x; work 2; unlock x
     """)
@@ -44,7 +45,7 @@ test "the alarm's three bytes are the stack's last when it interrupts the deepes
   image = link(board)
   var most = 0
   compare(board, image, 2, (_, machine) => { most = machine.most_stack_used() })
-  expect most == 8 + 4 + 3 and most == image.layout.stack_top()
+  expect most == 8 + 4 + 3 + own and most == image.layout.stack_top()
 }
 
 test "the mask comes down just as far as the locks that are still held allow" {

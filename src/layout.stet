@@ -95,8 +95,13 @@ pub fn Layout.of(board: Board, plan: Plan) -> Layout {
   var layout = Layout {}
 
   // The stack comes first and grows down, so that it would overflow into a fault and not into data.
-  alarm_frame = if plan.alarm_level is none { 0 } else { frame_bytes }
-  layout.add(:stack, stack_bytes(board, plan) + alarm_frame)
+  alarm_bytes = if plan.alarm_level is none {
+    0
+  } else {
+    frame_bytes + Int(board.alarm_stack_bytes)
+  }
+
+  layout.add(:stack, stack_bytes(board, plan) + alarm_bytes)
   for done, dispatcher in plan.dispatchers {
     invariant every region in layout.regions {
       region.purpose is :stack

@@ -229,7 +229,9 @@ fn Machine.release(edit self) -> Event {
   spec taken = @ram
   @enqueue(dispatcher, task, number, start)
   proof timers_stay(@board, @image, taken, @ram, @schedule.delayed[1..])
+  @stack_pointer += @board.alarm_stack_bytes
   spec frame = @stack()
+  prove frame == (old self).stack()[@board.alarm_stack_bytes..]
   prove returns_to(@board, @image, frame, @schedule.frames)
   prove @stack_pointer + 3 <= @top() and @ram[@stack_pointer] == frame[0] and frame[0] <= 127
   @leave_interrupt()
@@ -560,6 +562,9 @@ fn Machine.ring(edit self) -> Event {
   proof stack_leaves_timers(@board, @image, old @ram, @ram, @schedule.delayed)
   prove has_pending(@board, @image, @controller, @schedule.waiting)
   :release = @image.code[@program_counter] else panic("nothing outranks the alarm")
+  spec frame = @stack()
+  @grow_stack(@board.alarm_stack_bytes)
+  prove @stack()[@board.alarm_stack_bytes..] == frame
   @release()
 }
 

@@ -15,7 +15,7 @@ table Keyword | is_step: Bool | form: Str {
   levels      | false         | "levels N"
   ram         | false         | "ram BYTES"
   peripheral  | false         | "peripheral NAME line N"
-  alarm       | false         | "alarm PERIPHERAL"
+  alarm       | false         | "alarm PERIPHERAL [stack BYTES]"
   shared      | false         | "shared NAME bytes N"
   task        | false         | "task NAME priority N [on PERIPHERAL | [limit N] [message BYTES]] [stack BYTES]"
   boot        | false         | "boot TASK [MESSAGE] [after TICKS]"
@@ -183,6 +183,11 @@ fn Parser.add_alarm(edit self, edit line: Statement) {
 
   if @board.alarm is not none { fail line.mistake("'alarm' is given twice") }
   @board.alarm = @peripherals.look_up(edit line)
+  @board.alarm_stack_bytes = own_stack(edit line)
+}
+
+fn own_stack(edit line: Statement) -> u16 {
+  if line.accept("stack") { u16(line.number(0, u16.max_value())) } else { 0 }
 }
 
 // Reads the name of a peripheral that the kernel hasn't been given. `what` is what it's to have.
@@ -206,8 +211,8 @@ fn Parser.add_task(edit self, edit line: Statement) {
   name = @tasks.declare(edit line)
   priority = line.labeled("priority", 0)
   trigger = @trigger(edit line)
-  stack_bytes = if line.accept("stack") { line.number(0, u16.max_value()) } else { 0 }
-  @board.tasks.push(Task { name, priority, trigger, stack_bytes: u16(stack_bytes), steps: [] })
+  stack_bytes = own_stack(edit line)
+  @board.tasks.push(Task { name, priority, trigger, stack_bytes, steps: [] })
 }
 
 fn Parser.trigger(self, edit line: Statement) -> Trigger {
@@ -265,7 +270,7 @@ fn Parser.delay(self, edit line: Statement) -> Delay? {
   if not line.accept("after") { return none }
   ticks = line.number(1, u16.max_value())
   if @board.alarm is none {
-    fail line.mistake("'after' needs an alarm; add '{Keyword.alarm.form}'")
+    fail line.mistake("'after' needs an alarm; add 'alarm PERIPHERAL'")
   }
 
   u16(ticks)

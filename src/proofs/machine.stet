@@ -75,13 +75,14 @@ spec fn Machine.has_made(self, move: Move, event: Event) -> Bool {
 
 pub spec fn Machine.is_in_step(self) -> Bool { @has_starts() and @has_frames(@schedule.frames) }
 
-// It has taken the alarm's interrupt, and the start that's due is still in its timers.
+// It has taken the alarm's interrupt and stack, and the start that's due is still in its timers.
 spec fn Machine.is_releasing(self) -> Bool {
   @schedule.must_release()
     and @has_starts()
     and @masks_alarm()
     and @has_worked(@schedule.frames)
-    and returns_to(@board, @image, @stack(), @schedule.frames)
+    and @board.alarm_stack_bytes <= @stack().size
+    and returns_to(@board, @image, @stack()[@board.alarm_stack_bytes..], @schedule.frames)
 }
 
 spec fn Machine.first_task(self) -> TaskId {
@@ -183,7 +184,7 @@ proof fn rings_when_due(machine: Machine) {
   }
 }
 
-// No task shares the alarm's line or reaches its level, and the stack has room for its frame.
+// No task shares the alarm's line or reaches its level, and the stack has room for it.
 proof fn alarm_is_free(machine: Machine) {
   spec (board, image, schedule) = (machine.board, machine.image, machine.schedule)
 
@@ -197,7 +198,8 @@ proof fn alarm_is_free(machine: Machine) {
       if machine.controller.pending_bit(other) { machine.controller.priority(other) < 2 * level }
     }
 
-  claim machine.stack_pointer >= 3 and image.code.get(1 + image.plan.dispatchers.size) == :release
+  claim machine.stack_pointer >= 3 + Int(board.alarm_stack_bytes)
+  claim image.code.get(1 + image.plan.dispatchers.size) == :release
 
   prove image.plan.delayed[schedule.delayed[0].start.task]
   prove every task in 0..board.tasks.size { board.alarm_line() != line_of(board, image, task) }

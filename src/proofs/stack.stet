@@ -1,8 +1,8 @@
 // How the one stack stands for the tasks that have begun, and why it fits in its region.
 import ../board { Board, SharedId, Step, TaskId }
 import ../image { Image }
-import ../layout { lock_depth, stack_size, task_stack_size }
-import ../linkage { alarms, entry_of, is_runnable }
+import ../layout { alarm_stack_size, lock_depth, stack_size, task_stack_size }
+import ../linkage { entry_of, is_runnable }
 import ../locks { are_lock_bytes, mask_is_the_highest }
 import ../schedule {
   Frame, are_nested, ceiling, priority_of, raised_priority, running_priority, steps_of,
@@ -159,7 +159,7 @@ pub proof fn return_uses_its_bytes(board: Board, image: Image, stack: [u8], fram
 // room for the alarm.
 pub proof fn stack_has_room(board: Board, image: Image, frames: [Frame]) {
   require is_runnable(board, image), are_nested(board, frames)
-  claim bytes_in_use(board, frames) + 3 * alarms(image.plan) <= stack_end(image.layout)
+  claim bytes_in_use(board, frames) + alarm_stack_size(board, image.plan) <= stack_end(image.layout)
 
   fits_levels(board, image, frames, 127)
 }
