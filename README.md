@@ -60,9 +60,13 @@ lost, and 4 if the two schedulers disagree.
 
 A task without `on` runs once for each `start`. `limit` is how many starts may wait (1 by default),
 `message` is the bytes that each carries, and `stack`, which a handler may have too, is the bytes that
-the task's own code needs. They go in that order. Every task needs some `work`. Indentation means
-nothing. The file is UTF-8, and its lines end with LF or CR LF. Any other line break is refused, even
-in a comment, since it could hide a statement.
+the task's own code needs. They go in that order. Every task needs some `work`. The file is UTF-8, and
+its lines end with LF or CR LF. Any other line break is refused, even in a comment, since it could hide
+a statement.
+
+A step belongs to the nearest task above it, however it's indented, and no other kind of statement may
+come between them. **If you comment out a `task` line, comment out its steps too,** or the task above
+will silently do them.
 
 A task may unlock what it holds in any order, and lock it again later. It can't lock what it already
 holds, unlock what it doesn't, or end with a lock held.

@@ -97,3 +97,14 @@ test "a comment that ends in a lone CR doesn't swallow the next statement" {
   expect complaint("lines 2\nlevels 1\n# the serial port\rperipheral uart line 0\n")
     == "3: there's a stray line break (U+000D); lines have to end with LF or CR LF"
 }
+
+test "a step belongs to the nearest task above it, even if its own is commented out" {
+  board = parse(weather_text.replace("task request", "# task request"))
+  expect board.tasks.map(task => task.name) == ["tick", "sample", "record", "report"]
+  expect board.tasks[0].steps == [
+    :start(Start { task: 1, message: 0 }),
+    :work(1),
+    :work(1),
+    :start(Start { task: 3, message: 7 }),
+  ]
+}
