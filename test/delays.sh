@@ -48,3 +48,20 @@ grep -E '^ +63 +rtc +alarm +64 ' out
 
 "$PROGRAM" run widest --ticks 1000000 > out
 grep 'Same order: .* in 1,000,000 ticks' out
+
+# The longest ready queue that fits. It's filled with two tasks' starts in turn, and one is cancelled.
+awk 'BEGIN {
+  print "lines 3\nlevels 3\nperipheral rtc line 0\nalarm rtc stack 2"
+  print "task boss priority 2\ncancel beep\nwork 1"
+  print "task log priority 1 limit 35504\nwork 1"
+  print "task beep priority 1 limit 5000\nstart beep after 1\nwork 1"
+  for (n = 0; n < 35504; n++) print "boot log" (n < 5000 ? "\nboot beep" : "")
+  print "boot boss"
+}' > longest
+
+"$PROGRAM" plan longest > out
+grep -F 'RAM:   65,536 bytes of 65,536, leaving 0' out
+
+"$PROGRAM" run longest --ticks 50000 > out
+grep -E '^  log +35504 +35504 +0 +0 +0$' out
+grep -E '^  beep +0 +0 +0 +0 +5000$' out
