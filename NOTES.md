@@ -19,7 +19,8 @@ None.
 9. My task may unlock what it holds in whatever order I write.
 10. After `cancel T`, no start of T that was made before it ever begins. Other tasks' starts keep their
     order and their messages.
-11. A cancel from another task of the same priority always stops a task that repeats itself.
+11. A cancel from another task of the same priority always stops a task that repeats itself, until
+    something else starts it.
 
 ## Other rules
 - The reference scheduler is preemptive, with fixed priorities and priority-ceiling mutexes. Equal
