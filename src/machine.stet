@@ -435,7 +435,6 @@ fn Machine.drop_waiting(
   claim never panics
 
   proof looks_up(@board, @image, id)
-  proof queues_have_no_timer(@board, @image, id)
   dropped = task.inbox.count(@ram)
   prove if dropped == 0 { next == @schedule.waiting }
   if dropped == 0 { return 0 }
@@ -452,7 +451,6 @@ fn Machine.drop_waiting(
 
   if dispatcher.ready.count(@ram) == 0 { @controller.unpend(dispatcher.line) }
   prove has_pending(@board, @image, @controller, next) by {
-    has_numbers_if_any_wait(@board, @image, @schedule.waiting)
     has_numbers_if_any_wait(@board, @image, next)
   }
 
@@ -562,9 +560,7 @@ fn Machine.ring(edit self) -> Event {
   proof stack_leaves_timers(@board, @image, old @ram, @ram, @schedule.delayed)
   prove has_pending(@board, @image, @controller, @schedule.waiting)
   :release = @image.code[@program_counter] else panic("nothing outranks the alarm")
-  spec frame = @stack()
   @grow_stack(@board.alarm_stack_bytes)
-  prove @stack()[@board.alarm_stack_bytes..] == frame
   @release()
 }
 

@@ -1,7 +1,7 @@
 // A ring buffer in the board's RAM: a count, the index of the oldest slot, and then the slots.
 // Zeroed RAM is an empty queue.
 import ./board { Limit }
-import ./message { fits, fits_below_limit, store_message }
+import ./message { fits, store_message }
 
 pub data Queue { address: u16, slots: Limit, slot_bytes: u8 }
 
@@ -175,8 +175,6 @@ pub fn Queue.remove_all(self, edit ram: [u8], number: u8) {
 
     slot = @pop(edit ram) else panic("a queue has as many as it counts")
     oldest = ram[slot]
-    prove oldest == all[done]
-    proof fits_below_limit(oldest, 1)
     if oldest != number and not @push(edit ram, oldest) { panic("a pop frees a slot") }
   }
 }

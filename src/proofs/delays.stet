@@ -12,7 +12,7 @@ import ../tables { AlarmRow, DelayRow }
 import ../timers { Timer, Timers, is_added, is_slot_for, ticks_until, timers_are_kept }
 import ../validity { is_delayed }
 import ./lines { is_started }
-import ./queues { has_queues, has_queues_of, looks_up, numbers_differ, rows_of, stack_end }
+import ./queues { has_queues, has_queues_of, looks_up, rows_of, stack_end }
 
 pub spec fn alarm_timers_of(image: Image) -> Timers? {
   opaque
@@ -340,6 +340,11 @@ pub proof fn first_is_its_own_first(delayed: [Delayed]) {
   claim every other: TaskId {
     other == task or delayed_for(delayed[1..], other) == delayed_for(delayed, other)
   }
+}
+
+proof fn numbers_differ(board: Board, a: TaskId, b: TaskId) {
+  require is_started(board, a), is_started(board, b)
+  claim (number_of(board, a) == number_of(board, b)) == (a == b)
 }
 
 pub proof fn turns_are_dropped(board: Board, delayed: [Delayed], task: TaskId) {

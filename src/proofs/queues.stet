@@ -211,11 +211,6 @@ pub proof fn leaves_from_the_front(board: Board, image: Image, waiting: [Start],
   prove next == waiting[..at] + waiting[at + 1..]
 }
 
-pub proof fn numbers_differ(board: Board, a: TaskId, b: TaskId) {
-  require is_started(board, a), is_started(board, b)
-  claim (number_of(board, a) == number_of(board, b)) == (a == b)
-}
-
 pub proof fn leaves_altogether(board: Board, image: Image, waiting: [Start], task: TaskId) {
   spec next = without_task(waiting, task)
   claim differ_only_for(board, image, waiting, next, task) and messages_for(next, task).is_empty()
@@ -223,14 +218,11 @@ pub proof fn leaves_altogether(board: Board, image: Image, waiting: [Start], tas
   if waiting.last() is some(last) {
     earlier = waiting[..waiting.size - 1]
     leaves_altogether(board, image, earlier, task)
-    prove waiting == earlier + [last]
     joins_at_the_back(board, image, earlier, last)
     joins_at_the_back(board, image, without_task(earlier, task), last)
-    prove next == without_task(earlier, task) + if last.task == task { [] } else { [last] }
   }
 }
 
-// In its ready queue, a task's number stands for that task alone.
 pub proof fn numbers_are_dropped(board: Board, image: Image, waiting: [Start], task: TaskId) {
   require is_runnable(board, image), is_started(board, task)
   require every start in waiting { start.task < board.tasks.size }
@@ -239,13 +231,11 @@ pub proof fn numbers_are_dropped(board: Board, image: Image, waiting: [Start], t
   claim numbers_for(board, image, without_task(waiting, task), line)
     == numbers_for(board, image, waiting, line).filter(number => number != own)
 
+  // In its ready queue, a task's number stands for that task alone.
   prove every start in waiting {
     if line_of(board, image, start.task) == line {
       (number_of(board, start.task) == own) == (start.task == task)
     }
-  } by {
-    lines_are_separate(board, image, task, start.task)
-    if is_started(board, start.task) { numbers_differ(board, task, start.task) }
   }
 
   unique_number_is_dropped(board, image, waiting, task, line, own)
