@@ -12,12 +12,12 @@ pub type Level = Int where 0 <= it <= max_level
 // A priority register has the level in its top seven bits. The low bit only decides which of two
 // pending lines of one level goes first, and never lets one interrupt the other.
 pub fn priority_register(level: Level, wins_ties: Bool) -> u8 {
-  claim level_of(result) == level and (result % 2 == 1) == wins_ties
+  claim level_in_register(result) == level and (result % 2 == 1) == wins_ties
 
   u8(level * 2 + Int(wins_ties))
 }
 
-pub fn level_of(priority: u8) -> Level { priority >> 1 }
+pub fn level_in_register(priority: u8) -> Level { priority >> 1 }
 
 pub data Interrupt { line: Line, priority: u8 }
 
@@ -164,7 +164,7 @@ pub fn Controller.winner(self) -> Interrupt? {
   asking = @pending & @enabled
   if asking == 0 { return none }
   (priority, lines) = arbitrate(@planes, asking)
-  if level_of(priority) <= @mask { return none }
+  if level_in_register(priority) <= @mask { return none }
 
   Interrupt { line: lines.trailing_zeros(), priority }
 }
@@ -179,7 +179,7 @@ pub fn Controller.accept(edit self, interrupt: Interrupt) -> u16 {
   claim result == @vector(interrupt.line)
 
   @unpend(interrupt.line)
-  @mask = level_of(interrupt.priority)
+  @mask = level_in_register(interrupt.priority)
   @vectors[interrupt.line]
 }
 

@@ -156,13 +156,13 @@ fn Image.add_alarm(edit self, board: Board, plan: Plan, addresses: Map<Purpose, 
   @tables.lines.push(LineRow { line, priority, vector: u16(@code.size) }.encode())
   @code.push(:release)
 
-  (address, slots) = (u16(addresses[:alarm]), u16(alarm_slots(board, plan)))
+  (address, slots) = (u16(addresses[:alarm_timers]), u16(alarm_slots(board, plan)))
   @tables.alarm = AlarmRow { timers: Timers { address, slots, number_bytes: 1 } }.encode()
   for id, task in board.tasks {
     invariant has_delay_rows(board, plan, self, id)
 
     if task.is_started() {
-      own = if plan.delayed[id] { u16(addresses[:delayed(id)]) } else { 0 }
+      own = if plan.delayed[id] { u16(addresses[:task_timers(id)]) } else { 0 }
       @tables.delays.push(DelayRow { address: own }.encode())
     }
   }

@@ -13,8 +13,8 @@ pub type Purpose =
   | ready(Level)
   | inbox(TaskId)
   | shared(SharedId)
-  | alarm            // a timer for each delayed start, with its task's number
-  | delayed(TaskId)  // the timers of one task, with their messages
+  | alarm_timers         // a timer for each delayed start, with its task's number
+  | task_timers(TaskId)  // the timers of one task, with their messages
 
 pub data Region { purpose: Purpose, address: Size, bytes: Size }
 
@@ -34,7 +34,7 @@ fn Layout.add(edit self, purpose: Purpose, bytes: Size) {
 // README.md's table of costs. It's none for a region that the board has no use for.
 pub spec fn cost(board: Board, plan: Plan, purpose: Purpose) -> Int? {
   match purpose {
-    :stack => stack_size(board, plan, max_level) + alarm_stack_size(board, plan)
+    :stack => stack_size_up_to(board, plan, max_level) + alarm_stack_size(board, plan)
     :ready(level) => if any dispatcher in plan.dispatchers { dispatcher.level == level } {
       queue_size(total_limit(board, plan, level, board.tasks.size), 1)
     } else {
@@ -46,12 +46,12 @@ pub spec fn cost(board: Board, plan: Plan, purpose: Purpose) -> Int? {
       none
     }
     :shared(id) => if id < board.shared.size { Int(board.shared[id].bytes) } else { none }
-    :alarm => if plan.alarm_level is none {
+    :alarm_timers => if plan.alarm_level is none {
       none
     } else {
       timers_size(delayed_limit(board, plan, board.tasks.size), 1)
     }
-    :delayed(id) => if plan.delayed.get(id) == true
+    :task_timers(id) => if plan.delayed.get(id) == true
         and board.tasks.get(id)?.trigger is some(:started(inbox)) {
       timers_size(inbox.limit, inbox.message_bytes)
     } else {
@@ -82,9 +82,9 @@ pub spec fn Layout.is_exact(self, board: Board, plan: Plan) -> Bool {
       if task.trigger is :started(_) { @has(:inbox(id)) }
     })
     and (every id in 0..board.shared.size { @has(:shared(id)) })
-    and (if plan.alarm_level is not none { @has(:alarm) })
+    and (if plan.alarm_level is not none { @has(:alarm_timers) })
     and every id, task in board.tasks {
-      if plan.delayed.get(id) == true and task.trigger is :started(_) { @has(:delayed(id)) }
+      if plan.delayed.get(id) == true and task.trigger is :started(_) { @has(:task_timers(id)) }
     }
 }
 
@@ -95,13 +95,7 @@ pub fn Layout.of(board: Board, plan: Plan) -> Layout {
   var layout = Layout {}
 
   // The stack comes first and grows down, so that it would overflow into a fault and not into data.
-  alarm_bytes = if plan.alarm_level is none {
-    0
-  } else {
-    frame_bytes + Int(board.alarm_stack_bytes)
-  }
-
-  layout.add(:stack, stack_bytes(board, plan) + alarm_bytes)
+  layout.add(:stack, stack_for_tasks(board, plan) + stack_for_alarm(board, plan))
   for done, dispatcher in plan.dispatchers {
     invariant every region in layout.regions {
       region.purpose is :stack
@@ -139,21 +133,21 @@ pub fn Layout.of(board: Board, plan: Plan) -> Layout {
   }
 
   if plan.alarm_level is not none {
-    layout.add(:alarm, timers_bytes(alarm_slots(board, plan), 1))
+    layout.add(:alarm_timers, timers_bytes(alarm_slots(board, plan), 1))
   }
 
   for id, task in board.tasks {
     invariant layout.wastes_nothing(board, plan)
     invariant every region in layout.regions {
-      if region.purpose is :delayed(owner) { owner < id }
+      if region.purpose is :task_timers(owner) { owner < id }
     }
 
     invariant every t in 0..id {
-      if plan.delayed[t] and board.tasks[t].trigger is :started(_) { layout.has(:delayed(t)) }
+      if plan.delayed[t] and board.tasks[t].trigger is :started(_) { layout.has(:task_timers(t)) }
     }
 
     if plan.delayed[id] and task.trigger is :started(inbox) {
-      layout.add(:delayed(id), timers_bytes(inbox.limit, inbox.message_bytes))
+      layout.add(:task_timers(id), timers_bytes(inbox.limit, inbox.message_bytes))
     }
   }
 
@@ -259,12 +253,12 @@ pub spec fn level_stack_size(board: Board, plan: Plan, level: Int, count: Int) -
 }
 
 // The stack for all the levels up to this one.
-pub spec fn stack_size(board: Board, plan: Plan, level: Int) -> Int {
+pub spec fn stack_size_up_to(board: Board, plan: Plan, level: Int) -> Int {
   decreases level + 1
   claim result >= 0
 
   if level < 0 { return 0 }
-  stack_size(board, plan, level - 1) + level_stack_size(board, plan, level, board.tasks.size)
+  stack_size_up_to(board, plan, level - 1) + level_stack_size(board, plan, level, board.tasks.size)
 }
 
 // A running task keeps its frame, its message, its own stack and one byte for each held lock.
@@ -283,8 +277,8 @@ pub fn task_stack_bytes(task: Task) -> Size {
 }
 
 // All tasks share one stack, which holds at most one task of each level.
-pub fn stack_bytes(board: Board, plan: Plan) -> Size {
-  claim result == stack_size(board, plan, max_level)
+fn stack_for_tasks(board: Board, plan: Plan) -> Size {
+  claim result == stack_size_up_to(board, plan, max_level)
 
   var deepest = List<Size>.filled(max_level + 1, 0)
   for id, task in board.tasks {
@@ -295,8 +289,15 @@ pub fn stack_bytes(board: Board, plan: Plan) -> Size {
   }
 
   prove every count in 0..=deepest.size {
-    deepest[..count].sum() == stack_size(board, plan, count - 1)
+    deepest[..count].sum() == stack_size_up_to(board, plan, count - 1)
   }
 
   deepest.sum()
+}
+
+// The alarm can interrupt the deepest nesting, so its frame and its own stack go on top of that.
+fn stack_for_alarm(board: Board, plan: Plan) -> Size {
+  claim result == alarm_stack_size(board, plan)
+
+  if plan.alarm_level is none { 0 } else { frame_bytes + Int(board.alarm_stack_bytes) }
 }

@@ -34,9 +34,9 @@ test "the robot's RAM, worked out by hand" {
     (:inbox(1), 25, 2),
     (:inbox(2), 27, 2 + 2),
     (:inbox(3), 31, 2),
-    (:alarm, 33, 1 + 3 * 3),
-    (:delayed(1), 43, 1 + 2),
-    (:delayed(2), 46, 1 + 2 * 3),
+    (:alarm_timers, 33, 1 + 3 * 3),
+    (:task_timers(1), 43, 1 + 2),
+    (:task_timers(2), 46, 1 + 2 * 3),
   ]
 }
 

@@ -163,7 +163,7 @@ pub spec fn has_delay_rows(board: Board, plan: Plan, image: Image, count: Int) -
       if board.tasks[id].trigger is :started(_) {
         image.tables.delays.get(number_of(board, id)) is some(row)
           and if plan.delayed[id] {
-            begins_at(image.layout, :delayed(id), row.load_le16(0))
+            begins_at(image.layout, :task_timers(id), row.load_le16(0))
           } else {
             row.load_le16(0) == 0
           }
@@ -181,7 +181,7 @@ pub spec fn has_alarm(board: Board, plan: Plan, image: Image) -> Bool {
     and image.tables.alarm is some(bytes)
     and AlarmRow.read(bytes) is some(row)
     and row.timers.slots == delayed_limit(board, plan, board.tasks.size)
-    and begins_at(image.layout, :alarm, row.timers.address)
+    and begins_at(image.layout, :alarm_timers, row.timers.address)
     and has_delay_rows(board, plan, image, board.tasks.size)
 }
 

@@ -2,7 +2,7 @@
 import codec
 import ./board { Board }
 import ./columns { columns }
-import ./controller { Line, level_of }
+import ./controller { Line, level_in_register }
 import ./image { Image }
 import ./layout { Layout, task_stack_bytes }
 import ./linkage { is_runnable }
@@ -67,7 +67,13 @@ fn line_cells(board: Board, image: Image, line: Line) -> List<Text> {
     else return ["{line}", owner, "(left alone)"]
 
   row = LineRow.decode(bytes)
-  ["{line}", owner, name_at(board, image, row.vector), "{level_of(row.priority)}", hex(bytes)]
+  [
+    "{line}",
+    owner,
+    name_at(board, image, row.vector),
+    "{level_in_register(row.priority)}",
+    hex(bytes),
+  ]
 }
 
 fn dispatcher_table(board: Board, image: Image) -> Text {
@@ -138,8 +144,8 @@ pub fn ram_table(board: Board, layout: Layout) -> Text {
       :ready(level) => "ready queue of level {level}"
       :inbox(task) => "inbox of {board.tasks[task].name}"
       :shared(id) => "shared {board.shared[id].name}"
-      :alarm => "order of all delayed starts"
-      :delayed(task) => "delayed starts of {board.tasks[task].name}"
+      :alarm_timers => "order of all delayed starts"
+      :task_timers(task) => "delayed starts of {board.tasks[task].name}"
     }
 
     rows.push(["{region.address}", "{region.bytes}", purpose])

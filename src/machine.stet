@@ -20,7 +20,7 @@ import ./proofs/delays {
   timers_of, timers_stay, turns_are_dropped,
 }
 import ./proofs/lines {
-  dispatcher_of, has_loaded, has_pending, is_set_up, is_started, level_of, line_of,
+  dispatcher_of, has_loaded, has_pending, is_set_up, is_started, task_level, line_of,
   lines_are_separate, loading_sets_up, vector_of, winner_is_first_in_line,
 }
 import ./proofs/queues {
@@ -198,12 +198,12 @@ fn Machine.cancel(edit self, id: TaskId) -> Event {
 }
 
 fn Machine.dispatch(edit self, number: u8) {
-  proved require @is_dispatching() and number == dispatcher_of(@board, @image, @first_task())
+  proved require @is_dispatching() and number == dispatcher_of(@board, @image, @next_task())
   claim @is_beginning()
   claim @controller.mask == old @controller.mask
   claim never panics
 
-  proof looks_up(@board, @image, @first_task())
+  proof looks_up(@board, @image, @next_task())
   dispatcher = DispatcherRow.decode(@image.tables.dispatchers[number])
   old_mask = @raise_mask(dispatcher.mask)
   @dequeue(dispatcher)
@@ -494,29 +494,29 @@ fn Machine.dequeue(edit self, dispatcher: DispatcherRow) {
   require @controller.mask >= dispatcher.mask
   proved require @controller.mask >= dispatcher.mask
   proved require @is_dispatching()
-    and rows_of(@board, @image, @first_task())?.dispatcher == dispatcher
+    and rows_of(@board, @image, @next_task())?.dispatcher == dispatcher
   claim @is_beginning()
   claim never panics
 
   spec first = first_in_line(@board, @schedule.waiting)
   spec rest = @schedule.waiting.without(first)
   proof {
-    looks_up(@board, @image, @first_task())
+    looks_up(@board, @image, @next_task())
     has_room(self)
-    due_is_oldest(@board, @image, @schedule, first)
+    next_is_oldest(@board, @image, @schedule, first)
     leaves_from_the_front(@board, @image, @schedule.waiting, first)
   }
 
   turn = dispatcher.ready.pop(edit @ram) else panic("a dispatcher is only pended for a task")
-  prove @ram[turn] == number_of(@board, @first_task())
+  prove @ram[turn] == number_of(@board, @next_task())
   task = TaskRow.decode(@image.tables.tasks[@ram[turn]])
   spec halfway = @ram
   proof queue_is_kept(task.inbox, old @ram, halfway)
   slot = task.inbox.pop(edit @ram) else panic("a ready task has a message")
   spec popped = @ram
   proof queue_is_kept(dispatcher.ready, halfway, popped)
-  proof others_are_kept(@board, @image, @first_task(), old @ram, popped, @schedule.waiting, rest)
-  proof queues_have_no_timer(@board, @image, @first_task())
+  proof others_are_kept(@board, @image, @next_task(), old @ram, popped, @schedule.waiting, rest)
+  proof queues_have_no_timer(@board, @image, @next_task())
   proof timers_stay(@board, @image, old @ram, popped, @schedule.delayed)
   @grow_stack(task.inbox.slot_bytes)
   @ram.copy_items(slot, @stack_pointer, task.inbox.slot_bytes)
@@ -607,10 +607,10 @@ fn Machine.push_frame(edit self) {
 fn Machine.enter_interrupt(edit self, interrupt: Interrupt) {
   proved require @is_in_step() and @controller.winner() == interrupt
   claim @is_dispatching() or @is_beginning()
-  claim @controller.mask == level_of(@image, @first_task())
+  claim @controller.mask == task_level(@image, @next_task())
   claim never panics
 
-  proof interrupts_when_due(self)
+  proof interrupts_for_next_task(self)
   proof has_room(self)
   @push_frame()
   @program_counter = @controller.accept(interrupt)
@@ -632,7 +632,7 @@ inline fn Machine.run(edit self, most: Ticks) -> Event {
   claim never panics
   claim terminates
 
-  proof interrupts_when_due(self)
+  proof interrupts_for_next_task(self)
   if @controller.winner() is some(interrupt) { @enter_interrupt(interrupt) }
   proof fetches(self)
   if @image.code[@program_counter] is :dispatch(number) {
@@ -655,9 +655,9 @@ inline fn Machine.run(edit self, most: Ticks) -> Event {
 
 fn Machine.begin(edit self, task: TaskId) -> Event {
   proved require @is_beginning()
-    and task == @first_task()
-    and @controller.mask == level_of(@image, task)
-  claim @schedule.due(@board) is some(at) and @has_made(@schedule.begin(at), result)
+    and task == @next_task()
+    and @controller.mask == task_level(@image, task)
+  claim @schedule.next_to_begin(@board) is some(at) and @has_made(@schedule.begin(at), result)
   claim never panics
 
   proof has_room(self)

@@ -88,7 +88,7 @@ pub fn spare_lines(board: Board) -> List<Line> {
 }
 
 // A priority's level is its rank, so gaps between priorities cost nothing.
-fn level_of(ranked: [Priority], priority: Priority) -> Level {
+fn level_for_priority(ranked: [Priority], priority: Priority) -> Level {
   claim 1 <= result <= ranked.size and ranked[result - 1] == priority
 
   1 + (ranked.find(priority) else panic("every task's priority is ranked"))
@@ -173,9 +173,9 @@ pub fn Plan.of(board: Board) -> Plan {
 
   if shortage.of_levels or shortage.of_lines { fail shortage }
 
-  levels = board.tasks.map(task => level_of(ranked, task.priority))
+  levels = board.tasks.map(task => level_for_priority(ranked, task.priority))
   dispatchers = List.filled_by(dispatched.size, at => {
-    Dispatcher { level: level_of(ranked, dispatched[at]), line: spare[at] }
+    Dispatcher { level: level_for_priority(ranked, dispatched[at]), line: spare[at] }
   })
 
   Plan {

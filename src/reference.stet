@@ -246,7 +246,7 @@ fn Reference.fire(edit self, peripheral: PeripheralId) -> Event {
 // Switches to the first ready job if it outranks the running one, and says if that job is new.
 fn Reference.reschedule(edit self) -> Event? {
   proved require @is_in_step()
-  claim if @schedule.due(@board) is some(at) {
+  claim if @schedule.next_to_begin(@board) is some(at) {
     result is some(event) and @has_made(@schedule.begin(at), event)
   } else {
     result is none and @shows(@schedule) and (@running is none) == @schedule.frames.is_empty()
@@ -261,14 +261,14 @@ fn Reference.reschedule(edit self) -> Event? {
   event: Event? = if next.standing is :preempted { none } else { :began(next.start) }
   if event is none {
     @preempted = proof_only(@preempted[..@preempted.size - 1])
-    prove @running is none and @schedule.due(@board) is none
+    prove @running is none and @schedule.next_to_begin(@board) is none
     prove is_permutation(before.arrivals + before.preempted, @arrivals + @preempted + [next])
     prove @has_waiting(@schedule.waiting)
   } else {
     @waiting[next.start.task] -= 1
     spec first = first_in_line(@board, @schedule.waiting)
     @arrivals = proof_only(@arrivals.without(first))
-    prove @schedule.due(@board) == first
+    prove @schedule.next_to_begin(@board) == first
     prove is_permutation(before.arrivals + before.preempted, @arrivals + @preempted + [next])
     prove @has_waiting(@schedule.waiting.without(first))
     prove is_begun_job(@board, next, Frame { task: next.start.task })

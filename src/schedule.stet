@@ -125,7 +125,7 @@ pub spec fn first_in_line(board: Board, waiting: [Start]) -> Int {
 }
 
 // The position of the waiting task that begins now, if one does.
-pub spec fn Schedule.due(self, board: Board) -> Int? {
+pub spec fn Schedule.next_to_begin(self, board: Board) -> Int? {
   if @waiting.is_empty() { return none }
   first = first_in_line(board, @waiting)
   if priority_of(board, @waiting[first].task) > running_priority(board, @frames) {
@@ -157,7 +157,7 @@ pub spec fn Schedule.apply(self, board: Board, input: Input) -> Move {
 }
 
 pub spec fn Schedule.run(self, board: Board, most: Ticks) -> Move {
-  if @due(board) is some(at) { @begin(at) } else { @advance(board, most) }
+  if @next_to_begin(board) is some(at) { @begin(at) } else { @advance(board, most) }
 }
 
 pub spec fn Schedule.is_full(self, board: Board, task: TaskId) -> Bool {
@@ -347,7 +347,7 @@ pub proof fn has_one_holder(board: Board, schedule: Schedule, shared: SharedId, 
 
 // No task begins while a more urgent one waits, or ahead of an older start of the same priority.
 pub proof fn nobody_jumps_the_queue(board: Board, schedule: Schedule, at: Int, other: Int) {
-  require schedule.due(board) == at, 0 <= other < schedule.waiting.size
+  require schedule.next_to_begin(board) == at, 0 <= other < schedule.waiting.size
 
   spec first = schedule.waiting[at]
   spec passed = priority_of(board, schedule.waiting[other].task)

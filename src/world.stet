@@ -33,17 +33,17 @@ pub type World {
   pub readonly end: Tick,
   pub readonly now: Tick = 0,
   booted: Size = 0,
-  due: Heap<(Tick, Size)>,  // when each of the board's firings comes next
+  upcoming: Heap<(Tick, Size)>,  // when each of the board's firings comes next
 }
 
 pub fn World.new(board: Board, end: Tick) -> World {
   claim result.now == 0 and result.end == end
 
   firsts = List.filled_by(board.firings.size, at => (board.firings[at].first, Size(at)))
-  World { board, end, due: Heap.of(firsts, (a, b) => a < b) }
+  World { board, end, upcoming: Heap.of(firsts, (a, b) => a < b) }
 }
 
-// Everything that's due at a tick fires before any task moves at that tick.
+// All of a tick's firings come before any task moves at that tick.
 pub fn World.next(edit self) -> Input? {
   claim if result is some(input) and is_valid(@board) { is_valid_input(@board, input) }
   claim (result is none) == (@now >= @end) and @now == old @now and @end == old @end
@@ -54,13 +54,13 @@ pub fn World.next(edit self) -> Input? {
     return :boot(start)
   }
 
-  (tick, at) = @due.peek() else return :run(@end - @now)
+  (tick, at) = @upcoming.peek() else return :run(@end - @now)
   if tick > @now { return :run(min(tick, @end) - @now) }
   firing = @board.firings[at]
   if firing.period is some(period) and period < @end - tick {
-    @due.replace_first((tick + period, at), (a, b) => a < b)
+    @upcoming.replace_first((tick + period, at), (a, b) => a < b)
   } else {
-    @due.pop((a, b) => a < b)
+    @upcoming.pop((a, b) => a < b)
   }
 
   :fire(firing.peripheral)

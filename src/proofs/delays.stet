@@ -57,7 +57,7 @@ pub spec fn is_timer_byte(layout: Layout, address: Int) -> Bool {
   opaque
 
   any region in layout.regions {
-    region.purpose is :alarm | :delayed(_)
+    region.purpose is :alarm_timers | :task_timers(_)
       and region.address <= address < region.address + region.bytes
   }
 }
@@ -97,7 +97,7 @@ pub proof fn finds_alarm_timers(board: Board, image: Image) {
       and AlarmRow.read(bytes)?.timers == all
       and all.number_bytes == 1
       and all.slots == delayed_limit(board, image.plan, board.tasks.size)
-      and fill_region(image.layout, :alarm, all)
+      and fill_region(image.layout, :alarm_timers, all)
   }
 
   claim if alarm_timers_of(image) is some(all) { is_set_aside(image.layout, all) }
@@ -111,7 +111,7 @@ pub proof fn finds_timers(board: Board, image: Image, id: TaskId) {
   claim if timers_of(board, image, id) is some(own) {
     own.slots == limit_of(board, id)
       and own.number_bytes == board.tasks[id].message_bytes()
-      and fill_region(image.layout, :delayed(id), own)
+      and fill_region(image.layout, :task_timers(id), own)
   }
 
   claim if timers_of(board, image, id) is some(own) {
@@ -124,8 +124,8 @@ pub proof fn finds_timers(board: Board, image: Image, id: TaskId) {
   if is_started(board, id) {
     looks_up(board, image, id)
     if timers_of(board, image, id) is some(own) {
-      prove image.plan.delayed[id] and begins_at(image.layout, :delayed(id), own.address)
-      prove cost(board, image.plan, :delayed(id)) == own.end() - own.address
+      prove image.plan.delayed[id] and begins_at(image.layout, :task_timers(id), own.address)
+      prove cost(board, image.plan, :task_timers(id)) == own.end() - own.address
     }
   }
 }

@@ -10,12 +10,13 @@ pub spec fn is_started(board: Board, task: TaskId) -> Bool {
   task < board.tasks.size and board.tasks[task].trigger is :started(_)
 }
 
-pub spec fn level_of(image: Image, task: TaskId) -> Int { image.plan.levels.get(task) else 0 }
+pub spec fn task_level(image: Image, task: TaskId) -> Int { image.plan.levels.get(task) else 0 }
 
 // It's -1 for a handler.
 pub spec fn dispatcher_of(board: Board, image: Image, task: TaskId) -> Int {
   if not is_started(board, task) { return -1 }
-  image.plan.dispatchers.find_where(dispatcher => dispatcher.level == level_of(image, task)) else -1
+  image.plan.dispatchers.find_where(dispatcher => dispatcher.level == task_level(image, task))
+    else -1
 }
 
 // The line whose interrupt leads to a task, and below, what that line's registers should hold.
@@ -30,7 +31,7 @@ pub spec fn line_of(board: Board, image: Image, task: TaskId) -> Int {
 }
 
 pub spec fn register_of(board: Board, image: Image, task: TaskId) -> Int {
-  2 * level_of(image, task) + if is_started(board, task) { 0 } else { 1 }
+  2 * task_level(image, task) + if is_started(board, task) { 0 } else { 1 }
 }
 
 pub spec fn vector_of(board: Board, image: Image, task: TaskId) -> Int {
@@ -136,7 +137,7 @@ pub proof fn winner_is_first_in_line(
   require is_runnable(board, image), is_set_up(board, image, controller)
   require are_within_limits(board, waiting), has_pending(board, image, controller, waiting)
   claim (controller.winner() is none)
-    == every start in waiting { level_of(image, start.task) <= controller.mask }
+    == every start in waiting { task_level(image, start.task) <= controller.mask }
   claim if controller.winner() is some(won) and waiting.size > 0 {
     first = waiting[first_in_line(board, waiting)].task
     won.line == line_of(board, image, first) and won.priority == register_of(board, image, first)

@@ -85,13 +85,13 @@ spec fn Machine.is_releasing(self) -> Bool {
     and returns_to(@board, @image, @stack()[@board.alarm_stack_bytes..], @schedule.frames)
 }
 
-spec fn Machine.first_task(self) -> TaskId {
-  if @schedule.due(@board) is some(at) { @schedule.waiting[at].task } else { 0 }
+spec fn Machine.next_task(self) -> TaskId {
+  if @schedule.next_to_begin(@board) is some(at) { @schedule.waiting[at].task } else { 0 }
 }
 
-// It has taken a dispatcher's interrupt, and the task that's due is still in its queues.
+// It has taken a dispatcher's interrupt, and the next task to begin is still in its queues.
 spec fn Machine.is_dispatching(self) -> Bool {
-  at = @schedule.due(@board) else return false
+  at = @schedule.next_to_begin(@board) else return false
   task = @schedule.waiting[at].task
   is_started(@board, task) and @has_accepted(task)
 }
@@ -111,9 +111,9 @@ spec fn Machine.has_accepted(self, task: TaskId) -> Bool {
     and returns_to(@board, @image, @stack(), @schedule.frames)
 }
 
-// It's at the entry of the task that's due, with that task's message on the stack.
+// It's at the entry of the next task to begin, with that task's message on the stack.
 spec fn Machine.is_beginning(self) -> Bool {
-  at = @schedule.due(@board) else return false
+  at = @schedule.next_to_begin(@board) else return false
   Start { task, message, after: _ } = @schedule.waiting[at]
   bytes = @board.tasks.get(task)?.message_bytes() else return false
   @has_waiting(@schedule.waiting.without(at))
@@ -125,10 +125,10 @@ spec fn Machine.is_beginning(self) -> Bool {
     and returns_to(@board, @image, @stack()[bytes..], @schedule.frames)
 }
 
-// No task is due, and this instruction is the running task's next.
+// No task may begin, and this instruction is the running task's next.
 spec fn Machine.is_at(self, instruction: Instruction) -> Bool {
   @is_in_step()
-    and @schedule.due(@board) is none
+    and @schedule.next_to_begin(@board) is none
     and instruction == next_instruction(@board, @schedule.frames)
 }
 
@@ -214,15 +214,15 @@ proof fn alarm_is_free(machine: Machine) {
   )
 }
 
-proof fn interrupts_when_due(machine: Machine) {
+proof fn interrupts_for_next_task(machine: Machine) {
   spec (board, image, schedule) = (machine.board, machine.image, machine.schedule)
 
   require machine.is_in_step()
 
-  claim (machine.controller.winner() is none) == (schedule.due(board) is none)
-  claim if machine.controller.winner() is some(won) and schedule.due(board) is some(at) {
+  claim (machine.controller.winner() is none) == (schedule.next_to_begin(board) is none)
+  claim if machine.controller.winner() is some(won) and schedule.next_to_begin(board) is some(at) {
     won.line == line_of(board, image, schedule.waiting[at].task)
-      and won.priority / 2 == level_of(image, schedule.waiting[at].task)
+      and won.priority / 2 == task_level(image, schedule.waiting[at].task)
   }
 
   winner_is_first_in_line(board, image, machine.controller, schedule.waiting)
@@ -231,11 +231,11 @@ proof fn interrupts_when_due(machine: Machine) {
 proof fn begins_undisturbed(machine: Machine) {
   spec (board, image, schedule) = (machine.board, machine.image, machine.schedule)
 
-  require machine.is_beginning(), machine.controller.mask == level_of(image, machine.first_task())
+  require machine.is_beginning(), machine.controller.mask == task_level(image, machine.next_task())
 
   claim machine.controller.winner() is none
 
-  if schedule.due(board) is some(at) {
+  if schedule.next_to_begin(board) is some(at) {
     winner_is_first_in_line(board, image, machine.controller, schedule.waiting.without(at))
   }
 }
@@ -244,11 +244,11 @@ proof fn fetches(machine: Machine) {
   spec (board, image, schedule) = (machine.board, machine.image, machine.schedule)
   spec instruction = image.code.get(machine.program_counter)
   claim if machine.is_in_step() { instruction == next_instruction(board, schedule.frames) }
-  claim if machine.is_beginning() and schedule.due(board) is some(at) {
+  claim if machine.is_beginning() and schedule.next_to_begin(board) is some(at) {
     instruction == :begin(schedule.waiting[at].task)
   }
 
-  claim if machine.is_dispatching() and schedule.due(board) is some(at) {
+  claim if machine.is_dispatching() and schedule.next_to_begin(board) is some(at) {
     instruction is some(:dispatch(number))
       and number == dispatcher_of(board, image, schedule.waiting[at].task)
   }
@@ -296,9 +296,9 @@ proof fn fires(machine: Machine, peripheral: PeripheralId) {
   }
 }
 
-// The task that's due is the oldest on its line.
-proof fn due_is_oldest(board: Board, image: Image, schedule: Schedule, at: Int) {
-  require is_runnable(board, image), schedule.is_sound(board), schedule.due(board) == at
+// The next task to begin is the oldest on its line.
+proof fn next_is_oldest(board: Board, image: Image, schedule: Schedule, at: Int) {
+  require is_runnable(board, image), schedule.is_sound(board), schedule.next_to_begin(board) == at
 
   spec task = schedule.waiting[at].task
   claim every earlier in schedule.waiting[..at] {
@@ -310,13 +310,15 @@ proof fn due_is_oldest(board: Board, image: Image, schedule: Schedule, at: Int) 
 proof fn enters(machine: Machine) {
   spec (board, image, schedule) = (machine.board, machine.image, machine.schedule)
 
-  require schedule.due(board) is some(at) and machine.has_accepted(schedule.waiting[at].task)
+  require schedule.next_to_begin(board) is some(at)
+    and machine.has_accepted(schedule.waiting[at].task)
 
   claim machine.is_dispatching() or machine.is_beginning()
 
-  if schedule.due(board) is some(at) and not is_started(board, schedule.waiting[at].task) {
+  if schedule.next_to_begin(board) is some(at)
+      and not is_started(board, schedule.waiting[at].task) {
     task = schedule.waiting[at].task
-    due_is_oldest(board, image, schedule, at)
+    next_is_oldest(board, image, schedule, at)
     leaves_from_the_front(board, image, schedule.waiting, at)
     has_own_line(board, image, task)
     handler_has_no_queue(
@@ -335,10 +337,10 @@ proof fn enters(machine: Machine) {
 
 proof fn begins(before: Machine, after: Machine) {
   spec (board, image, schedule) = (before.board, before.image, before.schedule)
-  spec task = before.first_task()
+  spec task = before.next_task()
 
   require before.is_beginning(),
-    before.controller.mask == level_of(image, task),
+    before.controller.mask == task_level(image, task),
     after.is_set_up_like(before)
   require after.ram == before.ram,
     after.worked == before.worked,
@@ -346,10 +348,10 @@ proof fn begins(before: Machine, after: Machine) {
   require after.program_counter == before.program_counter + 1
   require after.stack_pointer == before.stack_pointer - board.tasks[task].stack_bytes
 
-  claim schedule.due(board) is some(at)
+  claim schedule.next_to_begin(board) is some(at)
     and after.has_made(schedule.begin(at), :began(schedule.waiting[at]))
 
-  if schedule.due(board) is some(at) {
+  if schedule.next_to_begin(board) is some(at) {
     waiting_is_kept(before, after, schedule.waiting.without(at))
     frame_is_pushed(board, image, after.stack(), schedule.frames, task)
     prove every frame in schedule.frames { frame.task != task }
@@ -385,7 +387,7 @@ proof fn steps_on(before: Machine, after: Machine, task: TaskId, step: Step) {
 
   prove steps_of(board, task)[..next.next_step][..top.next_step]
     == steps_of(board, task)[..top.next_step]
-  (level, masks) = (level_of(image, task), masks_of(image, top.held(board)))
+  (level, masks) = (task_level(image, task), masks_of(image, top.held(board)))
   if step is :lock(shared) {
     own = Int(image.tables.masks[shared])
     lock_is_added(stack[..masks.size], mask, level, masks, own, after.stack()[0])
@@ -415,12 +417,12 @@ proof fn steps_on(before: Machine, after: Machine, task: TaskId, step: Step) {
   prove after.has_worked(frames[..frames.size - 1] + [next])
 }
 
-// The stack has room for all that the task that's due has yet to put on it.
+// The stack has room for all that the next task to begin has yet to put on it.
 proof fn has_room(machine: Machine) {
   spec (board, image, schedule) = (machine.board, machine.image, machine.schedule)
-  spec (task, stack) = (machine.first_task(), machine.stack())
+  spec (task, stack) = (machine.next_task(), machine.stack())
 
-  require machine.is_sound(), schedule.due(board) is not none
+  require machine.is_sound(), schedule.next_to_begin(board) is not none
 
   claim if machine.is_in_step() { machine.stack_pointer >= 3 }
   claim if machine.is_dispatching() { machine.stack_pointer >= board.tasks[task].message_bytes() }
@@ -477,7 +479,7 @@ proof fn can_unlock(machine: Machine, task: TaskId, shared: Size) {
   lock_is_found(
     machine.stack(),
     machine.controller.mask,
-    level_of(image, task),
+    task_level(image, task),
     masks_of(image, held),
     which,
   )
@@ -487,7 +489,7 @@ proof fn can_unlock(machine: Machine, task: TaskId, shared: Size) {
 // still holds, and is no higher.
 pub proof fn masks_just_what_is_held(machine: Machine, frame: Frame) {
   spec (image, mask) = (machine.image, machine.controller.mask)
-  spec (level, held) = (level_of(image, frame.task), frame.held(machine.board))
+  spec (level, held) = (task_level(image, frame.task), frame.held(machine.board))
 
   require machine.is_in_step(), machine.schedule.frames.last() == frame
 

@@ -6,7 +6,7 @@ import ../linkage { entry_of, fills_region, is_runnable, number_of }
 import ../queue { Queue, queue_is_kept, same_outside }
 import ../schedule { are_within_limits, count_of, limit_of, without_task }
 import ../tables { DispatcherRow, TaskRow }
-import ./lines { dispatcher_of, is_started, level_of, line_of, lines_are_separate }
+import ./lines { dispatcher_of, is_started, task_level, line_of, lines_are_separate }
 
 // A started task's two rows.
 pub spec data Rows { task: TaskRow, dispatcher: DispatcherRow }
@@ -76,7 +76,7 @@ pub proof fn looks_up(board: Board, image: Image, id: TaskId) {
     and rows.task.inbox.slot_bytes == board.tasks[id].message_bytes()
     and rows.dispatcher.line == line_of(board, image, id)
     and rows.dispatcher.ready.slots
-      == total_limit(board, image.plan, level_of(image, id), board.tasks.size)
+      == total_limit(board, image.plan, task_level(image, id), board.tasks.size)
   claim rows_of(board, image, id) is some(rows)
     and fills_region(image.layout, :inbox(id), rows.task.inbox)
     and fills_region(image.layout, :ready(image.plan.levels[id]), rows.dispatcher.ready)
@@ -274,7 +274,7 @@ pub proof fn has_numbers_if_any_wait(board: Board, image: Image, waiting: [Start
 pub proof fn ready_has_room(board: Board, image: Image, waiting: [Start], task: TaskId) {
   require is_runnable(board, image), is_started(board, task), are_within_limits(board, waiting)
   claim numbers_for(board, image, waiting, line_of(board, image, task)).size
-    <= total_limit(board, image.plan, level_of(image, task), board.tasks.size)
+    <= total_limit(board, image.plan, task_level(image, task), board.tasks.size)
 
   first_tasks_fit(board, image, waiting, task, board.tasks.size)
 }
@@ -287,7 +287,7 @@ proof fn first_tasks_fit(board: Board, image: Image, waiting: [Start], task: Tas
   decreases count
   claim waiting.count(
     start => start.task < count and line_of(board, image, start.task) == line_of(board, image, task)
-  ) <= total_limit(board, image.plan, level_of(image, task), count)
+  ) <= total_limit(board, image.plan, task_level(image, task), count)
 
   if count > 0 {
     first_tasks_fit(board, image, waiting, task, count - 1)

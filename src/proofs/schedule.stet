@@ -91,7 +91,7 @@ proof fn run_stays_sound(board: Board, schedule: Schedule, most: Ticks) {
   claim move.event.ticks() == 0
     or move.event.ticks() <= most and move.next.delayed == schedule.delayed
 
-  if schedule.due(board) is none
+  if schedule.next_to_begin(board) is none
       and schedule.frames.last() is some(frame)
       and steps_of(board, frame.task).get(frame.next_step) is some(step) {
     below = schedule.frames[..schedule.frames.size - 1]

@@ -1,20 +1,20 @@
 // How the one stack stands for the tasks that have begun, and why it fits in its region.
 import ../board { Board, SharedId, Step, TaskId }
 import ../image { Image }
-import ../layout { alarm_stack_size, lock_depth, stack_size, task_stack_size }
+import ../layout { alarm_stack_size, lock_depth, stack_size_up_to, task_stack_size }
 import ../linkage { entry_of, is_runnable }
 import ../locks { are_lock_bytes, mask_is_the_highest }
 import ../schedule {
   Frame, are_nested, ceiling, priority_of, raised_priority, running_priority, steps_of,
 }
 import ../validity { are_valid_steps, held_after }
-import ./lines { level_of }
+import ./lines { task_level }
 import ./queues { stack_end }
 
 // Says that a mask holds back just the tasks that a priority does, and never the alarm.
 pub spec fn stands_for(board: Board, image: Image, mask: Int, priority: Int) -> Bool {
   0 <= mask < (image.plan.alarm_level else 128) and every task in 0..board.tasks.size {
-    (level_of(image, task) <= mask) == (priority_of(board, task) <= priority)
+    (task_level(image, task) <= mask) == (priority_of(board, task) <= priority)
   }
 }
 
@@ -52,7 +52,12 @@ pub spec fn holds_frames(
   frame.task < board.tasks.size
     and address == entry_of(board, image.plan, frame.task) + 1 + frame.next_step
     and base + 3 <= stack.size
-    and are_lock_bytes(stack[..held.size], mask, level_of(image, frame.task), masks_of(image, held))
+    and are_lock_bytes(
+      stack[..held.size],
+      mask,
+      task_level(image, frame.task),
+      masks_of(image, held),
+    )
     and holds_frames(
       board,
       image,
@@ -80,11 +85,11 @@ pub proof fn mask_stands_for_locks(
   spec (task, held) = (frame.task, frame.held(board))
 
   require is_runnable(board, image), frame.is_sound(board)
-  require are_lock_bytes(bytes, mask, level_of(image, task), masks_of(image, held))
+  require are_lock_bytes(bytes, mask, task_level(image, task), masks_of(image, held))
 
   claim stands_for(board, image, mask, raised_priority(board, task, held))
 
-  mask_is_the_highest(bytes, mask, level_of(image, task), masks_of(image, held))
+  mask_is_the_highest(bytes, mask, task_level(image, task), masks_of(image, held))
   prove every shared in held {
     shared < image.tables.masks.size
       and stands_for(
@@ -110,7 +115,7 @@ pub proof fn frame_is_pushed(
     image,
     stack,
     entry_of(board, image.plan, task) + 1,
-    level_of(image, task),
+    task_level(image, task),
     frames + [Frame { task }],
   )
 }
@@ -166,12 +171,12 @@ pub proof fn stack_has_room(board: Board, image: Image, frames: [Frame]) {
 
 proof fn fits_levels(board: Board, image: Image, frames: [Frame], level: Int) {
   require is_runnable(board, image), are_nested(board, frames), level >= 0
-  require if frames.last() is some(frame) { level_of(image, frame.task) <= level }
+  require if frames.last() is some(frame) { task_level(image, frame.task) <= level }
   decreases level
-  claim bytes_in_use(board, frames) <= stack_size(board, image.plan, level)
+  claim bytes_in_use(board, frames) <= stack_size_up_to(board, image.plan, level)
 
   if frames.last() is some(frame) {
-    if level_of(image, frame.task) < level {
+    if task_level(image, frame.task) < level {
       fits_levels(board, image, frames, level - 1)
     } else {
       fits_levels(board, image, frames[..frames.size - 1], level - 1)
