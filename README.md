@@ -169,8 +169,8 @@ step takes one, and so does the alarm's code. [NOTES.md](NOTES.md) has the refer
 | 5. Unlocks | An unlock gives up the lock that it names, and none of the task's others. All of the above holds for any order of unlocks. That every order is accepted in a board file is only tested. | `unlocks_what_it_holds` |
 | 5. The kernel's data | A dispatcher's queue mask is the highest level among its tasks and whatever starts them, which includes the alarm if one is delayed. The code that uses its queues is only entered with the mask at least that high, and the code that changes timers only with the alarm masked. | `Image.of`, `Machine.apply` and its critical sections |
 | 6. Memory | Each region of RAM, and the flash, has exactly the size that's given above. The regions don't overlap, and add up to the total. The simulated board has just that RAM, and never faults: the stack (with the alarm's), each queue and each list of timers stay inside their own regions. | `Layout.of`, `Image.of`, `Machine.apply` |
-| 7. Messages | A start is refused exactly when its task's limit is reached, counting delayed starts. Otherwise it joins the line: at once, or if it's delayed, as rule 8 says. Unless it's cancelled, it stays there until it begins, once, with its message. It never passes a more urgent task in the line, or a start of its own priority that joined earlier. The board never idles while a task is in line. | `Machine.apply`, `nobody_jumps_the_queue`, `idles_only_when_done` |
-| 7. Cancels | `cancel T` drops and counts all of T's starts that are delayed or in line, and none of them ever begins. Other tasks' starts keep their order and their messages. Afterward, a line is pending just if something still waits for it. | `Machine.apply`, `cancel_is_final`, `falls_due_once` |
+| 7. Messages | A start is refused exactly when its task's limit is reached, counting delayed starts. Otherwise it joins the line: at once, or if it's delayed, as rule 8 says. Unless it's cancelled, it stays there until it begins, once, with its message. It never passes a more urgent task in the line, or a start of its own priority that joined earlier. The board never idles while a task is in line. | `Machine.apply`, `nobody_jumps_the_queue`, `only_what_was_started_begins`, `idles_only_when_done` |
+| 7. Cancels | `cancel T` drops and counts all of T's starts that are delayed or in line, and none of them ever begins. Other tasks' starts keep their order and their messages. Afterward, a line is pending just if something still waits for it. | `Machine.apply`, `cancel_drops_just_its_task`, `cancel_is_final` |
 | 8. Delays | Unless it's refused or cancelled, a start with `after N` falls due exactly N ticks later, however long the board has run. It then joins the line once, with its own message, before any task moves. Those due together join in the order that they were made. | `Machine.apply`, `falls_due_once`, `is_never_late`, `ties_keep_their_order` |
 | 9. Stopping a task | After a cancel from another task of T's priority, or a lower one, T has no start and no unfinished run. That lasts until something else starts it. | `is_stopped_by_an_equal` |
 

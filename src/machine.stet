@@ -35,13 +35,13 @@ import ./proofs/stack {
 import ./queue { Queue, queue_is_kept, same_outside }
 import ./schedule {
   Delayed, Frame, Move, Schedule, are_within_limits, cancel_leaves_the_others, count_of,
-  delayed_for, first_in_line, is_valid_input, is_valid_start, release_stays_sound,
-  start_stays_sound, stays_sound, steps_of, unlocks_what_it_holds, with_delayed, without_task,
+  delayed_for, first_in_line, release_stays_sound, start_stays_sound, stays_sound, steps_of,
+  unlocks_what_it_holds, with_delayed, without_task,
 }
 import ./tables { AlarmRow, DelayRow, DispatcherRow, LineRow, TaskRow, line_row_bytes }
 import ./timers { Timers, ticks_until, timers_are_kept }
-import ./validity { can_start, is_delayed }
-import ./world { Event, Input }
+import ./validity { can_start, is_delayed, is_valid_start }
+import ./world { Event, Input, is_valid_input }
 
 pub type Machine {
   pub readonly board: read Board,

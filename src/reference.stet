@@ -6,11 +6,11 @@ part proofs/reference
 import ./board { Board, PeripheralId, Priority, SharedId, Start, TaskId, Tick, Ticks }
 import ./schedule {
   Delayed, Frame, Move, Schedule, are_on_time, delayed_for, goes_between, joins_its_own,
-  cancel_leaves_the_others, with_delayed, ceiling, count_of, first_in_line, is_valid_input,
-  priority_of, raised_priority, stays_sound, without_task,
+  cancel_leaves_the_others, with_delayed, ceiling, count_of, first_in_line, priority_of,
+  raised_priority, stays_sound, without_task,
 }
 import ./validity { is_valid, unlocked }
-import ./world { Event, Input }
+import ./world { Event, Input, is_valid_input }
 
 // Among jobs of one priority, these go in this order.
 type Standing = preempted | handler | started

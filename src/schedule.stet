@@ -1,11 +1,12 @@
 // NOTES.md's scheduling rules, written as plainly as they can be, for the proofs alone. The machine
 // and the reference scheduler are each proved to follow them, and so to agree with each other.
-part proofs/schedule
+// guarantees.stet says what follows from them.
+part guarantees, proofs/schedule
 
 import ./board { Board, PeripheralId, SharedId, Start, Step, TaskId, Ticks }
 import ./masks { locks }
-import ./validity { can_start, held_after, is_delayed, is_valid, unlocked }
-import ./world { Event, Input }
+import ./validity { can_start, held_after, is_delayed, is_valid, is_valid_start, unlocked }
+import ./world { Event, Input, is_valid_input }
 
 // A task that has begun and not ended.
 pub spec data Frame { task: TaskId, next_step: Int = 0, worked: Int = 0 }
@@ -231,235 +232,4 @@ pub spec fn Schedule.advance(self, board: Board, most: Ticks) -> Move {
     :start(start) => next.start(board, start)
     :cancel(other) => next.cancel(other)
   }
-}
-
-// What the rules guarantee
-
-// No task has more starts waiting than its limit.
-pub spec fn are_within_limits(board: Board, waiting: [Start]) -> Bool {
-  (every start in waiting { start.after is none })
-    and (every start in waiting {
-      can_start(board.tasks, start)
-        or start.task < board.tasks.size
-          and board.tasks[start.task].trigger is :handler(_)
-          and start.message == 0
-    })
-    and every task in 0..board.tasks.size { count_of(waiting, task) <= limit_of(board, task) }
-}
-
-pub spec fn Frame.is_sound(self, board: Board) -> Bool {
-  steps = steps_of(board, @task)
-  @task < board.tasks.size
-    and 0 <= @next_step <= steps.size
-    and (@worked == 0 or steps.get(@next_step) is some(:work(total)) and 0 < @worked < total)
-}
-
-// Each task is more urgent than all those that it has preempted, even with their locks.
-pub spec fn are_nested(board: Board, frames: [Frame]) -> Bool {
-  (every frame in frames { frame.is_sound(board) }) and every b, above in frames {
-    every a in 0..b {
-      raised_priority(board, frames[a].task, frames[a].held(board)) < priority_of(board, above.task)
-    }
-  }
-}
-
-// They're in order, none is overdue, and none is further off than the alarm can count.
-pub spec fn are_on_time(delayed: [Delayed], now: Int) -> Bool {
-  (every each in delayed { now <= each.due <= now + 65_535 }) and every b in 0..delayed.size {
-    every a in 0..b { delayed[a].due <= delayed[b].due }
-  }
-}
-
-// Each delayed start has a slot, so that it's never refused when it falls due.
-pub spec fn have_slots(board: Board, waiting: [Start], delayed: [Delayed]) -> Bool {
-  (every each in delayed {
-    can_start(board.tasks, each.start)
-      and each.start.after is none
-      and is_delayed(board, each.start.task)
-  })
-    and every task in 0..board.tasks.size {
-      count_of(waiting, task) + delayed_for(delayed, task).size <= limit_of(board, task)
-    }
-}
-
-pub spec fn Schedule.is_sound(self, board: Board) -> Bool {
-  are_within_limits(board, @waiting)
-    and are_nested(board, @frames)
-    and have_slots(board, @waiting, @delayed)
-    and @now >= 0
-    and are_on_time(@delayed, @now)
-}
-
-pub spec fn is_valid_start(board: Board, start: Start) -> Bool {
-  can_start(board.tasks, start) and (start.after is none or is_delayed(board, start.task))
-}
-
-pub spec fn is_valid_input(board: Board, input: Input) -> Bool {
-  match input {
-    :boot(start) => is_valid_start(board, start)
-    :fire(peripheral) => peripheral < board.peripherals.size and board.alarm != peripheral
-    :run(_) => true
-  }
-}
-
-pub proof fn stays_sound(board: Board, schedule: Schedule, input: Input) {
-  require is_valid(board), schedule.is_sound(board), is_valid_input(board, input)
-  claim schedule.apply(board, input).next.is_sound(board)
-
-  match input {
-    :boot(start) => start_stays_sound(board, schedule, start)
-    :fire(peripheral) => fire_stays_sound(board, schedule, peripheral)
-    :run(most) => if schedule.must_release() {
-      release_stays_sound(board, schedule)
-    } else {
-      run_stays_sound(board, schedule, schedule.quiet_ticks(most))
-    }
-  }
-}
-
-pub proof fn holds_only_its_own_locks(steps: [Step], shared: SharedId) {
-  claim if held_after(steps).has(shared) { steps.has(:lock(shared)) }
-
-  if steps.size > 0 { holds_only_its_own_locks(steps[..steps.size - 1], shared) }
-}
-
-// An unlock gives up a lock that the task holds, and none of its others.
-pub proof fn unlocks_what_it_holds(board: Board, frame: Frame, shared: SharedId) {
-  require is_valid(board), steps_of(board, frame.task).get(frame.next_step) == :unlock(shared)
-
-  spec before = frame.held(board)
-  spec after = Frame { task: frame.task, next_step: frame.next_step + 1 }.held(board)
-  claim shared < board.shared.size and before.has(shared) and after == unlocked(before, shared)
-  claim is_permutation(after + [shared], before)
-
-  holds_only_its_own_locks(steps_of(board, frame.task)[..frame.next_step], shared)
-}
-
-// Two tasks never hold the same shared data at once.
-pub proof fn has_one_holder(board: Board, schedule: Schedule, shared: SharedId, a: Int, b: Int) {
-  require schedule.is_sound(board), 0 <= a < b < schedule.frames.size
-  claim not (schedule.frames[a].held(board).has(shared)
-    and schedule.frames[b].held(board).has(shared))
-
-  above = schedule.frames[b]
-  holds_only_its_own_locks(steps_of(board, above.task)[..above.next_step], shared)
-}
-
-// No task begins while a more urgent one waits, or ahead of an older start of the same priority.
-pub proof fn nobody_jumps_the_queue(board: Board, schedule: Schedule, at: Int, other: Int) {
-  require schedule.next_to_begin(board) == at, 0 <= other < schedule.waiting.size
-
-  spec first = schedule.waiting[at]
-  spec passed = priority_of(board, schedule.waiting[other].task)
-  claim passed <= priority_of(board, first.task)
-  claim if other < at and can_start(board.tasks, first) { passed < priority_of(board, first.task) }
-}
-
-// The board is never idle while a task has something to do.
-pub proof fn idles_only_when_done(board: Board, schedule: Schedule, input: Input) {
-  require schedule.apply(board, input).event is :idled(_)
-  claim schedule.waiting.is_empty() and schedule.frames.is_empty()
-}
-
-// A delayed start is noted for exactly N ticks on. It stays noted until a cancel drops it, or until
-// just that tick, when it moves to the back of the line with its message. Nothing else falls due.
-pub proof fn falls_due_once(board: Board, schedule: Schedule, input: Input) {
-  require is_valid(board), schedule.is_sound(board), is_valid_input(board, input)
-
-  spec move = schedule.apply(board, input)
-  spec (before, after) = (schedule, move.next)
-  claim match move.event {
-    :started(start) if start.after is some(ticks) => {
-      new = Delayed {
-        start: Start { task: start.task, message: start.message },
-        due: before.now + ticks,
-      }
-
-      is_permutation(after.delayed, before.delayed + [new]) and after.waiting == before.waiting
-    }
-    :due(start) => before.delayed == [Delayed { start, due: before.now }] + after.delayed
-      and after.waiting == before.waiting + [start]
-    :cancelled(task, dropped) => after.delayed
-        == before.delayed.filter(each => each.start.task != task)
-      and after.waiting == before.waiting.filter(start => start.task != task)
-      and dropped
-        == before.delayed.size - after.delayed.size + before.waiting.size - after.waiting.size
-    else => after.delayed == before.delayed
-  }
-
-  // There's no other way into the line, or out of it to run, so a cancelled start never runs.
-  claim move.event is :fired(_) or every start in after.waiting {
-    before.waiting.has(start)
-      or move.event == :due(start)
-      or move.event == :started(start) and start.after is none
-  }
-
-  claim if move.event is :began(start) { before.waiting.has(start) }
-}
-
-// Says that a start of the task is in line, or delayed.
-pub spec fn Schedule.has_start_of(self, task: TaskId) -> Bool {
-  (any start in @waiting { start.task == task }) or any each in @delayed { each.start.task == task }
-}
-
-// No start that was made before a cancel ever begins. The cancel leaves the task with none, it has
-// none until it's started again, and it can't begin without one.
-pub proof fn cancel_is_final(board: Board, schedule: Schedule, input: Input, task: TaskId) {
-  require board.tasks.get(task)?.trigger is some(:started(_))
-
-  spec move = schedule.apply(board, input)
-  claim if move.event is :cancelled(other, _) { not move.next.has_start_of(other) }
-  claim if move.next.has_start_of(task) {
-    schedule.has_start_of(task) or move.event is :started(start) and start.task == task
-  }
-
-  claim if move.event is :began(start) { schedule.has_start_of(start.task) }
-}
-
-// Says that nothing is left of the task that could start it again.
-pub spec fn Schedule.has_stopped(self, task: TaskId) -> Bool {
-  not @has_start_of(task) and every frame in @frames { frame.task != task }
-}
-
-// A cancel stops a task, even one that repeats itself, if it comes from another that's no more
-// urgent. The task stays stopped until something else starts it.
-pub proof fn is_stopped_by_an_equal(board: Board, schedule: Schedule, input: Input, task: TaskId) {
-  require schedule.is_sound(board), board.tasks.get(task)?.trigger is some(:started(_))
-
-  spec move = schedule.apply(board, input)
-  claim if move.event is :cancelled(other, _) and schedule.frames.last() is some(canceller) {
-    canceller.task == other
-      or priority_of(board, canceller.task) > priority_of(board, other)
-      or move.next.has_stopped(other)
-  }
-
-  claim if schedule.has_stopped(task) {
-    move.next.has_stopped(task) or move.event is :started(start) and start.task == task
-  }
-
-  cancel_is_final(board, schedule, input, task)
-}
-
-// No task or lock makes a delayed start late. The clock never passes one, and no task moves while
-// one is due.
-pub proof fn is_never_late(board: Board, schedule: Schedule, input: Input) {
-  require is_valid(board), schedule.is_sound(board), is_valid_input(board, input)
-
-  spec move = schedule.apply(board, input)
-  claim every each in schedule.delayed { schedule.now + move.event.ticks() <= each.due }
-  claim if input is :run(_) and any each in schedule.delayed { each.due == schedule.now } {
-    move.event is :due(_)
-  }
-}
-
-// A new delayed start goes behind those that are due with it, and leaves their order alone.
-pub proof fn ties_keep_their_order(delayed: [Delayed], now: Int, new: Delayed, tick: Int) {
-  require are_on_time(delayed, now)
-  claim with_delayed(delayed, new).filter(each => each.due == tick)
-    == (delayed + [new]).filter(each => each.due == tick)
-
-  at = delayed.find_where(other => other.due > new.due) else delayed.size
-  goes_between(delayed, now, new, at)
-  prove delayed == delayed[..at] + delayed[at..]
-  if tick == new.due { filter_none(delayed[at..], each => each.due == tick) }
 }

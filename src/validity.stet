@@ -102,3 +102,8 @@ pub spec fn cancels_only_the_delayed(board: Board) -> Bool {
 pub spec fn is_valid(board: Board) -> Bool {
   is_well_formed(board) and cancels_only_the_delayed(board)
 }
+
+// A start that's made in a run is only delayed if the board delays its task somewhere.
+pub spec fn is_valid_start(board: Board, start: Start) -> Bool {
+  can_start(board.tasks, start) and (start.after is none or is_delayed(board, start.task))
+}

@@ -1,12 +1,20 @@
 // The clock and the peripherals that drive a scheduler, and the events that it answers with.
 import ./board { Board, PeripheralId, SharedId, Start, TaskId, Tick, Ticks }
-import ./schedule { is_valid_input }
-import ./validity { is_valid }
+import ./validity { is_valid, is_valid_start }
 
 pub type Input =
   | boot(Start)
   | fire(PeripheralId)
   | run(Ticks)  // Take one step, of at most this many ticks.
+
+// What the proofs assume of an input. `World.next` is proved to give no other.
+pub spec fn is_valid_input(board: Board, input: Input) -> Bool {
+  match input {
+    :boot(start) => is_valid_start(board, start)
+    :fire(peripheral) => peripheral < board.peripherals.size and board.alarm != peripheral
+    :run(_) => true
+  }
+}
 
 pub type Event =
   | fired(PeripheralId)
