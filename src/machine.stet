@@ -32,7 +32,8 @@ import ./proofs/stack {
   bytes_in_use, frame_is_pushed, holds_frames, mask_stands_for_locks, masks_of, own_bytes,
   return_uses_its_bytes, returns_to, stack_has_room, uses_its_bytes,
 }
-import ./queue { Queue, queue_is_kept, same_outside }
+import ./queue { Queue, queue_is_kept }
+import ./ram { same_outside }
 import ./schedule {
   Delayed, Frame, Move, Schedule, are_within_limits, cancel_leaves_the_others, count_of,
   delayed_for, first_in_line, release_stays_sound, start_stays_sound, stays_sound, steps_of,

@@ -1,13 +1,11 @@
 // A ring buffer in the board's RAM: a count, the index of the oldest slot, and then the slots.
 // Zeroed RAM is an empty queue.
 import ./board { Limit }
+import ./counter { Counter, counter_bytes }
 import ./message { fits, store_message }
+import ./ram { same_outside }
 
 pub data Queue { address: u16, slots: Limit, slot_bytes: u8 }
-
-pub fn counter_bytes(slots: Size) -> Int {
-  if slots <= 255 { 1 } else { 2 }
-}
 
 // What README.md says that a queue costs.
 pub spec fn queue_size(slots: Int, slot_bytes: Int) -> Int {
@@ -20,18 +18,14 @@ pub fn queue_bytes(slots: Size, slot_bytes: u8) -> Size {
   2 * counter_bytes(slots) + slots * slot_bytes
 }
 
-fn Queue.oldest_address(self) -> Int { @address + counter_bytes(@slots) }
+fn Queue.used(self) -> Counter { Counter { address: @address, most: @slots } }
+
+fn Queue.oldest(self) -> Counter {
+  Counter { address: @address + counter_bytes(@slots), most: @slots }
+}
 
 fn Queue.slot_address(self, slot: Int) -> Int {
   @address + 2 * counter_bytes(@slots) + slot * @slot_bytes
-}
-
-fn Queue.load(self, ram: [u8], at: Int) -> u16 {
-  if counter_bytes(@slots) == 1 { ram[at] } else { ram.load_le16(at) }
-}
-
-fn Queue.store(self, edit ram: [u8], at: Int, value: Int) {
-  if counter_bytes(@slots) == 1 { ram[at] = u8(value) } else { ram.store_le16(at, u16(value)) }
 }
 
 fn Queue.wrapped(self, slot: Int) -> Int {
@@ -45,11 +39,7 @@ pub spec fn Queue.end(self) -> Int { @address + queue_size(@slots, @slot_bytes) 
 spec fn Queue.counter(self, ram: [u8], n: Int) -> Int {
   require @end() <= ram.size and 0 <= n <= 1
 
-  if @slots <= 255 {
-    ram[@address + n]
-  } else {
-    ram[@address + 2 * n] + 256 * ram[@address + 2 * n + 1]
-  }
+  Counter { address: @address + if @slots <= 255 { n } else { 2 * n }, most: @slots }.value(ram)
 }
 
 spec fn Queue.place(self, slot: Int) -> Int {
@@ -87,17 +77,12 @@ pub spec fn Queue.items(self, ram: [u8]) -> [Int] {
   if @is_sound(ram) { range_list(0, @counter(ram, 0)).map(k => @item(ram, k)) } else { [] }
 }
 
-// Says that no byte differs outside from..to.
-pub spec fn same_outside(a: [u8], b: [u8], from: Int, to: Int) -> Bool {
-  a.size == b.size and every i in 0..a.size { from <= i < to or a[i] == b[i] }
-}
-
 pub fn Queue.count(self, ram: [u8]) -> u16 {
   proved require @is_sound(ram)
   claim result == @items(ram).size
   claim never panics
 
-  @load(ram, @address)
+  @used().load(ram)
 }
 
 // Adds a number at the back, or returns false if the queue is full.
@@ -111,10 +96,10 @@ pub fn Queue.push(self, edit ram: [u8], number: u64) -> Bool {
   spec before = ram
   count = Int(@count(ram))
   if count >= @slots { return false }
-  slot = @wrapped(count + @load(ram, @oldest_address()))
+  slot = @wrapped(count + @oldest().load(ram))
   at = @slot_address(slot)
   store_message(edit ram[at..at + @slot_bytes], number)
-  @store(edit ram, @address, count + 1)
+  @used().store(edit ram, count + 1)
   proof {
     prove @counter(ram, 0) == count + 1 and @counter(ram, 1) == @counter(before, 1)
     prove every other in 0..@slots {
@@ -147,9 +132,9 @@ pub fn Queue.pop(self, edit ram: [u8]) -> Size? {
   spec before = ram
   count = Int(@count(ram))
   if count == 0 { return none }
-  oldest = Int(@load(ram, @oldest_address()))
-  @store(edit ram, @oldest_address(), @wrapped(oldest + 1))
-  @store(edit ram, @address, count - 1)
+  oldest = Int(@oldest().load(ram))
+  @oldest().store(edit ram, @wrapped(oldest + 1))
+  @used().store(edit ram, count - 1)
   proof {
     prove @counter(ram, 0) == count - 1 and @counter(ram, 1) == @wrapped(oldest + 1)
     prove every slot in 0..@slots { @number_in(ram, slot) == @number_in(before, slot) } by {
@@ -184,7 +169,7 @@ pub fn Queue.clear(self, edit ram: [u8]) {
   claim @holds(ram, []) and same_outside(ram, old ram, @address, @end())
   claim never panics
 
-  @store(edit ram, @address, 0)
+  @used().store(edit ram, 0)
 }
 
 // What a queue holds depends on its own bytes alone.

@@ -3,8 +3,9 @@
 part proofs/timers
 
 import ./board { Delay, Limit }
+import ./counter { Counter, counter_bytes }
 import ./message { fits, load_message, store_message }
-import ./queue { counter_bytes, same_outside }
+import ./ram { same_outside }
 
 pub data Timers { address: u16, slots: Limit, number_bytes: u8 }
 
@@ -48,6 +49,8 @@ pub spec fn is_added(before: [Timer], after: [Timer], now: Int, delay: Int, numb
   }
 }
 
+fn Timers.used(self) -> Counter { Counter { address: @address, most: @slots } }
+
 fn Timers.slot_address(self, slot: Int) -> Int {
   proved require 0 <= slot <= @slots
   claim result == @place(slot)
@@ -61,19 +64,7 @@ pub fn Timers.count(self, ram: [u8]) -> u16 {
   claim result == @items(ram).size and result == @stored_count(ram)
   claim never panics
 
-  if counter_bytes(@slots) == 1 { ram[@address] } else { ram.load_le16(@address) }
-}
-
-fn Timers.set_count(self, edit ram: [u8], count: Int) {
-  proved require @end() <= ram.size and 0 <= count <= @slots
-  claim same_outside(ram, old ram, @address, @place(0)) and @stored_count(ram) == count
-  claim never panics
-
-  if counter_bytes(@slots) == 1 {
-    ram[@address] = u8(count)
-  } else {
-    ram.store_le16(@address, u16(count))
-  }
+  @used().load(ram)
 }
 
 fn Timers.due(self, ram: [u8], slot: Int) -> u16 {
@@ -137,7 +128,7 @@ pub fn Timers.add(self, edit ram: [u8], now: u16, delay: Delay, number: u64) {
   ram.copy_items(at, @slot_address(slot + 1), @slot_address(count) - at)
   ram.store_le16(at, now +% delay)
   store_message(edit ram[at + 2..at + 2 + @number_bytes], number)
-  @set_count(edit ram, count + 1)
+  @used().store(edit ram, count + 1)
   proof {
     spec new = Timer { due: (now + delay) % 65_536, number }
     slots_are_moved(self, before, ram, 0, 0, slot)
@@ -157,7 +148,7 @@ fn Timers.remove(self, edit ram: [u8], slot: Int) {
   proof slots_are_in_order(self, slot + 1, count)
   next = @slot_address(slot + 1)
   ram.copy_items(next, @slot_address(slot), @slot_address(count) - next)
-  @set_count(edit ram, count - 1)
+  @used().store(edit ram, count - 1)
   proof slots_are_moved(self, before, ram, 0, 0, slot)
   proof slots_are_moved(self, before, ram, slot + 1, slot, count - slot - 1)
 }
@@ -195,5 +186,5 @@ pub fn Timers.clear(self, edit ram: [u8]) {
   claim @holds(ram, []) and same_outside(ram, old ram, @address, @end())
   claim never panics
 
-  @set_count(edit ram, 0)
+  @used().store(edit ram, 0)
 }

@@ -3,7 +3,8 @@ import ../board { Board, Start, TaskId }
 import ../image { Image }
 import ../layout { Layout, Purpose, cost, delayed_limit }
 import ../linkage { begins_at, is_runnable, number_of }
-import ../queue { queue_is_kept, same_outside }
+import ../queue { queue_is_kept }
+import ../ram { same_outside }
 import ../schedule {
   Delayed, are_on_time, delayed_for, goes_between, have_slots, joins_its_own, limit_of,
   own_are_on_time, with_delayed,

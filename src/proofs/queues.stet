@@ -3,7 +3,8 @@ import ../board { Board, Start, TaskId }
 import ../image { Image }
 import ../layout { Layout, Purpose, total_limit }
 import ../linkage { entry_of, fills_region, is_runnable, number_of }
-import ../queue { Queue, queue_is_kept, same_outside }
+import ../queue { Queue, queue_is_kept }
+import ../ram { same_outside }
 import ../schedule { are_within_limits, count_of, limit_of, without_task }
 import ../tables { DispatcherRow, TaskRow }
 import ./lines { dispatcher_of, is_started, task_level, line_of, lines_are_separate }

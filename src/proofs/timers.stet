@@ -4,7 +4,7 @@ part of timers
 spec fn Timers.stored_count(self, ram: [u8]) -> Int {
   require @end() <= ram.size
 
-  if @slots <= 255 { ram[@address] } else { ram[@address] + 256 * ram[@address + 1] }
+  Counter { address: @address, most: @slots }.value(ram)
 }
 
 spec fn Timers.place(self, slot: Int) -> Int {
