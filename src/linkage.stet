@@ -4,7 +4,7 @@ import ./image { Image, Instruction }
 import ./layout { Layout, Purpose, delayed_limit, total_limit }
 import ./masks { is_queue_mask, is_shared_mask }
 import ./plan { Dispatcher, Plan }
-import ./queue { Queue }
+import ./ram { Span }
 import ./tables {
   AlarmRow, DispatcherRow, TaskRow, dispatcher_row_bytes, line_row_bytes, task_row_bytes,
 }
@@ -42,12 +42,12 @@ pub spec fn has_code(code: [Instruction], entry: Int, id: Size, task: Task) -> B
     and code[entry + 1 + task.steps.size] == :end(id)
 }
 
-// Says that the queue takes just the bytes that were costed for this purpose.
-pub spec fn fills_region(layout: Layout, purpose: Purpose, queue: Queue) -> Bool {
+// Says that the span has just the bytes that were costed for this purpose.
+pub spec fn fills_region(layout: Layout, purpose: Purpose, span: Span) -> Bool {
   any region in layout.regions {
     region.purpose == purpose
-      and region.address == queue.address
-      and region.address + region.bytes == queue.end()
+      and region.address == span.address
+      and region.address + region.bytes == span.end
   }
 }
 
@@ -117,7 +117,7 @@ pub spec fn is_dispatcher_row(
     and row.line == dispatcher.line
     and is_queue_mask(board, plan, dispatcher.level, row.mask)
     and row.ready.slots == total_limit(board, plan, dispatcher.level, board.tasks.size)
-    and fills_region(layout, :ready(dispatcher.level), row.ready)
+    and fills_region(layout, :ready(dispatcher.level), row.ready.span())
 }
 
 pub spec fn is_task_row(
@@ -135,7 +135,7 @@ pub spec fn is_task_row(
     and plan.dispatchers[row.dispatcher].level == plan.levels[task]
     and row.inbox.slots == inbox.limit
     and row.inbox.slot_bytes == inbox.message_bytes
-    and fills_region(layout, :inbox(task), row.inbox)
+    and fills_region(layout, :inbox(task), row.inbox.span())
 }
 
 // The first `count` dispatchers have their rows and their code.

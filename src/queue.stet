@@ -3,7 +3,7 @@
 import ./board { Limit }
 import ./counter { Counter, counter_bytes }
 import ./message { fits, store_message }
-import ./ram { same_outside }
+import ./ram { Span, same_outside }
 
 pub data Queue { address: u16, slots: Limit, slot_bytes: u8 }
 
@@ -34,6 +34,7 @@ fn Queue.wrapped(self, slot: Int) -> Int {
 
 // The address after the queue's last byte.
 pub spec fn Queue.end(self) -> Int { @address + queue_size(@slots, @slot_bytes) }
+pub spec fn Queue.span(self) -> Span { Span { address: @address, end: @end() } }
 
 // Counter 0 is the count, and counter 1 is the index of the oldest slot.
 spec fn Queue.counter(self, ram: [u8], n: Int) -> Int {

@@ -5,7 +5,7 @@ part proofs/timers
 import ./board { Delay, Limit }
 import ./counter { Counter, counter_bytes }
 import ./message { fits, load_message, store_message }
-import ./ram { same_outside }
+import ./ram { Span, same_outside }
 
 pub data Timers { address: u16, slots: Limit, number_bytes: u8 }
 
@@ -22,6 +22,7 @@ pub fn timers_bytes(slots: Size, number_bytes: u8) -> Size {
 
 // The address after the list's last byte.
 pub spec fn Timers.end(self) -> Int { @address + timers_size(@slots, @number_bytes) }
+pub spec fn Timers.span(self) -> Span { Span { address: @address, end: @end() } }
 
 pub spec data Timer { due: Int, number: Int }
 

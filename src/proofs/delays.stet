@@ -2,9 +2,9 @@
 import ../board { Board, Start, TaskId }
 import ../image { Image }
 import ../layout { Layout, Purpose, cost, delayed_limit }
-import ../linkage { begins_at, is_runnable, number_of }
+import ../linkage { begins_at, fills_region, is_runnable, number_of }
 import ../queue { queue_is_kept }
-import ../ram { same_outside }
+import ../ram { are_apart, same_outside }
 import ../schedule {
   Delayed, are_on_time, delayed_for, goes_between, have_slots, joins_its_own, limit_of,
   own_are_on_time, with_delayed,
@@ -78,18 +78,6 @@ pub spec fn is_set_aside(layout: Layout, timers: Timers) -> Bool {
     and every i in timers.address..timers.end() { is_timer_byte(layout, i) }
 }
 
-pub spec fn share_no_byte(a: Timers, b: Timers) -> Bool {
-  a.end() <= b.address or b.end() <= a.address
-}
-
-spec fn fill_region(layout: Layout, purpose: Purpose, timers: Timers) -> Bool {
-  any region in layout.regions {
-    region.purpose == purpose
-      and region.address == timers.address
-      and region.address + region.bytes == timers.end()
-  }
-}
-
 pub proof fn finds_alarm_timers(board: Board, image: Image) {
   require is_runnable(board, image)
   claim (alarm_timers_of(image) is none) == (image.plan.alarm_level is none)
@@ -98,7 +86,7 @@ pub proof fn finds_alarm_timers(board: Board, image: Image) {
       and AlarmRow.read(bytes)?.timers == all
       and all.number_bytes == 1
       and all.slots == delayed_limit(board, image.plan, board.tasks.size)
-      and fill_region(image.layout, :alarm_timers, all)
+      and fills_region(image.layout, :alarm_timers, all.span())
   }
 
   claim if alarm_timers_of(image) is some(all) { is_set_aside(image.layout, all) }
@@ -112,13 +100,13 @@ pub proof fn finds_timers(board: Board, image: Image, id: TaskId) {
   claim if timers_of(board, image, id) is some(own) {
     own.slots == limit_of(board, id)
       and own.number_bytes == board.tasks[id].message_bytes()
-      and fill_region(image.layout, :task_timers(id), own)
+      and fills_region(image.layout, :task_timers(id), own.span())
   }
 
   claim if timers_of(board, image, id) is some(own) {
     is_set_aside(image.layout, own)
       and alarm_timers_of(image) is some(all)
-      and share_no_byte(own, all)
+      and are_apart(own.span(), all.span())
   }
 
   finds_alarm_timers(board, image)

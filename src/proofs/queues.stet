@@ -4,7 +4,7 @@ import ../image { Image }
 import ../layout { Layout, Purpose, total_limit }
 import ../linkage { entry_of, fills_region, is_runnable, number_of }
 import ../queue { Queue, queue_is_kept }
-import ../ram { same_outside }
+import ../ram { are_apart, same_outside }
 import ../schedule { are_within_limits, count_of, limit_of, without_task }
 import ../tables { DispatcherRow, TaskRow }
 import ./lines { dispatcher_of, is_started, task_level, line_of, lines_are_separate }
@@ -58,7 +58,6 @@ pub spec fn has_queues(board: Board, image: Image, ram: [u8], waiting: [Start]) 
 }
 
 pub spec fn stack_end(layout: Layout) -> Int { layout.regions.first()?.bytes else 0 }
-pub spec fn are_apart(a: Queue, b: Queue) -> Bool { a.end() <= b.address or b.end() <= a.address }
 
 pub spec fn is_above_stack(layout: Layout, queue: Queue) -> Bool {
   stack_end(layout) <= queue.address and queue.end() <= layout.bytes
@@ -79,25 +78,25 @@ pub proof fn looks_up(board: Board, image: Image, id: TaskId) {
     and rows.dispatcher.ready.slots
       == total_limit(board, image.plan, task_level(image, id), board.tasks.size)
   claim rows_of(board, image, id) is some(rows)
-    and fills_region(image.layout, :inbox(id), rows.task.inbox)
-    and fills_region(image.layout, :ready(image.plan.levels[id]), rows.dispatcher.ready)
+    and fills_region(image.layout, :inbox(id), rows.task.inbox.span())
+    and fills_region(image.layout, :ready(image.plan.levels[id]), rows.dispatcher.ready.span())
   claim rows_of(board, image, id) is some(rows)
     and is_above_stack(image.layout, rows.task.inbox)
     and is_above_stack(image.layout, rows.dispatcher.ready)
-    and are_apart(rows.task.inbox, rows.dispatcher.ready)
+    and are_apart(rows.task.inbox.span(), rows.dispatcher.ready.span())
 }
 
 proof fn queues_are_apart(board: Board, image: Image, a: TaskId, b: TaskId) {
   require is_runnable(board, image), is_started(board, a), is_started(board, b), a != b
   claim rows_of(board, image, a) is some(first)
     and rows_of(board, image, b) is some(second)
-    and are_apart(first.task.inbox, second.task.inbox)
-    and are_apart(first.task.inbox, second.dispatcher.ready)
-    and are_apart(first.dispatcher.ready, second.task.inbox)
+    and are_apart(first.task.inbox.span(), second.task.inbox.span())
+    and are_apart(first.task.inbox.span(), second.dispatcher.ready.span())
+    and are_apart(first.dispatcher.ready.span(), second.task.inbox.span())
     and if line_of(board, image, a) == line_of(board, image, b) {
       first.dispatcher == second.dispatcher
     } else {
-      are_apart(first.dispatcher.ready, second.dispatcher.ready)
+      are_apart(first.dispatcher.ready.span(), second.dispatcher.ready.span())
     }
 
   looks_up(board, image, a)
