@@ -13,26 +13,26 @@ import ./locks {
   mask_is_the_highest, remove_lock,
 }
 import ./message { fits_below_limit, load_message }
-import ./proofs/delays {
+import ./proofs/delayed {
   alarm_has_room, alarm_timers_of, changes_only_timers, finds_alarm_timers, finds_timers,
   first_is_its_own_first, has_timers, keeps_timers, masks_the_alarm, no_timer_is_set,
-  other_timers_are_kept, queues_have_no_timer, queues_stay, stack_leaves_timers, timer_is_set,
-  timers_of, timers_stay, turns_are_dropped,
+  other_timer_lists_are_kept, queues_have_no_timer, all_queues_are_kept, stack_leaves_timers,
+  timer_is_set, timers_of, all_timer_lists_are_kept, turns_are_dropped,
 }
 import ./proofs/lines {
   dispatcher_of, has_loaded, has_pending, is_set_up, is_started, task_level, line_of,
   lines_are_separate, loading_sets_up, vector_of, winner_is_first_in_line,
 }
-import ./proofs/queues {
-  Rows, differ_only_for, has_numbers_if_any_wait, has_queues, joins_at_the_back, leaves_altogether,
-  leaves_from_the_front, looks_up, numbers_are_dropped, others_are_kept, queues_start_empty,
-  ready_has_room, rows_of, stack_end, stack_leaves_queues,
-}
 import ./proofs/stack {
   bytes_in_use, frame_is_pushed, holds_frames, mask_stands_for_locks, masks_of, own_bytes,
   return_uses_its_bytes, returns_to, stack_has_room, uses_its_bytes,
 }
-import ./queue { Queue, queue_is_kept }
+import ./proofs/waiting {
+  Rows, differ_only_for, has_numbers_if_any_wait, has_queues, joins_at_the_back, leaves_altogether,
+  leaves_from_the_front, looks_up, numbers_are_dropped, other_queues_are_kept, queues_start_empty,
+  ready_has_room, rows_of, stack_end, stack_leaves_queues,
+}
+import ./queue { Queue, one_queue_is_kept }
 import ./ram { same_outside }
 import ./schedule {
   Delayed, Frame, Move, Schedule, are_within_limits, cancel_leaves_the_others, count_of,
@@ -40,7 +40,7 @@ import ./schedule {
   unlocks_what_it_holds, with_delayed, without_task,
 }
 import ./tables { AlarmRow, DelayRow, DispatcherRow, LineRow, TaskRow, line_row_bytes }
-import ./timers { Timers, ticks_until, timers_are_kept }
+import ./timers { Timers, ticks_until, one_timer_list_is_kept }
 import ./validity { can_start, is_delayed, is_valid_start }
 import ./world { Event, Input, is_valid_input }
 
@@ -170,7 +170,7 @@ fn Machine.start(edit self, start: Start) -> Event {
   }
 
   proof if start.after is none {
-    timers_stay(@board, @image, old @ram, @ram, @schedule.delayed)
+    all_timer_lists_are_kept(@board, @image, old @ram, @ram, @schedule.delayed)
   }
 
   @controller.mask = old_mask
@@ -193,7 +193,7 @@ fn Machine.cancel(edit self, id: TaskId) -> Event {
   delayed = @drop_timers(dispatcher, task, number, proof_only(id))
   spec halfway = @ram
   waiting = @drop_waiting(dispatcher, task, number, proof_only(id))
-  proof timers_stay(@board, @image, halfway, @ram, move.next.delayed)
+  proof all_timer_lists_are_kept(@board, @image, halfway, @ram, move.next.delayed)
   @controller.mask = old_mask
   :cancelled(id, Int(delayed) + waiting)
 }
@@ -229,7 +229,7 @@ fn Machine.release(edit self) -> Event {
   prove start == first
   spec taken = @ram
   @enqueue(dispatcher, task, number, start)
-  proof timers_stay(@board, @image, taken, @ram, @schedule.delayed[1..])
+  proof all_timer_lists_are_kept(@board, @image, taken, @ram, @schedule.delayed[1..])
   @stack_pointer += @board.alarm_stack_bytes
   spec frame = @stack()
   prove frame == (old self).stack()[@board.alarm_stack_bytes..]
@@ -312,16 +312,16 @@ fn Machine.postpone(
   all = @alarm_timers()
   own.add(edit @ram, @alarm.count, delay, start.message)
   spec halfway = @ram
-  proof timers_are_kept(all, old @ram, halfway)
+  proof one_timer_list_is_kept(all, old @ram, halfway)
   proof fits_below_limit(number, 1)
   all.add(edit @ram, @alarm.count, delay, number)
   proof {
-    timers_are_kept(own, halfway, @ram)
+    one_timer_list_is_kept(own, halfway, @ram)
     timer_is_set(@board, @image, old @ram, @ram, @schedule.delayed, @schedule.now, new)
   }
 
   @alarm.setting = all.first_due(@ram)
-  proof rest_is_kept(old self, self)
+  proof timers_leave_waiting_and_stack(old self, self)
 }
 
 // Takes the first delayed start from the timers, and returns its task's number and its message.
@@ -346,11 +346,11 @@ fn Machine.take_timer(edit self) -> (u8, u64) {
   task = TaskRow.decode(@image.tables.tasks[number])
   prove @own_timers(task, number) == timers_of(@board, @image, first.task)
   own = @own_timers(task, number) else panic("a task that's delayed has timers")
-  proof timers_are_kept(own, old @ram, halfway)
+  proof one_timer_list_is_kept(own, old @ram, halfway)
   message = own.pop(edit @ram)
   proof {
-    timers_are_kept(all, halfway, @ram)
-    other_timers_are_kept(
+    one_timer_list_is_kept(all, halfway, @ram)
+    other_timer_lists_are_kept(
       @board,
       @image,
       first.task,
@@ -362,7 +362,7 @@ fn Machine.take_timer(edit self) -> (u8, u64) {
   }
 
   @alarm.setting = all.first_due(@ram)
-  proof rest_is_kept(old self, self)
+  proof timers_leave_waiting_and_stack(old self, self)
   (number, message)
 }
 
@@ -397,10 +397,10 @@ fn Machine.drop_timers(
   all = @alarm_timers()
   own.clear(edit @ram)
   spec halfway = @ram
-  proof timers_are_kept(all, old @ram, halfway)
+  proof one_timer_list_is_kept(all, old @ram, halfway)
   all.remove_all(edit @ram, number)
   proof {
-    timers_are_kept(own, halfway, @ram)
+    one_timer_list_is_kept(own, halfway, @ram)
     turns_are_dropped(@board, @schedule.delayed, id)
     prove every other in 0..@board.tasks.size {
       delayed_for(next, other)
@@ -409,11 +409,11 @@ fn Machine.drop_timers(
       cancel_leaves_the_others(@schedule.delayed, id, other)
     }
 
-    other_timers_are_kept(@board, @image, id, old @ram, @ram, @schedule.delayed, next)
+    other_timer_lists_are_kept(@board, @image, id, old @ram, @ram, @schedule.delayed, next)
   }
 
   @alarm.setting = all.first_due(@ram)
-  proof rest_is_kept(old self, self)
+  proof timers_leave_waiting_and_stack(old self, self)
   dropped
 }
 
@@ -441,13 +441,13 @@ fn Machine.drop_waiting(
   if dropped == 0 { return 0 }
   task.inbox.clear(edit @ram)
   spec halfway = @ram
-  proof queue_is_kept(dispatcher.ready, old @ram, halfway)
+  proof one_queue_is_kept(dispatcher.ready, old @ram, halfway)
   dispatcher.ready.remove_all(edit @ram, number)
   proof {
-    queue_is_kept(task.inbox, halfway, @ram)
+    one_queue_is_kept(task.inbox, halfway, @ram)
     leaves_altogether(@board, @image, @schedule.waiting, id)
     numbers_are_dropped(@board, @image, @schedule.waiting, id)
-    others_are_kept(@board, @image, id, old @ram, @ram, @schedule.waiting, next)
+    other_queues_are_kept(@board, @image, id, old @ram, @ram, @schedule.waiting, next)
   }
 
   if dispatcher.ready.count(@ram) == 0 { @controller.unpend(dispatcher.line) }
@@ -475,7 +475,7 @@ fn Machine.enqueue(edit self, dispatcher: DispatcherRow, task: TaskRow, number: 
   if not task.inbox.push(edit @ram, start.message) { panic("an accepted start has a slot") }
   spec halfway = @ram
   proof {
-    queue_is_kept(dispatcher.ready, old @ram, halfway)
+    one_queue_is_kept(dispatcher.ready, old @ram, halfway)
     joins_at_the_back(@board, @image, @schedule.waiting, start)
     ready_has_room(@board, @image, next, start.task)
   }
@@ -484,8 +484,8 @@ fn Machine.enqueue(edit self, dispatcher: DispatcherRow, task: TaskRow, number: 
     panic("a ready queue has room for all its inboxes")
   }
 
-  proof queue_is_kept(task.inbox, halfway, @ram)
-  proof others_are_kept(@board, @image, start.task, old @ram, @ram, @schedule.waiting, next)
+  proof one_queue_is_kept(task.inbox, halfway, @ram)
+  proof other_queues_are_kept(@board, @image, start.task, old @ram, @ram, @schedule.waiting, next)
   @controller.pend(dispatcher.line)
 }
 
@@ -512,13 +512,21 @@ fn Machine.dequeue(edit self, dispatcher: DispatcherRow) {
   prove @ram[turn] == number_of(@board, @next_task())
   task = TaskRow.decode(@image.tables.tasks[@ram[turn]])
   spec halfway = @ram
-  proof queue_is_kept(task.inbox, old @ram, halfway)
+  proof one_queue_is_kept(task.inbox, old @ram, halfway)
   slot = task.inbox.pop(edit @ram) else panic("a ready task has a message")
   spec popped = @ram
-  proof queue_is_kept(dispatcher.ready, halfway, popped)
-  proof others_are_kept(@board, @image, @next_task(), old @ram, popped, @schedule.waiting, rest)
+  proof one_queue_is_kept(dispatcher.ready, halfway, popped)
+  proof other_queues_are_kept(
+    @board,
+    @image,
+    @next_task(),
+    old @ram,
+    popped,
+    @schedule.waiting,
+    rest,
+  )
   proof queues_have_no_timer(@board, @image, @next_task())
-  proof timers_stay(@board, @image, old @ram, popped, @schedule.delayed)
+  proof all_timer_lists_are_kept(@board, @image, old @ram, popped, @schedule.delayed)
   @grow_stack(task.inbox.slot_bytes)
   @ram.copy_items(slot, @stack_pointer, task.inbox.slot_bytes)
   proof stack_leaves_queues(@board, @image, popped, @ram, rest)
@@ -676,7 +684,7 @@ fn Machine.end(edit self, task: TaskId) -> Event {
 
   @stack_pointer += Int(@board.tasks[task].stack_bytes) + @board.tasks[task].message_bytes()
   @leave_interrupt()
-  proof waiting_is_kept(old self, self, @schedule.waiting)
+  proof stack_leaves_starts(old self, self, @schedule.waiting)
   prove @stack() == (old self).stack()[@stack_pointer - old @stack_pointer..]
   :ended(task)
 }
@@ -713,7 +721,10 @@ fn Machine.step(edit self, task: TaskId, step: Step, most: Ticks) -> Event {
   }
 
   @program_counter += 1
-  proof if step is not :start(_) | :cancel(_) { waiting_is_kept(old self, self, @schedule.waiting) }
+  proof if step is not :start(_) | :cancel(_) {
+    stack_leaves_starts(old self, self, @schedule.waiting)
+  }
+
   proof steps_on(old self, self, task, step)
   event
 }

@@ -1,5 +1,7 @@
 // A ring buffer in the board's RAM: a count, the index of the oldest slot, and then the slots.
 // Zeroed RAM is an empty queue.
+part proofs/queue
+
 import ./board { Limit }
 import ./counter { Counter, counter_bytes }
 import ./message { fits, store_message }
@@ -36,46 +38,9 @@ fn Queue.wrapped(self, slot: Int) -> Int {
 pub spec fn Queue.end(self) -> Int { @address + queue_size(@slots, @slot_bytes) }
 pub spec fn Queue.span(self) -> Span { Span { address: @address, end: @end() } }
 
-// Counter 0 is the count, and counter 1 is the index of the oldest slot.
-spec fn Queue.counter(self, ram: [u8], n: Int) -> Int {
-  require @end() <= ram.size and 0 <= n <= 1
-
-  Counter { address: @address + if @slots <= 255 { n } else { 2 * n }, most: @slots }.value(ram)
-}
-
-spec fn Queue.place(self, slot: Int) -> Int {
-  claim if 0 <= slot < @slots {
-    @address + queue_size(@slots, 0) <= result and result + @slot_bytes <= @end()
-  }
-
-  @address + queue_size(@slots, 0) + slot * @slot_bytes
-}
-
-spec fn Queue.number_in(self, ram: [u8], slot: Int) -> Int {
-  require @end() <= ram.size and 0 <= slot < @slots
-
-  little_endian(ram[@place(slot)..@place(slot) + @slot_bytes])
-}
-
 // Says that the queue has just these numbers, oldest first.
 pub spec fn Queue.holds(self, ram: [u8], numbers: [Int]) -> Bool {
   @is_sound(ram) and @items(ram) == numbers
-}
-
-pub spec fn Queue.is_sound(self, ram: [u8]) -> Bool {
-  @end() <= ram.size and @counter(ram, 0) <= @slots and @counter(ram, 1) < @slots
-}
-
-spec fn Queue.item(self, ram: [u8], k: Int) -> Int {
-  if not (@is_sound(ram) and 0 <= k < @slots) { return 0 }
-  slot = @counter(ram, 1) + k
-  @number_in(ram, if slot < @slots { slot } else { slot - @slots })
-}
-
-pub spec fn Queue.items(self, ram: [u8]) -> [Int] {
-  opaque
-
-  if @is_sound(ram) { range_list(0, @counter(ram, 0)).map(k => @item(ram, k)) } else { [] }
 }
 
 pub fn Queue.count(self, ram: [u8]) -> u16 {
@@ -171,27 +136,4 @@ pub fn Queue.clear(self, edit ram: [u8]) {
   claim never panics
 
   @used().store(edit ram, 0)
-}
-
-// What a queue holds depends on its own bytes alone.
-pub proof fn queue_is_kept(queue: Queue, before: [u8], after: [u8]) {
-  require queue.is_sound(before), after.size == before.size
-  require every i in queue.address..queue.end() { after[i] == before[i] }
-  claim queue.holds(after, queue.items(before))
-}
-
-proof fn slots_are_apart(queue: Queue, a: Int, b: Int) {
-  claim a == b
-    or queue.place(a) + queue.slot_bytes <= queue.place(b)
-    or queue.place(b) + queue.slot_bytes <= queue.place(a)
-}
-
-proof fn slot_is_kept(queue: Queue, before: [u8], after: [u8], slot: Int) {
-  spec from = queue.place(slot)
-  spec to = from + queue.slot_bytes
-
-  require queue.end() <= before.size, after.size == before.size, 0 <= slot < queue.slots
-  require every i in from..to { after[i] == before[i] }
-
-  claim queue.number_in(after, slot) == queue.number_in(before, slot)
 }

@@ -149,7 +149,7 @@ spec fn Machine.is_set_up_like(self, before: Machine) -> Bool {
 
 // What the running task does to its stack and its mask leaves the waiting and the delayed tasks
 // alone.
-proof fn waiting_is_kept(before: Machine, after: Machine, waiting: [Start]) {
+proof fn stack_leaves_starts(before: Machine, after: Machine, waiting: [Start]) {
   require before.has_waiting(waiting), after.is_set_up_like(before)
   require after.controller.pending == before.controller.pending,
     same_outside(after.ram, before.ram, 0, before.top())
@@ -161,7 +161,7 @@ proof fn waiting_is_kept(before: Machine, after: Machine, waiting: [Start]) {
 }
 
 // What the kernel does to the timers leaves the waiting tasks and the stack alone.
-proof fn rest_is_kept(before: Machine, after: Machine) {
+proof fn timers_leave_waiting_and_stack(before: Machine, after: Machine) {
   require before.has_waiting(before.schedule.waiting),
     changes_only_timers(before.image.layout, before.ram, after.ram)
   require identical(after, Machine {
@@ -172,7 +172,7 @@ proof fn rest_is_kept(before: Machine, after: Machine) {
 
   claim after.has_waiting(before.schedule.waiting) and after.stack() == before.stack()
 
-  queues_stay(before.board, before.image, before.ram, after.ram, before.schedule.waiting)
+  all_queues_are_kept(before.board, before.image, before.ram, after.ram, before.schedule.waiting)
 }
 
 proof fn rings_when_due(machine: Machine) {
@@ -352,7 +352,7 @@ proof fn begins(before: Machine, after: Machine) {
     and after.has_made(schedule.begin(at), :began(schedule.waiting[at]))
 
   if schedule.next_to_begin(board) is some(at) {
-    waiting_is_kept(before, after, schedule.waiting.without(at))
+    stack_leaves_starts(before, after, schedule.waiting.without(at))
     frame_is_pushed(board, image, after.stack(), schedule.frames, task)
     prove every frame in schedule.frames { frame.task != task }
   }

@@ -9,7 +9,7 @@ import ../schedule {
 }
 import ../validity { are_valid_steps, held_after }
 import ./lines { task_level }
-import ./queues { stack_end }
+import ./waiting { stack_end }
 
 // Says that a mask holds back just the tasks that a priority does, and never the alarm.
 pub spec fn stands_for(board: Board, image: Image, mask: Int, priority: Int) -> Bool {

@@ -71,7 +71,7 @@ proof fn slots_are_moved(
 }
 
 // What a list holds depends on its own bytes alone.
-pub proof fn timers_are_kept(timers: Timers, before: [u8], after: [u8]) {
+pub proof fn one_timer_list_is_kept(timers: Timers, before: [u8], after: [u8]) {
   require timers.is_sound(before), after.size == before.size
   require every i in timers.address..timers.end() { after[i] == before[i] }
   claim timers.holds(after, timers.items(before))

@@ -1,19 +1,19 @@
-// How the timers in RAM stand for the delayed starts.
+// How the timers in RAM stand for the delayed starts. waiting.stet does the same for queues.
 import ../board { Board, Start, TaskId }
 import ../image { Image }
 import ../layout { Layout, Purpose, cost, delayed_limit }
 import ../linkage { begins_at, fills_region, is_runnable, number_of }
-import ../queue { queue_is_kept }
+import ../queue { one_queue_is_kept }
 import ../ram { are_apart, same_outside }
 import ../schedule {
   Delayed, are_on_time, delayed_for, goes_between, have_slots, joins_its_own, limit_of,
   own_are_on_time, with_delayed,
 }
 import ../tables { AlarmRow, DelayRow }
-import ../timers { Timer, Timers, is_added, is_slot_for, ticks_until, timers_are_kept }
+import ../timers { Timer, Timers, is_added, is_slot_for, ticks_until, one_timer_list_is_kept }
 import ../validity { is_delayed }
 import ./lines { is_started }
-import ./queues { has_queues, has_queues_of, looks_up, rows_of, stack_end }
+import ./waiting { has_queues, has_queues_of, looks_up, rows_of, stack_end }
 
 pub spec fn alarm_timers_of(image: Image) -> Timers? {
   opaque
@@ -149,7 +149,8 @@ pub proof fn no_timer_is_set(board: Board, image: Image, ram: [u8]) {
   }
 }
 
-pub proof fn timers_stay(
+// Changing anything but the timers leaves all of them alone.
+pub proof fn all_timer_lists_are_kept(
   board: Board,
   image: Image,
   before: [u8],
@@ -160,10 +161,10 @@ pub proof fn timers_stay(
   require keeps_timers(image.layout, before, after)
   claim has_timers(board, image, after, delayed)
 
-  if alarm_timers_of(image) is some(all) { timers_are_kept(all, before, after) }
+  if alarm_timers_of(image) is some(all) { one_timer_list_is_kept(all, before, after) }
   prove every task in 0..board.tasks.size { has_timers_of(board, image, after, delayed, task) } by {
     finds_timers(board, image, task)
-    if timers_of(board, image, task) is some(own) { timers_are_kept(own, before, after) }
+    if timers_of(board, image, task) is some(own) { one_timer_list_is_kept(own, before, after) }
   }
 }
 
@@ -178,10 +179,17 @@ pub proof fn stack_leaves_timers(
   require same_outside(after, before, 0, stack_end(image.layout))
   claim has_timers(board, image, after, delayed)
 
-  timers_stay(board, image, before, after, delayed)
+  all_timer_lists_are_kept(board, image, before, after, delayed)
 }
 
-pub proof fn queues_stay(board: Board, image: Image, before: [u8], after: [u8], waiting: [Start]) {
+// Changing only timers leaves all the queues alone.
+pub proof fn all_queues_are_kept(
+  board: Board,
+  image: Image,
+  before: [u8],
+  after: [u8],
+  waiting: [Start],
+) {
   require is_runnable(board, image), has_queues(board, image, before, waiting)
   require changes_only_timers(image.layout, before, after)
   claim has_queues(board, image, after, waiting)
@@ -189,14 +197,14 @@ pub proof fn queues_stay(board: Board, image: Image, before: [u8], after: [u8], 
   prove every task in 0..board.tasks.size { has_queues_of(board, image, after, waiting, task) } by {
     if rows_of(board, image, task) is some(rows) {
       queues_have_no_timer(board, image, task)
-      queue_is_kept(rows.task.inbox, before, after)
-      queue_is_kept(rows.dispatcher.ready, before, after)
+      one_queue_is_kept(rows.task.inbox, before, after)
+      one_queue_is_kept(rows.dispatcher.ready, before, after)
     }
   }
 }
 
 // Changing the alarm's timers and one task's own leaves all the others alone.
-pub proof fn other_timers_are_kept(
+pub proof fn other_timer_lists_are_kept(
   board: Board,
   image: Image,
   task: TaskId,
@@ -225,7 +233,7 @@ pub proof fn other_timers_are_kept(
   prove every other in 0..board.tasks.size { has_timers_of(board, image, after, next, other) } by {
     if other != task and timers_of(board, image, other) is some(theirs) {
       finds_timers(board, image, other)
-      timers_are_kept(theirs, before, after)
+      one_timer_list_is_kept(theirs, before, after)
     }
   }
 }
@@ -317,7 +325,7 @@ pub proof fn timer_is_set(
     message_is_added(delayed_for(delayed, task), own.items(after), now, new)
     joins_its_own(delayed, now, new, task)
 
-    other_timers_are_kept(board, image, task, before, after, delayed, next)
+    other_timer_lists_are_kept(board, image, task, before, after, delayed, next)
   }
 }
 

@@ -1,9 +1,9 @@
-// How the queues in RAM stand for the starts that wait.
+// How the queues in RAM stand for the starts that wait. delayed.stet does the same for timers.
 import ../board { Board, Start, TaskId }
 import ../image { Image }
 import ../layout { Layout, Purpose, total_limit }
 import ../linkage { entry_of, fills_region, is_runnable, number_of }
-import ../queue { Queue, queue_is_kept }
+import ../queue { Queue, one_queue_is_kept }
 import ../ram { are_apart, same_outside }
 import ../schedule { are_within_limits, count_of, limit_of, without_task }
 import ../tables { DispatcherRow, TaskRow }
@@ -127,8 +127,8 @@ pub proof fn stack_leaves_queues(
   prove every task in 0..board.tasks.size { has_queues_of(board, image, after, waiting, task) } by {
     if rows_of(board, image, task) is some(rows) {
       looks_up(board, image, task)
-      queue_is_kept(rows.task.inbox, before, after)
-      queue_is_kept(rows.dispatcher.ready, before, after)
+      one_queue_is_kept(rows.task.inbox, before, after)
+      one_queue_is_kept(rows.dispatcher.ready, before, after)
     }
   }
 }
@@ -151,7 +151,7 @@ pub spec fn differ_only_for(
 }
 
 // Changing one task's two queues leaves all the others alone.
-pub proof fn others_are_kept(
+pub proof fn other_queues_are_kept(
   board: Board,
   image: Image,
   task: TaskId,
@@ -176,9 +176,9 @@ pub proof fn others_are_kept(
   prove every other in 0..board.tasks.size { has_queues_of(board, image, after, next, other) } by {
     if other != task and rows_of(board, image, other) is some(rows) {
       queues_are_apart(board, image, task, other)
-      queue_is_kept(rows.task.inbox, before, after)
+      one_queue_is_kept(rows.task.inbox, before, after)
       if line_of(board, image, other) != line_of(board, image, task) {
-        queue_is_kept(rows.dispatcher.ready, before, after)
+        one_queue_is_kept(rows.dispatcher.ready, before, after)
       }
     }
   }
