@@ -28,7 +28,7 @@ import ./proofs/stack {
   return_uses_its_bytes, returns_to, stack_has_room, uses_its_bytes,
 }
 import ./proofs/waiting {
-  Rows, differ_only_for, has_numbers_if_any_wait, has_queues, joins_at_the_back, leaves_altogether,
+  differ_only_for, has_numbers_if_any_wait, has_queues, joins_at_the_back, leaves_altogether,
   leaves_from_the_front, looks_up, numbers_are_dropped, other_queues_are_kept, queues_start_empty,
   ready_has_room, rows_of, stack_end, stack_leaves_queues,
 }
@@ -39,7 +39,7 @@ import ./schedule {
   delayed_for, first_in_line, release_stays_sound, start_stays_sound, stays_sound, steps_of,
   unlocks_what_it_holds, with_delayed, without_task,
 }
-import ./tables { AlarmRow, DelayRow, DispatcherRow, LineRow, TaskRow, line_row_bytes }
+import ./tables { AlarmRow, DelayRow, DispatcherRow, LineRow, Rows, TaskRow, line_row_bytes }
 import ./timers { Timers, ticks_until, one_timer_list_is_kept }
 import ./validity { can_start, is_delayed, is_valid_start }
 import ./world { Event, Input, is_valid_input }
@@ -157,15 +157,13 @@ fn Machine.start(edit self, start: Start) -> Event {
   proof looks_up(@board, @image, start.task)
   proof start_stays_sound(@board, @schedule, start)
   proof if start.after is not none { masks_the_alarm(@board, @image, start.task) }
-  number = @image.numbers[start.task] else panic("a handler can't be started")
-  task = TaskRow.decode(@image.tables.tasks[number])
-  dispatcher = DispatcherRow.decode(@image.tables.dispatchers[task.dispatcher])
-  old_mask = @raise_mask(dispatcher.mask)
-  is_refused = @is_full(dispatcher, task, number, proof_only(start.task))
+  rows = @look_up(start.task)
+  old_mask = @raise_mask(rows.dispatcher.mask)
+  is_refused = @is_full(rows, proof_only(start.task))
   if not is_refused {
     match start.after {
-      some(delay) => @postpone(dispatcher, task, number, start, delay)
-      none => @enqueue(dispatcher, task, number, start)
+      some(delay) => @postpone(rows, start, delay)
+      none => @enqueue(rows, start)
     }
   }
 
@@ -186,13 +184,11 @@ fn Machine.cancel(edit self, id: TaskId) -> Event {
 
   proof looks_up(@board, @image, id)
   proof masks_the_alarm(@board, @image, id)
-  number = @image.numbers[id] else panic("a handler can't be cancelled")
-  task = TaskRow.decode(@image.tables.tasks[number])
-  dispatcher = DispatcherRow.decode(@image.tables.dispatchers[task.dispatcher])
-  old_mask = @raise_mask(dispatcher.mask)
-  delayed = @drop_timers(dispatcher, task, number, proof_only(id))
+  rows = @look_up(id)
+  old_mask = @raise_mask(rows.dispatcher.mask)
+  delayed = @drop_timers(rows, proof_only(id))
   spec halfway = @ram
-  waiting = @drop_waiting(dispatcher, task, number, proof_only(id))
+  waiting = @drop_waiting(rows, proof_only(id))
   proof all_timer_lists_are_kept(@board, @image, halfway, @ram, move.next.delayed)
   @controller.mask = old_mask
   :cancelled(id, Int(delayed) + waiting)
@@ -221,14 +217,12 @@ fn Machine.release(edit self) -> Event {
   proof looks_up(@board, @image, first.task)
   proof masks_the_alarm(@board, @image, first.task)
   proof release_stays_sound(@board, @schedule)
-  (number, message) = @take_timer()
-  task = TaskRow.decode(@image.tables.tasks[number])
-  dispatcher = DispatcherRow.decode(@image.tables.dispatchers[task.dispatcher])
-  :begin(id) = @image.code[task.entry] else panic("a task's row points at its code")
+  (rows, message) = @take_timer()
+  :begin(id) = @image.code[rows.task.entry] else panic("a task's row points at its code")
   start = Start { task: id, message }
   prove start == first
   spec taken = @ram
-  @enqueue(dispatcher, task, number, start)
+  @enqueue(rows, start)
   proof all_timer_lists_are_kept(@board, @image, taken, @ram, @schedule.delayed[1..])
   @stack_pointer += @board.alarm_stack_bytes
   spec frame = @stack()
@@ -240,6 +234,15 @@ fn Machine.release(edit self) -> Event {
   :due(start)
 }
 
+fn Machine.look_up(self, id: TaskId) -> Rows {
+  proved require is_runnable(@board, @image) and is_started(@board, id)
+  claim @has_found(id, result)
+  claim never panics
+
+  proof looks_up(@board, @image, id)
+  @image.tables.rows(@image.numbers[id] else panic("a handler can't be started or cancelled"))
+}
+
 fn Machine.alarm_timers(self) -> Timers {
   proved require is_runnable(@board, @image) and alarm_timers_of(@image) is not none
   claim alarm_timers_of(@image) == result
@@ -249,47 +252,34 @@ fn Machine.alarm_timers(self) -> Timers {
 }
 
 // It's none for a task that's never delayed.
-fn Machine.own_timers(self, task: TaskRow, number: u8) -> Timers? {
-  DelayRow.decode(try @image.tables.delays.get(number)).timers(task)
+fn Machine.own_timers(self, rows: Rows) -> Timers? {
+  DelayRow.decode(try @image.tables.delays.get(rows.number)).timers(rows.task)
 }
 
 // The rest are the kernel's critical sections. The simulated kernel takes no time, so nothing
 // would interrupt them even with no mask. A real one's would be, and so they insist on it.
 
 // A task's delayed starts count against its limit, so its inbox has room when they fall due.
-fn Machine.is_full(
-  self,
-  dispatcher: DispatcherRow,
-  task: TaskRow,
-  number: u8,
-  id: ProofOnly<TaskId>,
-) -> Bool {
-  require @controller.mask >= dispatcher.mask
-  proved require @controller.mask >= dispatcher.mask
-  proved require @has_starts() and @has_found(id, dispatcher, task, number)
+fn Machine.is_full(self, rows: Rows, id: ProofOnly<TaskId>) -> Bool {
+  require @controller.mask >= rows.dispatcher.mask
+  proved require @controller.mask >= rows.dispatcher.mask
+  proved require @has_starts() and @has_found(id, rows)
   claim result == @schedule.is_full(@board, id)
   claim never panics
 
   proof looks_up(@board, @image, id)
-  prove @own_timers(task, number) == timers_of(@board, @image, id)
+  prove @own_timers(rows) == timers_of(@board, @image, id)
   proof finds_timers(@board, @image, id)
   prove is_delayed(@board, id) or delayed_for(@schedule.delayed, id).is_empty()
-  delayed = if @own_timers(task, number) is some(own) { own.count(@ram) } else { 0 }
-  Int(task.inbox.count(@ram)) + delayed >= task.inbox.slots
+  delayed = if @own_timers(rows) is some(own) { own.count(@ram) } else { 0 }
+  Int(rows.task.inbox.count(@ram)) + delayed >= rows.task.inbox.slots
 }
 
 // Keeps the message in the task's own timers, and its turn in the alarm's.
-fn Machine.postpone(
-  edit self,
-  dispatcher: DispatcherRow,
-  task: TaskRow,
-  number: u8,
-  start: Start,
-  delay: Delay,
-) {
-  require @controller.mask >= dispatcher.mask
-  proved require @controller.mask >= dispatcher.mask and @masks_alarm()
-  proved require @has_starts() and @has_found(start.task, dispatcher, task, number)
+fn Machine.postpone(edit self, rows: Rows, start: Start, delay: Delay) {
+  require @controller.mask >= rows.dispatcher.mask
+  proved require @controller.mask >= rows.dispatcher.mask and @masks_alarm()
+  proved require @has_starts() and @has_found(start.task, rows)
   proved require is_valid_start(@board, start)
     and start.after == delay
     and not @schedule.is_full(@board, start.task)
@@ -305,16 +295,16 @@ fn Machine.postpone(
     start_stays_sound(@board, @schedule, start)
     alarm_has_room(@board, @image, @schedule.waiting, next)
     prove next.size == @schedule.delayed.size + 1
-    prove @own_timers(task, number) == timers_of(@board, @image, start.task)
+    prove @own_timers(rows) == timers_of(@board, @image, start.task)
   }
 
-  own = @own_timers(task, number) else panic("a task that's delayed has timers")
+  own = @own_timers(rows) else panic("a task that's delayed has timers")
   all = @alarm_timers()
   own.add(edit @ram, @alarm.count, delay, start.message)
   spec halfway = @ram
   proof one_timer_list_is_kept(all, old @ram, halfway)
-  proof fits_below_limit(number, 1)
-  all.add(edit @ram, @alarm.count, delay, number)
+  proof fits_below_limit(rows.number, 1)
+  all.add(edit @ram, @alarm.count, delay, rows.number)
   proof {
     one_timer_list_is_kept(own, halfway, @ram)
     timer_is_set(@board, @image, old @ram, @ram, @schedule.delayed, @schedule.now, new)
@@ -325,11 +315,11 @@ fn Machine.postpone(
 }
 
 // Takes the first delayed start from the timers, and returns its task's number and its message.
-fn Machine.take_timer(edit self) -> (u8, u64) {
+fn Machine.take_timer(edit self) -> (Rows, u64) {
   proved require @masks_alarm()
   proved require @has_starts() and @schedule.must_release()
   spec first = (old @schedule).delayed[0].start
-  claim result.0 == number_of(@board, first.task) and result.1 == first.message
+  claim @has_found(first.task, result.0) and result.1 == first.message
   claim @has_waiting(@schedule.waiting) and @has_delayed(@schedule.delayed[1..])
   claim @stack() == (old self).stack()
   claim never panics
@@ -343,9 +333,9 @@ fn Machine.take_timer(edit self) -> (u8, u64) {
   all = @alarm_timers()
   number = u8(all.pop(edit @ram))
   spec halfway = @ram
-  task = TaskRow.decode(@image.tables.tasks[number])
-  prove @own_timers(task, number) == timers_of(@board, @image, first.task)
-  own = @own_timers(task, number) else panic("a task that's delayed has timers")
+  rows = @image.tables.rows(number)
+  prove @own_timers(rows) == timers_of(@board, @image, first.task)
+  own = @own_timers(rows) else panic("a task that's delayed has timers")
   proof one_timer_list_is_kept(own, old @ram, halfway)
   message = own.pop(edit @ram)
   proof {
@@ -363,22 +353,14 @@ fn Machine.take_timer(edit self) -> (u8, u64) {
 
   @alarm.setting = all.first_due(@ram)
   proof timers_leave_waiting_and_stack(old self, self)
-  (number, message)
+  (rows, message)
 }
 
 // Returns how many there were. The alarm is set afresh, so that it never rings for one of them.
-fn Machine.drop_timers(
-  edit self,
-  dispatcher: DispatcherRow,
-  task: TaskRow,
-  number: u8,
-  id: ProofOnly<TaskId>,
-) -> u16 {
-  require @controller.mask >= dispatcher.mask
-  proved require @controller.mask >= dispatcher.mask and @masks_alarm()
-  proved require @has_starts()
-    and @has_found(id, dispatcher, task, number)
-    and is_delayed(@board, id)
+fn Machine.drop_timers(edit self, rows: Rows, id: ProofOnly<TaskId>) -> u16 {
+  require @controller.mask >= rows.dispatcher.mask
+  proved require @controller.mask >= rows.dispatcher.mask and @masks_alarm()
+  proved require @has_starts() and @has_found(id, rows) and is_delayed(@board, id)
   spec next = (old @schedule).cancel(id).next.delayed
   claim result == delayed_for(@schedule.delayed, id).size
   claim @has_waiting(@schedule.waiting) and @has_delayed(next) and @stack() == (old self).stack()
@@ -387,10 +369,10 @@ fn Machine.drop_timers(
   proof {
     looks_up(@board, @image, id)
     finds_timers(@board, @image, id)
-    prove @own_timers(task, number) == timers_of(@board, @image, id)
+    prove @own_timers(rows) == timers_of(@board, @image, id)
   }
 
-  own = @own_timers(task, number) else panic("a task that's cancelled has timers")
+  own = @own_timers(rows) else panic("a task that's cancelled has timers")
   dropped = own.count(@ram)
   prove if dropped == 0 { next == @schedule.delayed }
   if dropped == 0 { return 0 }
@@ -398,7 +380,7 @@ fn Machine.drop_timers(
   own.clear(edit @ram)
   spec halfway = @ram
   proof one_timer_list_is_kept(all, old @ram, halfway)
-  all.remove_all(edit @ram, number)
+  all.remove_all(edit @ram, rows.number)
   proof {
     one_timer_list_is_kept(own, halfway, @ram)
     turns_are_dropped(@board, @schedule.delayed, id)
@@ -419,16 +401,10 @@ fn Machine.drop_timers(
 
 // Takes the task's starts out of line, and returns how many there were. The dispatcher stays
 // pending only if another task waits for it.
-fn Machine.drop_waiting(
-  edit self,
-  dispatcher: DispatcherRow,
-  task: TaskRow,
-  number: u8,
-  id: ProofOnly<TaskId>,
-) -> u16 {
-  require @controller.mask >= dispatcher.mask
-  proved require @controller.mask >= dispatcher.mask
-  proved require @has_waiting(@schedule.waiting) and @has_found(id, dispatcher, task, number)
+fn Machine.drop_waiting(edit self, rows: Rows, id: ProofOnly<TaskId>) -> u16 {
+  require @controller.mask >= rows.dispatcher.mask
+  proved require @controller.mask >= rows.dispatcher.mask
+  proved require @has_waiting(@schedule.waiting) and @has_found(id, rows)
   spec next = without_task((old @schedule).waiting, id)
   claim result == count_of(@schedule.waiting, id)
   claim @has_waiting(next) and @stack() == (old self).stack()
@@ -436,21 +412,21 @@ fn Machine.drop_waiting(
   claim never panics
 
   proof looks_up(@board, @image, id)
-  dropped = task.inbox.count(@ram)
+  dropped = rows.task.inbox.count(@ram)
   prove if dropped == 0 { next == @schedule.waiting }
   if dropped == 0 { return 0 }
-  task.inbox.clear(edit @ram)
+  rows.task.inbox.clear(edit @ram)
   spec halfway = @ram
-  proof one_queue_is_kept(dispatcher.ready, old @ram, halfway)
-  dispatcher.ready.remove_all(edit @ram, number)
+  proof one_queue_is_kept(rows.dispatcher.ready, old @ram, halfway)
+  rows.dispatcher.ready.remove_all(edit @ram, rows.number)
   proof {
-    one_queue_is_kept(task.inbox, halfway, @ram)
+    one_queue_is_kept(rows.task.inbox, halfway, @ram)
     leaves_altogether(@board, @image, @schedule.waiting, id)
     numbers_are_dropped(@board, @image, @schedule.waiting, id)
     other_queues_are_kept(@board, @image, id, old @ram, @ram, @schedule.waiting, next)
   }
 
-  if dispatcher.ready.count(@ram) == 0 { @controller.unpend(dispatcher.line) }
+  if rows.dispatcher.ready.count(@ram) == 0 { @controller.unpend(rows.dispatcher.line) }
   prove has_pending(@board, @image, @controller, next) by {
     has_numbers_if_any_wait(@board, @image, next)
   }
@@ -459,11 +435,11 @@ fn Machine.drop_waiting(
 }
 
 // Queues the message, and sets the dispatcher's pending bit.
-fn Machine.enqueue(edit self, dispatcher: DispatcherRow, task: TaskRow, number: u8, start: Start) {
-  require @controller.mask >= dispatcher.mask
-  proved require @controller.mask >= dispatcher.mask
+fn Machine.enqueue(edit self, rows: Rows, start: Start) {
+  require @controller.mask >= rows.dispatcher.mask
+  proved require @controller.mask >= rows.dispatcher.mask
   proved require @has_waiting(@schedule.waiting) and can_start(@board.tasks, start)
-  proved require @has_found(start.task, dispatcher, task, number)
+  proved require @has_found(start.task, rows)
   spec next = (old @schedule).waiting + [start]
   proved require are_within_limits(@board, next)
   claim @has_waiting(next) and @stack() == (old self).stack()
@@ -472,21 +448,21 @@ fn Machine.enqueue(edit self, dispatcher: DispatcherRow, task: TaskRow, number: 
 
   proof looks_up(@board, @image, start.task)
   proof queues_have_no_timer(@board, @image, start.task)
-  if not task.inbox.push(edit @ram, start.message) { panic("an accepted start has a slot") }
+  if not rows.task.inbox.push(edit @ram, start.message) { panic("an accepted start has a slot") }
   spec halfway = @ram
   proof {
-    one_queue_is_kept(dispatcher.ready, old @ram, halfway)
+    one_queue_is_kept(rows.dispatcher.ready, old @ram, halfway)
     joins_at_the_back(@board, @image, @schedule.waiting, start)
     ready_has_room(@board, @image, next, start.task)
   }
 
-  if not dispatcher.ready.push(edit @ram, number) {
+  if not rows.dispatcher.ready.push(edit @ram, rows.number) {
     panic("a ready queue has room for all its inboxes")
   }
 
-  proof one_queue_is_kept(task.inbox, halfway, @ram)
+  proof one_queue_is_kept(rows.task.inbox, halfway, @ram)
   proof other_queues_are_kept(@board, @image, start.task, old @ram, @ram, @schedule.waiting, next)
-  @controller.pend(dispatcher.line)
+  @controller.pend(rows.dispatcher.line)
 }
 
 // Moves the oldest waiting task's message to the stack, and jumps to that task. If more are waiting

@@ -25,6 +25,9 @@ pub data AlarmRow { timers: Timers } where timers.number_bytes == 1
 // Where a started task's own timers are. It's 0, the stack's address, if the task is never delayed.
 pub data DelayRow { address: u16 }
 
+// A started task's number, its row and its dispatcher's row.
+pub data Rows { number: u8, task: TaskRow, dispatcher: DispatcherRow }
+
 pub data Tables {
   lines: List<[u8; line_row_bytes]> = [],
   dispatchers: List<[u8; dispatcher_row_bytes]> = [],
@@ -43,6 +46,11 @@ pub fn Tables.bytes(self) -> Int {
     + @masks.size
     + (if @alarm is none { 0 } else { alarm_row_bytes })
     + @delays.size * delay_row_bytes
+}
+
+pub fn Tables.rows(self, number: u8) -> Rows {
+  task = TaskRow.decode(@tasks[number])
+  Rows { number, task, dispatcher: DispatcherRow.decode(@dispatchers[task.dispatcher]) }
 }
 
 fn low(word: u16) -> u8 { u8(word % 256) }

@@ -40,17 +40,9 @@ spec fn Machine.masks_alarm(self) -> Bool {
   @image.plan.alarm_level is some(level) and @controller.mask >= level
 }
 
-// Says that these are the task's rows and its number.
-spec fn Machine.has_found(
-  self,
-  id: TaskId,
-  dispatcher: DispatcherRow,
-  task: TaskRow,
-  number: u8,
-) -> Bool {
-  is_started(@board, id)
-    and rows_of(@board, @image, id) == Rows { task, dispatcher }
-    and number == number_of(@board, id)
+// Says that these are the task's rows.
+spec fn Machine.has_found(self, id: TaskId, rows: Rows) -> Bool {
+  is_started(@board, id) and rows_of(@board, @image, id) == rows
 }
 
 spec fn Machine.has_worked(self, frames: [Frame]) -> Bool {

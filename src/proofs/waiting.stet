@@ -6,11 +6,8 @@ import ../linkage { entry_of, fills_region, is_runnable, number_of }
 import ../queue { Queue, one_queue_is_kept }
 import ../ram { are_apart, same_outside }
 import ../schedule { are_within_limits, count_of, limit_of, without_task }
-import ../tables { DispatcherRow, TaskRow }
+import ../tables { DispatcherRow, Rows, TaskRow }
 import ./lines { dispatcher_of, is_started, task_level, line_of, lines_are_separate }
-
-// A started task's two rows.
-pub spec data Rows { task: TaskRow, dispatcher: DispatcherRow }
 
 pub spec fn rows_of(board: Board, image: Image, id: TaskId) -> Rows? {
   opaque
@@ -18,6 +15,7 @@ pub spec fn rows_of(board: Board, image: Image, id: TaskId) -> Rows? {
   if not is_started(board, id) { return none }
   task = try TaskRow.read(try image.tables.tasks.get(number_of(board, id)))
   Rows {
+    number: try u8.of(number_of(board, id)),
     task,
     dispatcher: try DispatcherRow.read(try image.tables.dispatchers.get(task.dispatcher)),
   }
@@ -68,6 +66,7 @@ pub proof fn looks_up(board: Board, image: Image, id: TaskId) {
   require is_runnable(board, image), is_started(board, id)
   claim image.numbers[id] is some(number) and number == number_of(board, id)
   claim rows_of(board, image, id) is some(rows)
+    and rows.number == number_of(board, id)
     and TaskRow.read(image.tables.tasks[number_of(board, id)]) == rows.task
     and rows.task.dispatcher == dispatcher_of(board, image, id)
     and DispatcherRow.read(image.tables.dispatchers[rows.task.dispatcher]) == rows.dispatcher
