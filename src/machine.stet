@@ -207,13 +207,15 @@ fn Machine.dispatch(edit self, number: u8) {
   @controller.mask = old_mask
 }
 
-// The alarm's code. It puts one delayed start in line, and the alarm rings again if another is due.
-fn Machine.release(edit self) -> Event {
-  proved require @is_releasing()
-  claim @has_made(@schedule.release(), result)
+// Puts the first delayed start in line, and returns it. The alarm rings again if another is due.
+fn Machine.release(edit self) -> Start {
+  proved require @has_starts() and @masks_alarm() and @schedule.must_release()
+  spec first = (old @schedule).delayed[0].start
+  spec next = (old @schedule).release().next
+  claim result == first and @has_waiting(next.waiting) and @has_delayed(next.delayed)
+  claim @stack() == (old self).stack()
   claim never panics
 
-  spec first = (old @schedule).delayed[0].start
   proof looks_up(@board, @image, first.task)
   proof masks_the_alarm(@board, @image, first.task)
   proof release_stays_sound(@board, @schedule)
@@ -224,14 +226,7 @@ fn Machine.release(edit self) -> Event {
   spec taken = @ram
   @enqueue(rows, start)
   proof all_timer_lists_are_kept(@board, @image, taken, @ram, @schedule.delayed[1..])
-  @stack_pointer += @board.alarm_stack_bytes
-  spec frame = @stack()
-  prove frame == (old self).stack()[@board.alarm_stack_bytes..]
-  prove returns_to(@board, @image, frame, @schedule.frames)
-  prove @stack_pointer + 3 <= @top() and @ram[@stack_pointer] == frame[0] and frame[0] <= 127
-  @leave_interrupt()
-  prove @stack() == frame[3..]
-  :due(start)
+  start
 }
 
 fn Machine.look_up(self, id: TaskId) -> Rows {
@@ -545,8 +540,7 @@ fn Machine.ring(edit self) -> Event {
   proof stack_leaves_timers(@board, @image, old @ram, @ram, @schedule.delayed)
   prove has_pending(@board, @image, @controller, @schedule.waiting)
   :release = @image.code[@program_counter] else panic("nothing outranks the alarm")
-  @grow_stack(@board.alarm_stack_bytes)
-  @release()
+  @serve_alarm()
 }
 
 fn Machine.grow_stack(edit self, bytes: Size) {
@@ -636,7 +630,25 @@ inline fn Machine.run(edit self, most: Ticks) -> Event {
   }
 }
 
-// The tasks' own code
+// The alarm's own code, and the tasks'
+
+// Like a task, it takes its own stack, and gives that back before it returns.
+fn Machine.serve_alarm(edit self) -> Event {
+  proved require @is_releasing() and @stack_pointer >= @board.alarm_stack_bytes
+  claim @has_made(@schedule.release(), result)
+  claim never panics
+
+  @grow_stack(@board.alarm_stack_bytes)
+  start = @release()
+  @stack_pointer += @board.alarm_stack_bytes
+  spec frame = @stack()
+  prove frame == (old self).stack()
+  prove returns_to(@board, @image, frame, @schedule.frames)
+  prove @stack_pointer + 3 <= @top() and @ram[@stack_pointer] == frame[0] and frame[0] <= 127
+  @leave_interrupt()
+  prove @stack() == frame[3..]
+  :due(start)
+}
 
 fn Machine.begin(edit self, task: TaskId) -> Event {
   proved require @is_beginning()

@@ -67,14 +67,13 @@ spec fn Machine.has_made(self, move: Move, event: Event) -> Bool {
 
 pub spec fn Machine.is_in_step(self) -> Bool { @has_starts() and @has_frames(@schedule.frames) }
 
-// It has taken the alarm's interrupt and stack, and the start that's due is still in its timers.
+// It has taken the alarm's interrupt, and the start that's due is still in its timers.
 spec fn Machine.is_releasing(self) -> Bool {
   @schedule.must_release()
     and @has_starts()
     and @masks_alarm()
     and @has_worked(@schedule.frames)
-    and @board.alarm_stack_bytes <= @stack().size
-    and returns_to(@board, @image, @stack()[@board.alarm_stack_bytes..], @schedule.frames)
+    and returns_to(@board, @image, @stack(), @schedule.frames)
 }
 
 spec fn Machine.next_task(self) -> TaskId {
