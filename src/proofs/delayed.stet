@@ -10,7 +10,7 @@ import ../schedule {
   own_are_on_time, with_delayed,
 }
 import ../tables { AlarmRow, DelayRow }
-import ../timers { Timer, Timers, is_added, is_slot_for, ticks_until, one_timer_list_is_kept }
+import ../timers { Timer, Timers, is_added, is_slot_for, one_timer_list_is_kept, ticks_until }
 import ../validity { is_delayed }
 import ./lines { is_started }
 import ./waiting { has_queues, has_queues_of, looks_up, rows_of, stack_end }

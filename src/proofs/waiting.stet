@@ -7,7 +7,7 @@ import ../queue { Queue, one_queue_is_kept }
 import ../ram { are_apart, same_outside }
 import ../schedule { are_within_limits, count_of, limit_of, without_task }
 import ../tables { DispatcherRow, Rows, TaskRow }
-import ./lines { dispatcher_of, is_started, task_level, line_of, lines_are_separate }
+import ./lines { dispatcher_of, is_started, line_of, lines_are_separate, task_level }
 
 pub spec fn rows_of(board: Board, image: Image, id: TaskId) -> Rows? {
   opaque
