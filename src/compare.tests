@@ -1,4 +1,4 @@
-import ./samples { board_of, link, weather }
+import ./samples { board_of, link, weather, weather_with_wrong_mask }
 
 fn run(board: Board, image: Image) {
   compare(board, image, 200, (_, _) => {})
@@ -9,9 +9,7 @@ test "the weather station runs as it does under the reference scheduler" {
 }
 
 test "a mask that's too low in the tables is caught" {
-  var image = link(weather())
-  image.tables.masks[0] = 1
-  expect run(weather(), image) fails Divergence { .. }
+  expect run(weather(), weather_with_wrong_mask()) fails Divergence { .. }
 }
 
 test "two priorities that are merged in the tables are caught" {

@@ -1,7 +1,7 @@
 // These tests run the real main on a simulated machine, for its arguments, files and exit codes.
 // The rules about locks, delays, cancels and shortages are tested in topics/.
 import server/scenarios { CommandResult, run_command, start_command, write_file }
-import ./samples { link, robot_text, weather, weather_text }
+import ./samples { robot_text, weather, weather_text, weather_with_wrong_mask }
 
 pub const weather_plan: Str = embed "../test/weather.plan"
 const robot_plan: Str = embed "../test/robot.plan"
@@ -64,8 +64,7 @@ test "a reader that goes away ends the tool with 141" with scenarios {
 // No board file leads to a divergence, so this stands in for a main that has linked a wrong mask.
 fn main_with_wrong_mask() -> u8 {
   board = weather() catch _ { panic("the example is a valid board") }
-  var image = link(board) catch _ { panic("the example fits its board") }
-  image.tables.masks[0] = 1
+  image = weather_with_wrong_mask() catch _ { panic("the example fits its board") }
   exit_code_of(() => print_run(board, image, Run { trace: false }))
 }
 

@@ -1,6 +1,6 @@
 // The trace, the drawing and the totals. The rules that they show are tested in topics/.
 import ./board { Task }
-import ./samples { board_of, link, random_board, weather }
+import ./samples { board_of, link, random_board }
 
 pub fn report(board: Board, image: Image, ticks: Tick, traces: Bool) -> Text {
   var output = List<u8>()
@@ -45,20 +45,6 @@ test "a trace shows that a start sets a pending bit" {
 
 
     """)
-}
-
-test "wrong tables are reported at the first event that differs" {
-  var image = link(weather())
-  image.tables.masks[0] = 1
-  message = report(weather(), image, 80, false) catch Divergence(e) {
-    explain_divergence(weather(), e)
-  }
-
-  expect message == """
-    The order differs at tick 15. That's a bug in irqplan, so don't use these tables.
-      controller: sample begins
-      reference:  record works 2
-    """
 }
 
 test "a long run is compared to its end, but only its beginning is drawn" {

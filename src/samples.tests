@@ -18,6 +18,13 @@ pub fn board_of(statements: Str) -> Board { parse(statements.replace("; ", "\n")
 
 pub fn link(board: Board) -> Image { Image.of(board, Plan.of(board)) }
 
+// The weather station's image, with a mask that's too low to keep `sample` out of `reading`.
+pub fn weather_with_wrong_mask() -> Image {
+  var image = link(weather())
+  image.tables.masks[0] = 1
+  image
+}
+
 // A board that always has a plan. Priorities often tie, peripherals sit on any line, and the load
 // runs from idle to hopeless. Half of them have an alarm, and delays that often end together.
 pub fn random_board(seed: u64) -> Board {

@@ -5,6 +5,21 @@ import ../main { weather_plan, weather_run, with_tool }
 import ../run { with_alarm }
 import ../samples { weather_text }
 
+const blinking: Str = """
+  lines 6
+  levels 4
+  peripheral rtc line 1
+  alarm rtc stack 6
+  ram 36
+  task blink priority 2
+    work 1
+    start blink after 6
+  task crunch priority 1 stack 4
+    work 20
+  boot blink after 3
+  boot crunch
+  """
+
 // When a delayed start runs
 
 test "a trace shows each delayed start, and the pending bit that it sets when it's due" {
@@ -22,29 +37,30 @@ test "a trace shows each delayed start, and the pending bit that it sets when it
     """)
 }
 
-test "a delay leaves the board free, and is drawn as waiting only once it's due" {
-  output = with_alarm(30, """
-    task blink priority 2; work 1; start blink after 6
-    task crunch priority 1 stack 4; work 20
-    boot blink after 3; boot crunch
-    """)
+test "a delay leaves the board free until it's due, and then takes the alarm's stack"
+    with scenarios {
+  with_tool(() => {
+    (alarm, stack) = each(("alarm rtc", "10 of 13"), ("alarm rtc stack 6", "16 of 19"))
+    drawing = """
+      The first 30 ticks (# runs, L runs with a lock, - waits)
+                controller                      reference
+                0         10        20          0         10        20
+        blink   ...#......#......#......#.....  ...#......#......#......#.....
+        crunch  ###-######-######-#####.......  ###-######-######-#####.......
 
-  expect output == """
-    The first 30 ticks (# runs, L runs with a lock, - waits)
-              controller                      reference
-              0         10        20          0         10        20
-      blink   ...#......#......#......#.....  ...#......#......#......#.....
-      crunch  ###-######-######-#####.......  ###-######-######-#####.......
+      Totals
+        task    finished  ticks  starts refused  firings missed
+        blink          4      4               0               0
+        crunch         1     20               0               0
 
-    Totals
-      task    finished  ticks  starts refused  firings missed
-      blink          4      4               0               0
-      crunch         1     20               0               0
+      Deepest stack: {stack} bytes.
+      Same order: the controller and the reference agree on 30 events in 30 ticks.
 
-    Deepest stack: 10 of 13 bytes.
-    Same order: the controller and the reference agree on 30 events in 30 ticks.
+      """
 
-    """
+    write_file("blink", blinking.replace("alarm rtc stack 6", alarm))
+    expect run_command("run blink --ticks 30") == CommandResult { stdout: drawing }
+  })
 }
 
 test "no lock holds the alarm back, and starts that are due together keep their order" {
@@ -138,23 +154,7 @@ test "an alarm changes nothing on a board with no delayed start" with scenarios 
   })
 }
 
-const blinking: Str = """
-  lines 6
-  levels 4
-  peripheral rtc line 1
-  alarm rtc stack 6
-  ram 36
-  task blink priority 2
-    work 1
-    start blink after 6
-  task crunch priority 1 stack 4
-    work 20
-  boot blink after 3
-  boot crunch
-  """
-
-test "the alarm's stack is costed, used when a start falls due, and can be too much"
-    with scenarios {
+test "the alarm's stack is costed, and can be too much" with scenarios {
   with_tool(() => {
     tables = """
       Tasks
@@ -209,26 +209,8 @@ test "the alarm's stack is costed, used when a start falls due, and can be too m
 
       """
 
-    drawing = """
-      The first 30 ticks (# runs, L runs with a lock, - waits)
-                controller                      reference
-                0         10        20          0         10        20
-        blink   ...#......#......#......#.....  ...#......#......#......#.....
-        crunch  ###-######-######-#####.......  ###-######-######-#####.......
-
-      Totals
-        task    finished  ticks  starts refused  firings missed
-        blink          4      4               0               0
-        crunch         1     20               0               0
-
-      Deepest stack: 16 of 19 bytes.
-      Same order: the controller and the reference agree on 30 events in 30 ticks.
-
-      """
-
     write_file("fits", blinking)
     expect run_command("plan fits") == CommandResult { stdout: tables }
-    expect run_command("run fits --ticks 30") == CommandResult { stdout: drawing }
 
     for (text, bytes) in [
       (blinking.replace("ram 36", "ram 35"), 36),
