@@ -47,23 +47,14 @@ test "the alarm's bytes are the stack's last when it interrupts the deepest nest
 }
 
 test "the mask comes down just as far as the locks that are still held allow" {
-  var board = board_of("""
+  board = board_of("""
     lines 4; levels 4; shared x bytes 1; shared y bytes 1; shared z bytes 1; boot a
-    task a priority 1; work 1
+    task a priority 1; lock z; lock x; unlock z; lock y; unlock x; work 1; unlock y
     task b priority 2; lock x; work 1; unlock x
     task c priority 3; lock y; work 1; unlock y
     task d priority 4; lock z; work 1; unlock z
     """)
 
-  board.tasks[0].steps = [
-    :lock(2),
-    :lock(0),
-    :unlock(2),
-    :lock(1),
-    :unlock(0),
-    :work(1),
-    :unlock(1),
-  ]
   var seen = List<(Int, Int)>()
   compare(board, link(board), 10, (pair, machine) => {
     if pair.controller is :locked(_, _) | :unlocked(_, _) {

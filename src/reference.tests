@@ -2,13 +2,8 @@
 import ./samples { board_of }
 import ./world { World }
 
-fn board_with(tasks: Str) -> Board {
-  board_of("lines 8; levels 8; peripheral p line 6; peripheral q line 5; {tasks}")
-}
-
-fn story(tasks: Str) -> Text { story_of(board_with(tasks)) }
-
-fn story_of(board: Board) -> Text {
+fn story(tasks: Str) -> Text {
+  board = board_of("lines 8; levels 8; peripheral p line 6; peripheral q line 5; {tasks}")
   var world = World(board, 10), reference = Reference(board), events = List<Text>()
   while world.next() is some(input) {
     event = reference.apply(input)
@@ -48,22 +43,19 @@ test "a lock holds back its other users until the unlock" {
 }
 
 test "an unlock out of order lets in just the tasks that the other locks don't keep out" {
-  var board = board_with("""
+  others = """
     shared x bytes 1; shared y bytes 1; boot a; fire p at 1; fire q at 1
-    task a priority 1; work 1
     task g priority 2 on p; lock x; work 1; unlock x
     task h priority 3 on q; lock y; work 1; unlock y
-    """)
+    """
 
   g_runs = "g begins, g locks x, g works 1, g unlocks x, g ends"
   h_runs = "h begins, h locks y, h works 1, h unlocks y, h ends"
-  board.tasks[0].steps = [:lock(0), :lock(1), :work(1), :unlock(0), :work(1), :unlock(1)]
-  expect story_of(board)
+  expect story("task a priority 1; lock x; lock y; work 1; unlock x; work 1; unlock y; {others}")
     == "start a, a begins, a locks x, a locks y, a works 1, p fires, q fires, a unlocks x, "
       + "a works 1, a unlocks y, {h_runs}, {g_runs}, a ends, idle 6"
 
-  board.tasks[0].steps = [:lock(1), :lock(0), :work(1), :unlock(1), :work(1), :unlock(0)]
-  expect story_of(board)
+  expect story("task a priority 1; lock y; lock x; work 1; unlock y; work 1; unlock x; {others}")
     == "start a, a begins, a locks y, a locks x, a works 1, p fires, q fires, a unlocks y, "
       + "{h_runs}, a works 1, a unlocks x, {g_runs}, a ends, idle 6"
 }
