@@ -40,15 +40,18 @@ test "the robot's RAM, worked out by hand" {
   ]
 }
 
-test "delays add 3 bytes of stack, and at most 8 and limit * (message + 6) for each task" {
+test "delays add just the alarm's frame and stack, its timers, and each task's own" {
   (count, limit, message) = (each(1, 20), each(1, 2, 255, 256, 65_535), each(0, 1, 255))
-  var text = "lines 2; levels 2; peripheral rtc line 0; alarm rtc"
+  (stack, own) = each(("", 0), (" stack 6", 6), (" stack 65535", 65_535))
+  var text = "lines 2; levels 2; peripheral rtc line 0; alarm rtc{stack}"
   for n in 0..count {
     text.add("; task t{n} priority 1 limit {limit} message {message}; work 1; start t{n} after 1")
   }
 
   (delaying, plain) = (board_of(text), board_of(text.replace(" after 1", "")))
   (more, less) = (Layout.of(delaying, Plan.of(delaying)), Layout.of(plain, Plan.of(plain)))
-  expect more.stack_top() == less.stack_top() + 3
-  expect more.bytes - less.bytes - 3 <= 8 + count * limit * (message + 6)
+  order = (if count * limit > 255 { 2 } else { 1 }) + 3 * count * limit
+  per_task = (if limit > 255 { 2 } else { 1 }) + limit * (message + 2)
+  expect more.stack_top() == less.stack_top() + 3 + own
+  expect more.bytes == less.bytes + 3 + own + order + count * per_task
 }
