@@ -1,6 +1,6 @@
 #!/bin/sh
 # Runs the boards with the most delayed starts, and the most delayed tasks, that fit in the RAM.
-set -e
+. "$(dirname "$0")/helpers.sh"
 
 # The alarm's count wraps 15 times. Each start is made on an even tick, and is due on an odd one.
 cat > most <<'END'
@@ -18,19 +18,17 @@ task late priority 1 limit 10919
 fire timer at 0 every 2
 END
 
-"$PROGRAM" plan most > out
-grep -F 'RAM:   65,536 bytes of 65,536, leaving 0' out
+expect_exit 0 "$PROGRAM" plan most
+expect_text out 'RAM:   65,536 bytes of 65,536, leaving 0'
 
 # In each 65,536 ticks, 10,919 starts are accepted. They finish in the next 65,536.
-"$PROGRAM" run most --ticks 1048575 > out
-grep -E '^  late +163785 +163785 +349584 +0$' out
-grep 'Same order: .* in 1,048,575 ticks' out
+expect_exit 0 "$PROGRAM" run most --ticks 1048575
+expect_match out '^  late +163785 +163785 +349584 +0$'
+expect_match out 'Same order: .* in 1,048,575 ticks'
 
 sed 's/bytes 1$/bytes 2/' most > over
-code=0
-"$PROGRAM" plan over 2> err || code=$?
-[ "$code" = 1 ]
-grep -F 'Too little RAM: the plan needs 65537 bytes' err
+expect_exit 1 "$PROGRAM" plan over
+expect_text err 'Too little RAM: the plan needs 65537 bytes'
 
 # All 64 lines, and 256 tasks that delay and cancel each other.
 awk 'BEGIN {
@@ -43,11 +41,11 @@ awk 'BEGIN {
   }
 }' > widest
 
-"$PROGRAM" plan widest > out
-grep -E '^ +63 +rtc +alarm +64 ' out
+expect_exit 0 "$PROGRAM" plan widest
+expect_match out '^ +63 +rtc +alarm +64 '
 
-"$PROGRAM" run widest --ticks 1000000 > out
-grep 'Same order: .* in 1,000,000 ticks' out
+expect_exit 0 "$PROGRAM" run widest --ticks 1000000
+expect_match out 'Same order: .* in 1,000,000 ticks'
 
 # The longest ready queue that fits. It's filled with two tasks' starts in turn, and one is cancelled.
 awk 'BEGIN {
@@ -59,9 +57,9 @@ awk 'BEGIN {
   print "boot boss"
 }' > longest
 
-"$PROGRAM" plan longest > out
-grep -F 'RAM:   65,536 bytes of 65,536, leaving 0' out
+expect_exit 0 "$PROGRAM" plan longest
+expect_text out 'RAM:   65,536 bytes of 65,536, leaving 0'
 
-"$PROGRAM" run longest --ticks 50000 > out
-grep -E '^  log +35504 +35504 +0 +0 +0$' out
-grep -E '^  beep +0 +0 +0 +0 +5000$' out
+expect_exit 0 "$PROGRAM" run longest --ticks 50000
+expect_match out '^  log +35504 +35504 +0 +0 +0$'
+expect_match out '^  beep +0 +0 +0 +0 +5000$'

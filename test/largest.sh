@@ -1,7 +1,7 @@
 #!/bin/sh
 # Runs a board that's at every limit: all 64 lines, each at its own level, 256 started tasks, and
 # every address of code and of RAM.
-set -e
+. "$(dirname "$0")/helpers.sh"
 
 awk 'BEGIN {
   print "lines 64\nlevels 127"
@@ -20,25 +20,21 @@ awk 'BEGIN {
   print "shared rest bytes 11296"
 }' > largest
 
-"$PROGRAM" plan largest > out
-grep -F 'RAM:   65,536 bytes of 65,536, leaving 0' out
-grep -F 'Flash: 2,753 bytes' out
+expect_exit 0 "$PROGRAM" plan largest
+expect_text out 'RAM:   65,536 bytes of 65,536, leaving 0'
+expect_text out 'Flash: 2,753 bytes'
 
-"$PROGRAM" run largest --ticks 5000000 > out
-grep 'Same order: .* in 5,000,000 ticks' out
-
-expect_refusal() {
-  code=0
-  "$PROGRAM" plan over 2> err || code=$?
-  [ "$code" = 1 ]
-  grep -F "$1" err
-}
+expect_exit 0 "$PROGRAM" run largest --ticks 5000000
+expect_match out 'Same order: .* in 5,000,000 ticks'
 
 sed 's/bytes 11296/bytes 11297/' largest > over
-expect_refusal 'Too little RAM: the plan needs 65537 bytes'
+expect_exit 1 "$PROGRAM" plan over
+expect_text err 'Too little RAM: the plan needs 65537 bytes'
 
 sed 's/^shared rest.*/work 1/' largest > over
-expect_refusal 'Too much code: the tasks need 65537 addresses'
+expect_exit 1 "$PROGRAM" plan over
+expect_text err 'Too much code: the tasks need 65537 addresses'
 
 { sed '$d' largest; printf 'task extra priority 0\nwork 1\n'; } > over
-expect_refusal 'Too many started tasks: there are 257'
+expect_exit 1 "$PROGRAM" plan over
+expect_text err 'Too many started tasks: there are 257'

@@ -1,7 +1,7 @@
 #!/bin/sh
 # Runs a task that holds as many locks at once as the code has addresses for, and unlocks the oldest
 # first. That one alone keeps the handler out, so the handler begins while the rest are still held.
-set -e
+. "$(dirname "$0")/helpers.sh"
 
 awk 'BEGIN {
   count = 32762
@@ -15,11 +15,11 @@ awk 'BEGIN {
   print "work 1"
 }' > most
 
-"$PROGRAM" plan most > out
-grep -F 'RAM:   65,536 bytes of 65,536, leaving 0' out
+expect_exit 0 "$PROGRAM" plan most
+expect_text out 'RAM:   65,536 bytes of 65,536, leaving 0'
 
-"$PROGRAM" run most --ticks 6 > out
-grep -F 'high  .-L...      .-L...' out
-grep -F 'low   LL-L#.      LL-L#.' out
-grep -F 'Deepest stack: 32,768 of 32,769 bytes.' out
-grep 'Same order: .* in 6 ticks' out
+expect_exit 0 "$PROGRAM" run most --ticks 6
+expect_text out 'high  .-L...      .-L...'
+expect_text out 'low   LL-L#.      LL-L#.'
+expect_text out 'Deepest stack: 32,768 of 32,769 bytes.'
+expect_match out 'Same order: .* in 6 ticks'
