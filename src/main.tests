@@ -1,5 +1,5 @@
 // These tests run the real main on a simulated machine, for its arguments, files and exit codes.
-// The rules about locks, delays, cancels and shortages are tested in topics/.
+// The rules about priorities, locks, delays, cancels and shortages are tested in topics/.
 import server/scenarios { CommandResult, run_command, start_command, write_file }
 import ./samples { robot_text, weather, weather_text, weather_with_wrong_mask }
 
@@ -42,6 +42,38 @@ test "a file that's missing or wrong is named" with scenarios {
     ] {
       expect run_command("plan {file}") == CommandResult { exit_code: 2, stderr }
     }
+  })
+}
+
+test "an extra CR or a form feed at either end of a line is accepted" with scenarios {
+  with_tool(() => {
+    text = "lines 1\r\r\n\u{c}levels 1\u{c}\ntask a priority 1 limit 2\r\nwork 2\nboot a\nboot a\nboot a\n"
+    stdout = """
+      The first 4 ticks (# runs, L runs with a lock, - waits)
+           controller  reference
+           0           0
+        a  ####        ####
+
+      Totals
+        task  finished  ticks  starts refused  firings missed
+        a            1      4               1               0
+
+      Deepest stack: 3 of 3 bytes.
+      Same order: the controller and the reference agree on 8 events in 4 ticks.
+
+      """
+
+    write_file("ends", text)
+    expect run_command("run ends --ticks 4") == CommandResult { stdout }
+  })
+}
+
+test "a line break in the middle of a line is refused" with scenarios {
+  with_tool(() => {
+    text = "lines 2\nlevels 1\n# the serial port\rperipheral uart line 0\n"
+    stderr = "stray:3: there's a stray line break (U+000D); lines have to end with LF or CR LF\n"
+    write_file("stray", text)
+    expect run_command("plan stray") == CommandResult { exit_code: 2, stderr }
   })
 }
 

@@ -1,4 +1,6 @@
 // Cancels, on whole boards.
+import server/scenarios { CommandResult, run_command, write_file }
+import ../main { with_tool }
 import ../run { report, rows_named, with_alarm }
 import ../samples { board_of, link, robot_text }
 
@@ -143,6 +145,25 @@ test "a cancel drops the starts behind a run that has begun, whether it's preemp
 
   expect rows_named(output, "a").map(words => words[1..].join(" "))
     == ["--##.... --##....", "1 2 0 0 3"]
+}
+
+test "cancelling a task that nothing delays is a mistake" with scenarios {
+  with_tool(() => {
+    text = """
+      lines 2
+      levels 2
+      peripheral rtc line 0
+      alarm rtc
+      task a priority 1
+        start a
+        cancel a
+        work 1
+      """
+
+    stderr = "plain:7: nothing delays 'a', so there's nothing to cancel\n"
+    write_file("plain", text)
+    expect run_command("plan plain") == CommandResult { exit_code: 2, stderr }
+  })
 }
 
 // Debouncing

@@ -224,6 +224,80 @@ test "the alarm's stack is costed, and can be too much" with scenarios {
   })
 }
 
+test "queues and timers take wider counters from 256 slots on" with scenarios {
+  with_tool(() => {
+    text = """
+      lines 4
+      levels 2
+      peripheral watchdog line 0
+      peripheral rtc line 1
+      alarm rtc stack 2
+      shared unused bytes 3
+      task narrow priority 7 limit 255 message 1
+        work 1
+      task wide priority 7 limit 256 message 1
+        work 1
+      boot narrow 1 after 1
+      boot wide 2 after 1
+      """
+
+    stdout = """
+      Tasks
+        task    priority  level  stack
+        narrow         7      1      4
+        wide           7      1      4
+
+      Interrupt lines
+        line  peripheral  runs          level  flash
+           0  watchdog    (left alone)
+           1  rtc         alarm             2  01 04 02 00
+           2  (spare)     dispatcher 0      1  02 02 01 00
+           3  (spare)     (left alone)
+
+      Dispatchers
+        number  line  queue mask  slots  flash              tasks
+             0     2           2    511  02 02 09 00 ff 01  narrow, wide
+
+      Started tasks
+        number  task    dispatcher  limit  message  flash
+             0  narrow           0    255        1  03 00 00 0c 02 ff 00 01
+             1  wide             0    256        1  06 00 00 0d 03 00 01 01
+
+      Alarm
+        timers at  slots  flash
+             1044    511  14 04 ff 01
+
+      Delayed starts
+        number  task    timers at  flash
+             0  narrow       2579  13 0a
+             1  wide         3345  11 0d
+
+      Masking levels
+        shared data  mask  flash  locked by
+        unused          0  00
+
+      RAM
+        address  bytes  use
+              0      9  stack, for the deepest task of each level
+              9    515  ready queue of level 1
+            524    257  inbox of narrow
+            781    260  inbox of wide
+           1041      3  shared unused
+           1044   1535  order of all delayed starts
+           2579    766  delayed starts of narrow
+           3345    770  delayed starts of wide
+
+      Memory cost
+        RAM:   4,115 bytes of 65,536, leaving 61,421
+        Flash: 39 bytes of tables
+
+      """
+
+    write_file("wide", text)
+    expect run_command("plan wide") == CommandResult { stdout }
+  })
+}
+
 // Boards that are refused
 
 const delaying: Str = """
@@ -261,5 +335,14 @@ test "a delay that the alarm can't count is a mistake" with scenarios {
     write_file("long", delaying.replace("after 5", "after 65536"))
     stderr = "long:7: 'after' needs a number from 1 to 65535, not '65536'\n"
     expect run_command("plan long") == CommandResult { exit_code: 2, stderr }
+  })
+}
+
+test "an alarm's stack of more than 65535 bytes is a mistake" with scenarios {
+  with_tool(() => {
+    text = "lines 2\nlevels 2\nperipheral rtc line 0\nalarm rtc stack 65536\n"
+    stderr = "deep:4: 'stack' needs a number from 0 to 65535, not '65536'\n"
+    write_file("deep", text)
+    expect run_command("plan deep") == CommandResult { exit_code: 2, stderr }
   })
 }

@@ -96,6 +96,91 @@ test "the mask stays up until the second unlock, in either order" with scenarios
   })
 }
 
+test "a task that an unlock lets in begins before the next lock" with scenarios {
+  with_tool(() => {
+    text = """
+      lines 3
+      levels 3
+      peripheral adc line 0
+      peripheral uart line 1
+      shared raw bytes 1
+      shared packet bytes 1
+      task sample priority 3 on adc
+        lock raw
+        work 1
+        unlock raw
+      task send priority 2 on uart
+        lock packet
+        work 1
+        unlock packet
+      task logger priority 1
+        lock raw
+        lock packet
+        work 2
+        unlock raw
+        lock raw
+        work 1
+        unlock packet
+        work 1
+        unlock raw
+      boot logger
+      fire adc at 1
+      fire uart at 1
+      """
+
+    stdout = """
+      Trace
+        tick  mask  pending   controller                    reference
+           0     0  2         start logger                  start logger
+           0     1  -         logger begins                 logger begins
+           0     3  -         logger locks raw              logger locks raw
+           0     3  -         logger locks packet           logger locks packet
+           0     3  -         logger works 1                logger works 1
+           1     3  0         adc fires                     adc fires
+           1     3  0,1       uart fires                    uart fires
+           1     3  0,1       logger works 1                logger works 1
+           2     2  0,1       logger unlocks raw            logger unlocks raw
+           2     3  1         sample begins                 sample begins
+           2     3  1         sample locks raw              sample locks raw
+           2     3  1         sample works 1                sample works 1
+           3     3  1         sample unlocks raw            sample unlocks raw
+           3     2  1         sample ends                   sample ends
+           3     3  1         logger locks raw              logger locks raw
+           3     3  1         logger works 1                logger works 1
+           4     3  1         logger unlocks packet         logger unlocks packet
+           4     3  1         logger works 1                logger works 1
+           5     1  1         logger unlocks raw            logger unlocks raw
+           5     2  -         send begins                   send begins
+           5     2  -         send locks packet             send locks packet
+           5     2  -         send works 1                  send works 1
+           6     2  -         send unlocks packet           send unlocks packet
+           6     1  -         send ends                     send ends
+           6     0  -         logger ends                   logger ends
+           6     0  -         idle 2                        idle 2
+
+      The first 8 ticks (# runs, L runs with a lock, - waits)
+                controller  reference
+                0           0
+        sample  .-L.....    .-L.....
+        send    .----L..    .----L..
+        logger  LL-LL-..    LL-LL-..
+
+      Totals
+        task    finished  ticks  starts refused  firings missed
+        sample         1      1               0               0
+        send           1      1               0               0
+        logger         1      4               0               0
+
+      Deepest stack: 8 of 13 bytes.
+      Same order: the controller and the reference agree on 26 events in 8 ticks.
+
+      """
+
+    write_file("relock", text)
+    expect run_command("run relock --ticks 8 --trace") == CommandResult { stdout }
+  })
+}
+
 test "a handler unlocks out of order, and locks the same data again" with scenarios {
   with_tool(() => {
     write_file(

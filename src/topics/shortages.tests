@@ -29,6 +29,33 @@ test "shortages of levels and of lines are explained together" with scenarios {
   })
 }
 
+test "a peripheral with no handler keeps its line, even in a shortage" with scenarios {
+  with_tool(() => {
+    text = """
+      lines 2
+      levels 2
+      peripheral watchdog line 0
+      task a priority 2
+        work 1
+      task b priority 1
+        work 1
+      """
+
+    stderr = """
+      Too few spare lines: the tasks need 2, and the board has 1 spare out of 2.
+      Each priority with started tasks needs a line for its dispatcher:
+        priority 2: a
+        priority 1: b
+      Lines that peripherals keep: 0 (watchdog).
+      Make some of those priorities equal, or use a board with more spare lines.
+
+      """
+
+    write_file("short", text)
+    expect run_command("plan short") == CommandResult { exit_code: 1, stderr }
+  })
+}
+
 test "a board with no spare line isn't told to merge its priorities" with scenarios {
   with_tool(() => {
     write_file("full", "lines 1\nlevels 1\nperipheral pin line 0\ntask a priority 1\nwork 1\n")
