@@ -15,7 +15,7 @@ None.
 6. The memory cost is exact: the tables run in the bytes that were printed, the alarm's stack included,
    and need no more.
 7. A start beyond its task's limit is refused, and I'm told. Any other is delivered once, in order and
-   with its message, unless its task is cancelled before it begins, and then it never begins.
+   with its message, unless it's cancelled: after `cancel T`, no earlier start of T ever begins.
 8. A delayed start that's accepted and not cancelled falls due once, exactly N ticks later, with its own
    message, however long the board has run.
 9. A cancel from another task of the same priority always stops a task that repeats itself, until

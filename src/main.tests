@@ -6,6 +6,8 @@ import ./samples { robot_text, weather, weather_text, weather_with_wrong_mask }
 pub const weather_plan: Str = embed "../test/weather.plan"
 const robot_plan: Str = embed "../test/robot.plan"
 pub const weather_run: Str = embed "../test/weather.run"
+const readme: Str = embed "../README.md"
+const counter_text: Str = embed "../examples/counter.board"
 
 pub fn with_tool(scene: fn()) {
   scenarios.run(
@@ -28,6 +30,20 @@ test "run draws both schedules, and gives its verdict" with scenarios {
     expect run_command("run weather") == CommandResult { stdout: weather_run }
     expect run_command("run weather --ticks 0").stdout.ends_with("0 events in 0 ticks.\n")
     expect run_command("run weather --ticks -1").exit_code == 2
+  })
+}
+
+fn indented(text: Str) -> Text {
+  text.lines().map(line => if line.is_empty() { "\n" } else { "    {line}\n" }).join("")
+}
+
+test "README.md's first board runs as it shows" with scenarios {
+  with_tool(() => {
+    command = each("plan examples/counter.board", "run examples/counter.board --ticks 20")
+    write_file("examples/counter.board", counter_text)
+    outcome = run_command(command)
+    expect outcome.exit_code == 0 and readme.contains("\n\n{indented(counter_text)}\n")
+    expect readme.contains("tmp/irqplan {command}\n\nIt prints:\n\n{indented(outcome.stdout)}\n")
   })
 }
 
