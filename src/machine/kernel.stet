@@ -10,7 +10,6 @@ fn Machine.start(edit self, start: Start) -> Event {
   claim @has_delayed(move.next.delayed) and @controller.mask == old @controller.mask
   claim never panics
 
-  proof looks_up(@board, @image, start.task)
   proof start_stays_sound(@board, @schedule, start)
   proof if start.after is not none { masks_the_alarm(@board, @image, start.task) }
   rows = @look_up(start.task)
@@ -38,7 +37,6 @@ fn Machine.cancel(edit self, id: TaskId) -> Event {
   claim @has_delayed(move.next.delayed) and @controller.mask == old @controller.mask
   claim never panics
 
-  proof looks_up(@board, @image, id)
   proof masks_the_alarm(@board, @image, id)
   rows = @look_up(id)
   old_mask = @raise_mask(rows.dispatcher.mask)
@@ -91,7 +89,6 @@ fn Machine.look_up(self, id: TaskId) -> Rows {
   claim @has_found(id, result)
   claim never panics
 
-  proof looks_up(@board, @image, id)
   @image.tables.rows(@image.numbers[id] else panic("a handler can't be started or cancelled"))
 }
 

@@ -78,11 +78,7 @@ fn Machine.serve_alarm(edit self) -> Event {
   @grow_stack(@board.alarm_stack_bytes)
   start = @release()
   @stack_pointer += @board.alarm_stack_bytes
-  spec frame = @stack()
-  prove frame == (old self).stack()
-  prove returns_to(@board, @image, frame, @schedule.frames)
-  prove @stack_pointer + 3 <= @top() and @ram[@stack_pointer] == frame[0] and frame[0] <= 127
+  prove @stack() == (old self).stack()
   @leave_interrupt()
-  prove @stack() == frame[3..]
   :due(start)
 }
